@@ -35,3 +35,8 @@ pub fn Point.distance_to_edge(self, from: Point, to: Point) -> F64 {
   along = ((x * run + y * rise) / (run * run + rise * rise)).clamp(0.0, 1.0)
   (x - along * run).hypot(y - along * rise)
 }
+
+// The point that's this share of the way to the other one.
+pub fn Point.toward(self, other: Point, share: F64) -> Point {
+  Point.nearest(F64(@x) + share * F64(other.x - @x), F64(@y) + share * F64(other.y - @y))
+}
