@@ -1,0 +1,78 @@
+// The colors and the small strokes that the pictures are made of.
+import browser
+import math { tau }
+import ./layout { Layout }
+
+pub type Pen = CanvasRenderingContext2D
+
+pub const paper = "#f3ecd9"
+pub const ink = "#232a45"
+pub const brass = "#d9b46a"
+pub const starlight = "#fff3c9"
+pub const mist = "#a9bbd8"
+
+// Wipes the canvas, and gives it as many pixels as the screen has, so that lines are sharp.
+pub fn fresh_pen(canvas: HTMLCanvasElement, layout: Layout) -> Pen? {
+  ratio = window.device_pixel_ratio
+  canvas.width = (layout.width * ratio).round().to_int_clamped()
+  canvas.height = (layout.height * ratio).round().to_int_clamped()
+  pen = try canvas.get_context("2d")
+  pen.scale(ratio, ratio)
+  pen.line_cap = :round
+  pen.line_join = :round
+  pen.text_baseline = :middle
+  pen
+}
+
+pub fn circle(pen: Pen, x: F64, y: F64, radius: F64) {
+  pen.begin_path()
+  pen.arc(x, y, radius, 0, tau)
+}
+
+pub fn dot(pen: Pen, x: F64, y: F64, radius: F64, color: Str) {
+  circle(pen, x, y, radius)
+  pen.fill_style = color
+  pen.fill()
+}
+
+// A disc that fades out toward its edge. `rgb` is three numbers, such as "255 240 200".
+pub fn glow(pen: Pen, x: F64, y: F64, radius: F64, rgb: Str, alpha: F64, solid_to: F64 = 0.0) {
+  fade = pen.create_radial_gradient(x, y, 0, x, y, radius)
+  fade.add_color_stop(solid_to, "rgb({rgb} / {alpha})")
+  fade.add_color_stop(1, "rgb({rgb} / 0)")
+  circle(pen, x, y, radius)
+  pen.fill_style = fade
+  pen.fill()
+}
+
+// Strokes the current path.
+pub fn stroke(pen: Pen, color: Str, width: F64, dash: F64 = 0.0) {
+  pen.save()
+  pen.stroke_style = color
+  pen.line_width = width
+  if dash > 0.0 { pen.set_line_dash([dash, dash + width]) }
+  pen.stroke()
+  pen.restore()
+}
+
+pub fn line(pen: Pen, from: (F64, F64), to: (F64, F64), color: Str, width: F64, dash: F64 = 0.0) {
+  pen.begin_path()
+  pen.move_to(from.0, from.1)
+  pen.line_to(to.0, to.1)
+  stroke(pen, color, width, dash: dash)
+}
+
+pub fn label(
+  pen: Pen,
+  text: Str,
+  x: F64,
+  y: F64,
+  color: Str,
+  size: F64 = 12.0,
+  align: CanvasTextAlign = :center,
+) {
+  pen.font = "500 {size}px system-ui, sans-serif"
+  pen.text_align = align
+  pen.fill_style = color
+  pen.fill_text(text, x, y)
+}

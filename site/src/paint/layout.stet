@@ -1,0 +1,32 @@
+// Where things are on the stage. The ground is on the left and the chart is on the right, at the
+// same scale, so each telescope is level with the line that it draws.
+import ../rules/point { Point, chart_radius, km }
+
+// The chart's rim, which has the dial on it, ends here.
+pub const rim_radius = chart_radius + 3500
+const half_height = 45 * km
+
+// The stage's size in CSS pixels.
+pub data Layout { width: F64, height: F64 }
+
+pub fn Layout.pixels(self, meters: Int) -> F64 { F64(meters) * @height / F64(2 * half_height) }
+
+pub fn Layout.chart_x(self) -> F64 { @width - @height / 2.0 }
+
+pub fn Layout.road_x(self) -> F64 { (@width - @height) * 0.68 }
+
+pub fn Layout.station_y(self, station: Int) -> F64 { @height / 2.0 - @pixels(station * km) }
+
+// A phone has no room for the longer labels.
+pub fn Layout.is_small(self) -> Bool { @width < 620.0 }
+
+// The place under a pixel, measured from the middle of the chart, with north at the top.
+pub fn Layout.point_at(self, x: F64, y: F64) -> Point {
+  Point.nearest((x - @chart_x()) / @pixels(1), (@height / 2.0 - y) / @pixels(1))
+}
+
+test "a pixel and its place agree" {
+  layout = Layout { width: 1300.0, height: 900.0 }
+  expect layout.station_y(10) == 350.0
+  expect layout.point_at(900.0, 350.0) == Point { x: 5 * km, y: 10 * km }
+}

@@ -1,0 +1,20 @@
+.stage {
+  position: relative;
+  aspect-ratio: 7 / 5;
+  border-radius: 14px;
+  box-shadow: 0 0 0 1px var(--border), 0 20px 60px rgb(0 0 0 / 0.4);
+  user-select: none;
+}
+
+canvas {
+  position: absolute;
+  inset: 0;
+  width: 100%;
+  height: 100%;
+  border-radius: inherit;
+  touch-action: none;
+}
+
+@media (max-width: 640px) {
+  .stage { aspect-ratio: 6 / 5; }
+}
