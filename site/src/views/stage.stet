@@ -1,12 +1,36 @@
 // The two canvases. The scenery is on one of its own, so that it isn't painted again each frame.
 import browser
 import ../paint/brush { Pen, fresh_pen }
-import ../paint/chart { paint_chart, turned_about }
+import ../hand
+import ../paint/scene { Scene }
+import ../rules/point { Point }
+import ./sliders { TelescopeSliders }
 import ../paint/landscape { paint_landscape }
 import ../paint/layout { Layout }
 
+live scene = Scene { lineup: hand.lineup, held_telescope: hand.held_telescope }
+
+fn place_of(event: PointerEvent) -> Point {
+  Layout { width: event.width, height: event.height }.point_at(event.x, event.y)
+}
+
 pub view Stage() {
   var layout = Layout { width: 0.0, height: 0.0 }
+
+  // The pointer that's down. Any other is ignored until this one is lifted.
+  var pointer: Int? = none
+
+  fn press(event: PointerEvent) {
+    if event.button != 0 or (@pointer else event.id) != event.id { return }
+    @pointer = event.id
+    hand.press(place_of(event))
+  }
+
+  fn lift(event: PointerEvent, is_canceled: Bool) {
+    if @pointer != event.id { return }
+    @pointer = none
+    if is_canceled { hand.cancel() } else { hand.release() }
+  }
 
   fn follow_size(element: HTMLElement) {
     ResizeObserver(_ => {
@@ -24,17 +48,24 @@ pub view Stage() {
   }
 
   task paint_action {
-    restart on @layout
+    restart on @layout, @scene
 
     await next_draw()
     canvas = document.element("canvas#action")
-    if fresh_pen(canvas, @layout) is some(pen) {
-      turned_about(pen, @layout, @layout.chart_x(), 0.0, () => paint_chart(pen, @layout))
-    }
+    if fresh_pen(canvas, @layout) is some(pen) { @scene.paint(pen, @layout) }
   }
 
   <div class="stage" on.mount={follow_size(element)}>
     <canvas id="scenery" aria-hidden="true"></canvas>
-    <canvas id="action" role="img" aria-label="The road and the chart"></canvas>
+    <canvas
+      id="action"
+      role="img"
+      aria-label="The road and the chart"
+      on.pointerdown={press(event)}
+      on.pointermove={if (@pointer else event.id) == event.id { hand.move(place_of(event)) }}
+      on.pointerup={lift(event, is_canceled: false)}
+      on.pointercancel={lift(event, is_canceled: true)}
+    ></canvas>
+    <TelescopeSliders/>
   </div>
 }

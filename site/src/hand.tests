@@ -1,0 +1,42 @@
+import test_tabs { open_tab }
+import ./player { carry, pixel_y, road_x, shows_star, stage, stations }
+
+with test_tabs
+
+test "a telescope goes where it's dragged, and pushes its neighbors" {
+  tab = open_tab("/")
+  expect stations(tab) == "10 6 2 -2 -6 -10"
+  expect shows_star(tab, 6) and not shows_star(tab, 20)
+  carry(tab, 6, 20)
+  tab.pointer_up()
+  expect stations(tab) == "24 20 2 -2 -6 -10"
+  expect shows_star(tab, 20) and not shows_star(tab, 6)
+}
+
+test "pushed neighbors spring back until the telescope is let go" {
+  tab = open_tab("/")
+  carry(tab, 6, 50)
+  expect stations(tab) == "38 34 2 -2 -6 -10"
+  tab.point_at(stage(), road_x, pixel_y(7.0))
+  tab.pointer_up()
+  expect stations(tab) == "11 7 2 -2 -6 -10"
+}
+
+test "a second finger is ignored, and an interrupted drag changes nothing" {
+  tab = open_tab("/")
+  tab.finger_down(stage(), road_x, pixel_y(10.0))
+  tab.finger_move(stage(), road_x, pixel_y(30.0))
+  tab.finger_down(stage(), road_x, pixel_y(-10.0), finger: 2)
+  tab.finger_move(stage(), road_x, pixel_y(-30.0), finger: 2)
+  tab.finger_up(finger: 2)
+  expect stations(tab) == "30 6 2 -2 -6 -10"
+  tab.cancel_touch()
+  expect stations(tab) == "10 6 2 -2 -6 -10"
+}
+
+test "the arrow keys move a telescope" {
+  tab = open_tab("/")
+  tab.press_in("Telescope E", "down")
+  expect stations(tab) == "10 6 2 -2 -7 -11"
+  expect tab.attribute("Telescope F", "aria-valuetext") == "11 km S"
+}

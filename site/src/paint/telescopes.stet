@@ -1,0 +1,75 @@
+// The telescopes on their road. Each has the star that it's watching in front of it.
+import browser
+import ../rules/point { chart_radius, km }
+import ../words { station_text, telescope_letter }
+import ./brush { Pen, brass, glow, label, line, mist, starlight }
+import ./layout { Layout }
+
+// Shows where a telescope's line will fall on the chart.
+pub fn paint_sight_line(pen: Pen, layout: Layout, station: Int, is_held: Bool) {
+  y = layout.station_y(station)
+  reach = layout.pixels(chart_reach(station))
+  (west, east) = (layout.chart_x() - reach, layout.chart_x() + reach)
+  alpha = if is_held { 0.95 } else { 0.45 }
+  line(pen, (layout.road_x(), y), (west, y), "rgb(255 243 201 / {alpha})", 1.0, dash: 4.0)
+  line(pen, (west, y), (east, y), "rgb(35 42 69 / {alpha})", 1.0, dash: 4.0)
+}
+
+// How far the chart reaches east and west along a station's line.
+pub fn chart_reach(station: Int) -> Int {
+  F64(chart_radius.pow(2) - (station * km).pow(2)).sqrt().to_int_clamped()
+}
+
+pub fn paint_telescope(
+  pen: Pen,
+  layout: Layout,
+  telescope: Int,
+  station: Int,
+  is_held: Bool,
+  sees_star: Bool,
+) {
+  (x, y, unit) = (layout.road_x(), layout.station_y(station), layout.pixels(km))
+  if is_held {
+    glow(pen, x, y, 4.0 * unit, "232 192 113", 0.5, solid_to: 0.4)
+  }
+
+  letter = telescope_letter(telescope)
+  name = if layout.is_small() { letter } else { "{station_text(station)}  ·  {letter}" }
+  label(
+    pen,
+    name,
+    x - 3.5 * unit,
+    y,
+    if is_held { starlight } else { mist },
+    size: 11.5,
+    align: :right,
+  )
+
+  // The rest is drawn in kilometers, so that neighbors never overlap at any size.
+  pen.save()
+  pen.translate(x, y)
+  pen.scale(unit, unit)
+  paint_instrument(pen, if sees_star { "#f4f1e8" } else { "#66728f" })
+  if sees_star { paint_star(pen, 3.7, -1.2) }
+  pen.restore()
+}
+
+fn paint_instrument(pen: Pen, tube_color: Str) {
+  for foot in [-1.0, 0.0, 1.0] { line(pen, (0.0, 0.0), (foot, 1.8), brass, 0.22) }
+  pen.line_cap = :butt
+  line(pen, (-2.0, 0.35), (-1.0, 0.05), brass, 0.4)
+  line(pen, (-1.3, 0.14), (1.4, -0.67), tube_color, 0.9)
+  line(pen, (1.2, -0.61), (1.9, -0.82), tube_color, 1.25)
+}
+
+fn paint_star(pen: Pen, x: F64, y: F64) {
+  glow(pen, x, y, 1.9, "255 236 170", 0.55)
+  pen.begin_path()
+  pen.move_to(x, y - 1.1)
+  for (east, south) in [(1.1, 0.0), (0.0, 1.1), (-1.1, 0.0), (0.0, -1.1)] {
+    pen.quadratic_curve_to(x, y, x + east, y + south)
+  }
+
+  pen.fill_style = starlight
+  pen.fill()
+}

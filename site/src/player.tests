@@ -1,0 +1,36 @@
+// What a player does, for the page tests. The stage is 840 by 600 pixels in a test's window, and
+// these places are worked out from that by hand, and not by the page's own Layout.
+import test_tabs { BrowserTab, css }
+
+pub const road_x = 163.0
+pub const paper = (243, 236, 217)
+
+pub fn stage() -> Text { css("#action") }
+
+pub fn pixel_x(east_km: F64) -> F64 { 540.0 + east_km * 600.0 / 90.0 }
+
+pub fn pixel_y(north_km: F64) -> F64 { 300.0 - north_km * 600.0 / 90.0 }
+
+pub fn color_at(tab: BrowserTab, x: F64, y: F64) -> (Int, Int, Int) {
+  color = tab.color_at(stage(), x, y)
+  (color.r, color.g, color.b)
+}
+
+pub fn chart_color(tab: BrowserTab, east_km: F64, north_km: F64) -> (Int, Int, Int) {
+  color_at(tab, pixel_x(east_km), pixel_y(north_km))
+}
+
+pub fn shows_star(tab: BrowserTab, station: Int) -> Bool {
+  color_at(tab, road_x + 24.5, pixel_y(F64(station) + 1.2)) == (255, 243, 201)
+}
+
+pub fn stations(tab: BrowserTab) -> Text {
+  ["A", "B", "C", "D", "E", "F"].map(letter => tab.value("Telescope {letter}")).join(" ")
+}
+
+// Drags from one station to another, and doesn't let go.
+pub fn carry(tab: BrowserTab, from: Int, to: Int) {
+  tab.point_at(stage(), road_x, pixel_y(F64(from)))
+  tab.pointer_down()
+  tab.point_at(stage(), road_x, pixel_y(F64(to)))
+}
