@@ -53,3 +53,21 @@ h2 { font-size: 1.5rem; }
   .masthead { justify-content: center; padding-block: 0.6rem; }
   h1 { font-size: 1.5rem; }
 }
+
+.panel {
+  display: grid;
+  gap: 0.7rem;
+  padding: 1rem 1.15rem 1.15rem;
+  border: 1px solid var(--border);
+  border-radius: 14px;
+  outline: none;
+  background: var(--card);
+}
+
+.panel hgroup { padding-bottom: 0.7rem; border-bottom: 1px solid var(--border); }
+.panel hgroup p { font-size: 0.8rem; }
+.panel h2 small { margin-left: 0.3rem; font: 0.8rem var(--font-sans); }
+.panel h3 { color: var(--primary); font-size: 0.78rem; letter-spacing: 0.1em; text-transform: uppercase; }
+.panel p { color: var(--muted-foreground); }
+.panel strong { color: var(--foreground); font-weight: 500; }
+.panel > :is(button, .button) { min-height: 2.6rem; }

@@ -1,3 +1,4 @@
+import ./views/panel { Panel }
 import ./views/stage { Stage }
 
 view Page() {
@@ -5,6 +6,7 @@ view Page() {
     <header class="masthead"><h1>"Shadow of a " <em>"Tumbling"</em> " Moon"</h1></header>
     <main class="workspace">
       <section class="field" aria-label="The field"><Stage/></section>
+      <div class="stack"><Panel/></div>
     </main>
   </div>
 }

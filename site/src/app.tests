@@ -1,7 +1,53 @@
-import test_tabs { open_tab }
-import ./player { chart_color, paper }
+import test_tabs { css, open_tab }
+import ./player { carry, chart_color, paper, watch_nights }
+import ./rules/catalog { moon_numbered }
+import ./rules/shapes { at_km }
 
-test "the stage opens with a blank chart" with test_tabs {
+with test_tabs
+
+const first_night = (220, 90, 60)
+const second_night = (20, 150, 143)
+
+test "the page opens on the first night, with a blank chart" {
   tab = open_tab("/")
+  expect tab.is_visible("Night 1 of 5")
+  expect tab.texts(css("#kit")) == ["6 telescopes · 5 nights · turns 38° a night"]
   expect chart_color(tab, 3.0, 15.0) == paper
+}
+
+test "a line is thick just where the moon is, and turns with the chart" {
+  tab = open_tab("/")
+  carry(tab, 10, 14)
+  tab.pointer_up()
+  watch_nights(tab, 1)
+  outline = moon_numbered(1).outline
+  for station in [14, -10] {
+    for east in -30..=30 by 3 {
+      place = at_km(east, station)
+      if outline.width_at(place) < 2000 { continue }
+      shown = place.turned(38)
+      color = chart_color(tab, F64(shown.x) / 1000.0, F64(shown.y) / 1000.0)
+      expect (color == first_night) == outline.covers(place)
+    }
+  }
+}
+
+test "the second night's lines are of the moon as it had turned" {
+  tab = open_tab("/")
+  watch_nights(tab, 2)
+  outline = moon_numbered(1).outline.turned(76)
+  for east in -30..=30 by 2 {
+    shown = at_km(east, 10).turned(38)
+    if outline.width_at(shown) < 2000 { continue }
+    color = chart_color(tab, F64(shown.x) / 1000.0, F64(shown.y) / 1000.0)
+    expect (color == second_night) == outline.covers(shown)
+  }
+}
+
+test "there's no pass after the last night" {
+  tab = open_tab("/")
+  watch_nights(tab, 4)
+  expect tab.is_visible("Night 5 of 5")
+  watch_nights(tab, 1)
+  expect not tab.is_visible("Watch the pass")
 }

@@ -23,6 +23,7 @@ pub live held_telescope = if @gesture is some(:carrying(telescope, _)) {
 pub fn focus_telescope(telescope: Size?) { @focused_telescope = telescope }
 
 pub fn press(point: Point) {
+  if game.phase != :placing { return }
   telescope = game.work.lineup.nearest(F64(point.y) / F64(km))
   @gesture = Gesture.carrying(telescope, station_at(point))
 }

@@ -34,3 +34,7 @@ pub fn carry(tab: BrowserTab, from: Int, to: Int) {
   tab.pointer_down()
   tab.point_at(stage(), road_x, pixel_y(F64(to)))
 }
+
+pub fn watch_nights(tab: BrowserTab, count: Int) {
+  for _ in 0..count { tab.click("Watch the pass") }
+}

@@ -33,6 +33,9 @@ pub fn Survey.is_complete(self) -> Bool { @nights.size == @expedition.nights }
 // How far the moon has turned by a night, where the first night is 0.
 pub fn Survey.angle_on(self, night: Int) -> Int { night * @expedition.turn }
 
+// The angle of the next pass, or of the last one once they're all over.
+pub fn Survey.present_angle(self) -> Int { @angle_on(min(@nights.size, @expedition.nights - 1)) }
+
 // Observes the next pass. Returns false if there's none left, or if the lineup is the wrong size.
 pub fn Survey.watch(edit self, lineup: Lineup) -> Bool {
   claim result == (not old @is_complete() and lineup.stations.size == @expedition.telescopes)

@@ -1,6 +1,7 @@
 // The two canvases. The scenery is on one of its own, so that it isn't painted again each frame.
 import browser
 import ../paint/brush { Pen, fresh_pen }
+import ../game
 import ../hand
 import ../paint/scene { Scene }
 import ../rules/point { Point }
@@ -8,7 +9,7 @@ import ./sliders { TelescopeSliders }
 import ../paint/landscape { paint_landscape }
 import ../paint/layout { Layout }
 
-live scene = Scene { lineup: hand.lineup, held_telescope: hand.held_telescope }
+live scene = Scene { survey: game.survey, lineup: hand.lineup, held_telescope: hand.held_telescope }
 
 fn place_of(event: PointerEvent) -> Point {
   Layout { width: event.width, height: event.height }.point_at(event.x, event.y)
@@ -66,6 +67,6 @@ pub view Stage() {
       on.pointerup={lift(event, is_canceled: false)}
       on.pointercancel={lift(event, is_canceled: true)}
     ></canvas>
-    <TelescopeSliders/>
+    if game.phase == :placing { <TelescopeSliders/> }
   </div>
 }

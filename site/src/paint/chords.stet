@@ -1,0 +1,40 @@
+// One night's reports, drawn as lines across the shadow, whose middle is at the origin.
+import browser
+import ../rules/occultation { Report, place_at, recording_ms }
+import ../rules/point { km }
+import ./brush { Pen, dot, line }
+import ./layout { Layout }
+import ./telescopes { chart_reach }
+
+pub table night_color(night: Int) -> Literal {
+  0    => "#dc5a3c"
+  1    => "#14968f"
+  2    => "#cc8c0a"
+  3    => "#8c64dc"
+  else => "#3282dc"
+}
+
+// The line is thin where the star shone, and thick where it was gone.
+pub fn paint_report(
+  pen: Pen,
+  layout: Layout,
+  report: Report,
+  color: Str,
+  until_ms: Int = recording_ms,
+) {
+  y = -layout.pixels(report.station * km)
+  reach = chart_reach(report.station)
+  newest = max(place_at(until_ms), -reach)
+  if newest >= reach { return }
+  pen.save()
+  pen.global_alpha = pen.global_alpha * 0.4
+  line(pen, (layout.pixels(reach), y), (layout.pixels(newest), y), color, 1.0)
+  pen.restore()
+
+  for blink in report.blinks {
+    if blink.vanished > until_ms { break }
+    ends = [blink.vanished, min(blink.returned, until_ms)].map(ms => layout.pixels(place_at(ms)))
+    line(pen, (ends[0], y), (ends[1], y), color, max(2.0, layout.pixels(550)))
+    for x in ends { dot(pen, x, y, max(2.6, layout.pixels(650)), color) }
+  }
+}
