@@ -71,3 +71,6 @@ h2 { font-size: 1.5rem; }
 .panel p { color: var(--muted-foreground); }
 .panel strong { color: var(--foreground); font-weight: 500; }
 .panel > :is(button, .button) { min-height: 2.6rem; }
+
+/* The button below stays in one place as the advice changes. */
+.advice { min-height: 4lh; }

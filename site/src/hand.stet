@@ -20,10 +20,17 @@ pub live held_telescope = if @gesture is some(:carrying(telescope, _)) {
   @focused_telescope
 }
 
+// A key or another finger can move the game on while the pointer is still down.
+task drop_stale_gesture {
+  restart on game.number, game.phase, game.can_place
+
+  cancel()
+}
+
 pub fn focus_telescope(telescope: Size?) { @focused_telescope = telescope }
 
 pub fn press(point: Point) {
-  if game.phase != :placing { return }
+  if not game.can_place { return }
   telescope = game.work.lineup.nearest(F64(point.y) / F64(km))
   @gesture = Gesture.carrying(telescope, station_at(point))
 }

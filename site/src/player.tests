@@ -36,5 +36,8 @@ pub fn carry(tab: BrowserTab, from: Int, to: Int) {
 }
 
 pub fn watch_nights(tab: BrowserTab, count: Int) {
-  for _ in 0..count { tab.click("Watch the pass") }
+  for _ in 0..count {
+    tab.click("Watch the pass")
+    tab.click("Skip ahead")
+  }
 }

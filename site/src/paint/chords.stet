@@ -1,6 +1,6 @@
 // One night's reports, drawn as lines across the shadow, whose middle is at the origin.
 import browser
-import ../rules/occultation { Report, place_at, recording_ms }
+import ../rules/occultation { Report, place_at }
 import ../rules/point { km }
 import ./brush { Pen, dot, line }
 import ./layout { Layout }
@@ -15,13 +15,7 @@ pub table night_color(night: Int) -> Literal {
 }
 
 // The line is thin where the star shone, and thick where it was gone.
-pub fn paint_report(
-  pen: Pen,
-  layout: Layout,
-  report: Report,
-  color: Str,
-  until_ms: Int = recording_ms,
-) {
+pub fn paint_report(pen: Pen, layout: Layout, report: Report, color: Str, until_ms: Int) {
   y = -layout.pixels(report.station * km)
   reach = chart_reach(report.station)
   newest = max(place_at(until_ms), -reach)

@@ -1,35 +1,74 @@
 // Puts together everything on the stage that can change.
 import browser
 import ../rules/lineup { Lineup }
+import ../rules/occultation { place_at, recording_ms }
+import ../rules/point { km }
 import ../rules/survey { Survey }
-import ./brush { Pen }
+import ../timeline { Playhead }
+import ./brush { Pen, glow }
 import ./chart { paint_chart, turned_about }
 import ./chords { night_color, paint_report }
 import ./layout { Layout }
 import ./telescopes { paint_sight_line, paint_telescope }
 
-pub data Scene { survey: Survey, lineup: Lineup, held_telescope: Size? }
+// While there's a playhead, the survey's latest night is being played.
+pub data Scene { survey: Survey, playhead: Playhead?, lineup: Lineup, held_telescope: Size? }
 
 pub fn Scene.paint(self, pen: Pen, layout: Layout) {
+  @paint_shadow(pen, layout)
   turned_about(pen, layout, layout.chart_x(), @angle(), () => paint_chart(pen, layout))
-  @paint_nights(pen, layout)
+  for night in 0..@survey.nights.size { @paint_night(pen, layout, night) }
   @paint_telescopes(pen, layout)
 }
 
-fn Scene.angle(self) -> F64 { F64(@survey.present_angle()) }
-
-fn Scene.paint_nights(self, pen: Pen, layout: Layout) {
-  for n, night in @survey.nights {
-    turned_about(pen, layout, layout.chart_x(), @angle() - F64(@survey.angle_on(n)), () => {
-      for report in night.reports { paint_report(pen, layout, report, night_color(n)) }
-    })
-  }
+fn Scene.angle(self) -> F64 {
+  to = F64(@survey.present_angle())
+  head = @playhead else return to
+  from = F64(@survey.angle_on(@survey.nights.size - 1))
+  from + (to - from) * head.turned()
 }
 
+// Where the middle of the shadow is. It comes to rest on the chart.
+fn Scene.shadow_x(self, layout: Layout) -> F64 {
+  head = @playhead else return layout.chart_x()
+  x = layout.road_x() - layout.pixels(place_at(head.clock_ms()))
+  x + (layout.chart_x() - x) * head.glided()
+}
+
+// The shadow is only a blur, the same for every moon, since its true shape is the secret.
+fn Scene.paint_shadow(self, pen: Pen, layout: Layout) {
+  head = @playhead else return
+  alpha = 0.85 * min(head.elapsed_ms / 400.0, 1.0 - head.glided())
+  glow(
+    pen,
+    @shadow_x(layout),
+    layout.station_y(0),
+    layout.pixels(36 * km),
+    "2 4 12",
+    alpha,
+    solid_to: 0.4,
+  )
+}
+
+fn Scene.paint_night(self, pen: Pen, layout: Layout, night: Int) {
+  is_latest = night == @survey.nights.size - 1
+  x = if is_latest { @shadow_x(layout) } else { layout.chart_x() }
+  until_ms = if is_latest { @clock_ms() } else { recording_ms }
+  turned_about(pen, layout, x, @angle() - F64(@survey.angle_on(night)), () => {
+    for report in @survey.nights[night].reports {
+      paint_report(pen, layout, report, night_color(night), until_ms)
+    }
+  })
+}
+
+fn Scene.clock_ms(self) -> Int { @playhead?.clock_ms() else recording_ms }
+
 fn Scene.paint_telescopes(self, pen: Pen, layout: Layout) {
+  is_aiming = @playhead is none and not @survey.is_complete()
   for i, station in @lineup.stations {
-    is_held = @held_telescope == i
-    if not @survey.is_complete() { paint_sight_line(pen, layout, station, is_held) }
-    paint_telescope(pen, layout, i, station, is_held, true)
+    is_held = is_aiming and @held_telescope == i
+    is_dark = @survey.nights.last() is some(night) and night.reports[i].is_dark_at(@clock_ms())
+    if is_aiming { paint_sight_line(pen, layout, station, is_held) }
+    paint_telescope(pen, layout, i, station, is_held, not is_dark)
   }
 }

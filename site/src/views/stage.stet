@@ -3,13 +3,19 @@ import browser
 import ../paint/brush { Pen, fresh_pen }
 import ../game
 import ../hand
+import ../playback
 import ../paint/scene { Scene }
 import ../rules/point { Point }
 import ./sliders { TelescopeSliders }
 import ../paint/landscape { paint_landscape }
 import ../paint/layout { Layout }
 
-live scene = Scene { survey: game.survey, lineup: hand.lineup, held_telescope: hand.held_telescope }
+live scene = Scene {
+  survey: game.survey,
+  playhead: playback.playhead,
+  lineup: hand.lineup,
+  held_telescope: hand.held_telescope,
+}
 
 fn place_of(event: PointerEvent) -> Point {
   Layout { width: event.width, height: event.height }.point_at(event.x, event.y)
@@ -67,6 +73,6 @@ pub view Stage() {
       on.pointerup={lift(event, is_canceled: false)}
       on.pointercancel={lift(event, is_canceled: true)}
     ></canvas>
-    if game.phase == :placing { <TelescopeSliders/> }
+    if game.can_place { <TelescopeSliders/> }
   </div>
 }

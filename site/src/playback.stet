@@ -1,0 +1,30 @@
+// Plays a pass. That only shows what the game has already recorded, so it's safe to stop at any
+// time.
+import ./timeline { Playhead }
+
+pub var playhead: Playhead? = none
+pub live is_playing = @playhead is not none
+
+pub action play() {
+  restart if running
+
+  if Window.matches_media("(prefers-reduced-motion: reduce)") { return }
+  var head = Playhead {}
+  @playhead = head
+  var last_frame = await Window.next_frame()
+  while not head.is_over() {
+    now = await Window.next_frame()
+
+    // A hidden tab gets no frames, and should pick up where it was.
+    head.elapsed_ms += min(now - last_frame, 100.0)
+    last_frame = now
+    @playhead = head
+  }
+
+  @playhead = none
+}
+
+pub fn skip() {
+  play.stop()
+  @playhead = none
+}

@@ -1,0 +1,47 @@
+import test_tabs { open_tab, wait }
+import ./player { carry, pixel_y, road_x, shows_star, stage, stations }
+
+with test_tabs
+
+test "the star goes out only for telescopes in the shadow, and comes back" {
+  tab = open_tab("/")
+  tab.set_frame_rate(10)
+  carry(tab, 10, 38)
+  tab.pointer_up()
+  tab.click("Watch the pass")
+  expect shows_star(tab, -2)
+  wait(2400ms)
+  expect shows_star(tab, 38) and not shows_star(tab, -2)
+  expect tab.is_visible("Night 1 of 5")
+  wait(2s)
+  expect shows_star(tab, -2)
+  wait(3s)
+  expect tab.is_visible("Night 2 of 5")
+}
+
+test "telescopes can't be moved during a pass, even by a drag that began before it" {
+  tab = open_tab("/")
+  tab.finger_down(stage(), road_x, pixel_y(20.0))
+  tab.press_in("Watch the pass", "enter")
+  expect shows_star(tab, 10) and not shows_star(tab, 20)
+  tab.finger_up()
+  carry(tab, -10, -30)
+  tab.pointer_up()
+  tab.click("Skip ahead")
+  expect stations(tab) == "10 6 2 -2 -6 -10"
+}
+
+test "a double click spends one night, and doesn't skip it" {
+  tab = open_tab("/")
+  tab.double_click("Watch the pass")
+  expect tab.is_visible("Night 1 of 5")
+  tab.click("Skip ahead")
+  expect tab.is_visible("Night 2 of 5") and tab.is_focused("Watch the pass")
+}
+
+test "someone who asks for less motion gets the result at once" {
+  tab = open_tab("/")
+  tab.set_reduced_motion(true)
+  tab.click("Watch the pass")
+  expect tab.is_visible("Night 2 of 5")
+}

@@ -1,0 +1,30 @@
+// How a pass plays out on the stage. The shadow crosses the road in real time, what was recorded
+// glides onto the chart, and then the chart turns to meet the next night.
+import ./rules/occultation { recording_ms }
+
+const approach_ms = 300
+const glide_ms = 900
+const turn_ms = 1200
+
+pub data Playhead { elapsed_ms: F64 = 0.0 }
+
+// The time on the telescopes' clocks, which is negative while the shadow approaches.
+pub fn Playhead.clock_ms(self) -> Int {
+  min(@elapsed_ms.to_int_clamped() - approach_ms, recording_ms)
+}
+
+// These two go from 0 to 1.
+pub fn Playhead.glided(self) -> F64 {
+  1.0 - (1.0 - @share(approach_ms + recording_ms, glide_ms)).powi(2)
+}
+
+pub fn Playhead.turned(self) -> F64 {
+  share = @share(approach_ms + recording_ms + glide_ms, turn_ms)
+  share * share * (3.0 - 2.0 * share)
+}
+
+pub fn Playhead.is_over(self) -> Bool { @turned() >= 1.0 }
+
+fn Playhead.share(self, start_ms: Int, length_ms: Int) -> F64 {
+  ((@elapsed_ms - F64(start_ms)) / F64(length_ms)).clamp(0.0, 1.0)
+}

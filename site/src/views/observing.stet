@@ -1,0 +1,44 @@
+// The panel before and during a pass.
+import icons { Icon }
+import ../game
+import ../playback
+import ../rules/expedition { name_of }
+import ../rules/lineup { closest_spacing_km }
+import ../rules/occultation { shadow_speed }
+
+pub view Observing() {
+  live night = game.survey.nights.size + (if playback.is_playing { 0 } else { 1 })
+
+  <h3 aria-live="polite">"Night {@night} of {game.survey.expedition.nights}"</h3>
+  <p class="advice">
+    if playback.is_playing {
+      "The shadow sweeps over the road at {shadow_speed} km a second. "
+      <strong>"Watch the stars go out."</strong>
+      " The longer a telescope is in the dark, the longer its line across the moon."
+    } else if @night == 1 {
+      "{name_of(game.number)} is too small to see, but tonight it passes in front of a star. "
+      <strong>"Drag your telescopes"</strong>
+      " along the road to catch its shadow. They stay at least {closest_spacing_km} km apart."
+    } else {
+      "The moon has turned {game.survey.expedition.turn}°, and your chart has turned with it. "
+      <strong>"Aim the dashed lines"</strong>
+      " at the gaps. A companion could be hiding near the rim."
+    }
+  </p>
+
+  // One button does both jobs, so that it keeps the focus. A double click counts as one press.
+  <button
+    class.primary={not playback.is_playing}
+    on.click={if event.click_count <= 1 { watch_or_skip() }}
+  >
+    if playback.is_playing {
+      <Icon name={icons.fast_forward}/>"Skip ahead"
+    } else {
+      <Icon name={icons.telescope}/>"Watch the pass"
+    }
+  </button>
+}
+
+fn watch_or_skip() {
+  if playback.is_playing { playback.skip() } else { game.watch() }
+}
