@@ -64,6 +64,7 @@ h2 { font-size: 1.5rem; }
   background: var(--card);
 }
 
+.panel > * { margin: 0; }
 .panel hgroup { padding-bottom: 0.7rem; border-bottom: 1px solid var(--border); }
 .panel hgroup p { font-size: 0.8rem; }
 .panel h2 small { margin-left: 0.3rem; font: 0.8rem var(--font-sans); }

@@ -1,3 +1,4 @@
+import ./views/log { ObservingLog }
 import ./views/panel { Panel }
 import ./views/stage { Stage }
 
@@ -6,7 +7,7 @@ view Page() {
     <header class="masthead"><h1>"Shadow of a " <em>"Tumbling"</em> " Moon"</h1></header>
     <main class="workspace">
       <section class="field" aria-label="The field"><Stage/></section>
-      <div class="stack"><Panel/></div>
+      <div class="stack"><Panel/><ObservingLog/></div>
     </main>
   </div>
 }

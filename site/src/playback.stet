@@ -1,9 +1,11 @@
 // Plays a pass. That only shows what the game has already recorded, so it's safe to stop at any
 // time.
+import ./rules/occultation { recording_ms }
 import ./timeline { Playhead }
 
 pub var playhead: Playhead? = none
 pub live is_playing = @playhead is not none
+pub live clock_ms = @playhead?.clock_ms() else recording_ms
 
 pub action play() {
   restart if running

@@ -1,0 +1,37 @@
+import test_tabs { css, open_tab, role, wait }
+import ../player { watch_nights }
+
+with test_tabs
+
+test "the log has a row for every telescope, and keeps each night" {
+  tab = open_tab("/")
+  expect tab.count(css("tbody tr")) == 0
+  tab.type("Telescope A", "38")
+  watch_nights(tab, 1)
+  first_night = tab.texts(css("tbody tr"))
+
+  // These were worked out from the corners of the first moon, apart from the page.
+  expect first_night == [
+    "A 38 km N missed",
+    "B 6 km N 1.467 – 2.823 27.1",
+    "C 2 km N 1.619 – 2.922 26.1",
+    "D 2 km S 1.647 – 2.964 26.3",
+    "E 6 km S 1.350 – 2.963 32.3",
+    "F 10 km S 1.374 – 2.985 32.2",
+  ]
+
+  tab.type("Telescope A", "37")
+  watch_nights(tab, 1)
+  expect tab.texts(css("tbody tr"))[0] == "A 37 km N missed"
+  tab.click(role(:tab, "Night 1"))
+  expect tab.texts(css("tbody tr")) == first_night
+}
+
+test "the log fills in as the shadow goes by" {
+  tab = open_tab("/")
+  tab.set_frame_rate(10)
+  tab.type("Telescope A", "38")
+  tab.click("Watch the pass")
+  wait(2400ms)
+  expect tab.texts(css("tbody tr"))[..2] == ["A 38 km N watching…", "B 6 km N 1.467 – …"]
+}
