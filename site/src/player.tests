@@ -41,3 +41,22 @@ pub fn watch_nights(tab: BrowserTab, count: Int) {
     tab.click("Skip ahead")
   }
 }
+
+pub fn point_on_chart(tab: BrowserTab, place: (F64, F64)) {
+  tab.point_at(stage(), pixel_x(place.0), pixel_y(place.1))
+}
+
+pub fn click_chart(tab: BrowserTab, places: [(F64, F64)]) {
+  for place in places {
+    point_on_chart(tab, place)
+    tab.pointer_down()
+    tab.pointer_up()
+  }
+}
+
+pub fn drag_on_chart(tab: BrowserTab, places: [(F64, F64)]) {
+  point_on_chart(tab, places[0])
+  tab.pointer_down()
+  for place in places[1..] { point_on_chart(tab, place) }
+  tab.pointer_up()
+}

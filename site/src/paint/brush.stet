@@ -1,6 +1,7 @@
 // The colors and the small strokes that the pictures are made of.
 import browser
 import math { tau }
+import ../rules/point { Point }
 import ./layout { Layout }
 
 pub type Pen = CanvasRenderingContext2D
@@ -75,4 +76,12 @@ pub fn label(
   pen.text_align = align
   pen.fill_style = color
   pen.fill_text(text, x, y)
+}
+
+pub fn trace_path(pen: Pen, layout: Layout, corners: [Point]) {
+  pen.begin_path()
+  for corner in corners {
+    (x, y) = layout.offset_of(corner)
+    pen.line_to(x, y)
+  }
 }

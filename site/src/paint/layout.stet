@@ -17,6 +17,9 @@ pub fn Layout.road_x(self) -> F64 { (@width - @height) * 0.68 }
 
 pub fn Layout.station_y(self, station: Int) -> F64 { @height / 2.0 - @pixels(station * km) }
 
+// How far right of the chart's middle a point is, and how far down.
+pub fn Layout.offset_of(self, point: Point) -> (F64, F64) { (@pixels(point.x), -@pixels(point.y)) }
+
 // A phone has no room for the longer labels.
 pub fn Layout.is_small(self) -> Bool { @width < 620.0 }
 

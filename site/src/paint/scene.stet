@@ -2,22 +2,36 @@
 import browser
 import ../rules/lineup { Lineup }
 import ../rules/occultation { place_at, recording_ms }
-import ../rules/point { km }
+import ../rules/point { Point, km }
+import ../rules/sketch { Sketch }
 import ../rules/survey { Survey }
 import ../timeline { Playhead }
 import ./brush { Pen, glow }
 import ./chart { paint_chart, turned_about }
 import ./chords { night_color, paint_report }
 import ./layout { Layout }
+import ./sketching { paint_pencil, paint_sketch }
 import ./telescopes { paint_sight_line, paint_telescope }
 
 // While there's a playhead, the survey's latest night is being played.
-pub data Scene { survey: Survey, playhead: Playhead?, lineup: Lineup, held_telescope: Size? }
+pub data Scene {
+  survey: Survey,
+  playhead: Playhead?,
+  lineup: Lineup,
+  held_telescope: Size?,
+  sketch: Sketch,
+  pencil_tip: Point?,
+}
 
 pub fn Scene.paint(self, pen: Pen, layout: Layout) {
   @paint_shadow(pen, layout)
   turned_about(pen, layout, layout.chart_x(), @angle(), () => paint_chart(pen, layout))
   for night in 0..@survey.nights.size { @paint_night(pen, layout, night) }
+  turned_about(pen, layout, layout.chart_x(), @angle(), () => {
+    paint_sketch(pen, layout, @sketch)
+    if @pencil_tip is some(tip) { paint_pencil(pen, layout, @sketch, tip) }
+  })
+
   @paint_telescopes(pen, layout)
 }
 

@@ -2,6 +2,7 @@
 import ./catalog { MoonNumber, moon_numbered }
 import ./expedition { Expedition }
 import ./lineup { Lineup }
+import ./sketch { Sketch }
 import ./survey { Survey }
 
 pub type Phase = placing | drawing
@@ -11,6 +12,7 @@ pub type Fieldwork {
   pub readonly number: MoonNumber,
   pub readonly lineup: Lineup,
   pub readonly watched: List<Lineup> = [],
+  pub readonly sketch: Sketch = Sketch {},
 }
   claim @lineup.stations.size == Expedition.to(@number).telescopes
   claim every lineup in @watched { lineup.stations.size == Expedition.to(@number).telescopes }
@@ -32,6 +34,10 @@ pub fn Fieldwork.move_telescope(edit self, telescope: Size, station: Int) {
 
 pub fn Fieldwork.watch(edit self) {
   if @phase() == :placing { @watched.push(@lineup) }
+}
+
+pub fn Fieldwork.redraw(edit self, sketch: Sketch) {
+  if @phase() == :drawing { @sketch = sketch }
 }
 
 pub fn survey_of(number: MoonNumber, watched: [Lineup]) -> Survey {

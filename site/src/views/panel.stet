@@ -2,6 +2,7 @@
 import ../game
 import ../rules/expedition { name_of }
 import ../playback
+import ./drawing { Drawing }
 import ./observing { Observing }
 
 pub view Panel() {
@@ -17,7 +18,7 @@ pub view Panel() {
     match game.phase {
       :placing => <Observing/>
       :drawing if playback.is_playing => <Observing/>
-      :drawing => <h3>"Every pass is over"</h3>
+      :drawing => <Drawing/>
     }
   </section>
 }

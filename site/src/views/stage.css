@@ -12,8 +12,13 @@ canvas {
   width: 100%;
   height: 100%;
   border-radius: inherit;
-  touch-action: none;
 }
+
+.placing { cursor: ns-resize; }
+.drawing { cursor: crosshair; }
+
+/* At other times, a finger on the stage scrolls the page. */
+.placing, .drawing { touch-action: none; }
 
 @media (max-width: 640px) {
   .stage { aspect-ratio: 6 / 5; }

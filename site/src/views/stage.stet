@@ -15,6 +15,8 @@ live scene = Scene {
   playhead: playback.playhead,
   lineup: hand.lineup,
   held_telescope: hand.held_telescope,
+  sketch: hand.sketch,
+  pencil_tip: hand.pencil_tip,
 }
 
 fn place_of(event: PointerEvent) -> Point {
@@ -68,6 +70,9 @@ pub view Stage() {
       id="action"
       role="img"
       aria-label="The road and the chart"
+      class.placing={game.can_place}
+      class.drawing={game.can_draw}
+      on.pointerleave={hand.leave()}
       on.pointerdown={press(event)}
       on.pointermove={if (@pointer else event.id) == event.id { hand.move(place_of(event)) }}
       on.pointerup={lift(event, is_canceled: false)}

@@ -1,0 +1,39 @@
+// The player's drawing. The origin is the middle of the chart, which has been turned already.
+import browser
+import ../rules/point { Point }
+import ../rules/sketch { Sketch }
+import ./brush { Pen, circle, dot, ink, line, paper, stroke, trace_path }
+import ./layout { Layout }
+
+pub fn paint_sketch(pen: Pen, layout: Layout, sketch: Sketch) {
+  for ring in sketch.rings() {
+    trace_path(pen, layout, ring)
+    pen.close_path()
+
+    // This is the rule that the score goes by too, so what's shaded is what's judged.
+    pen.fill_style = "rgb(35 42 69 / 0.2)"
+    pen.fill(:evenodd)
+    stroke(pen, ink, 1.0, dash: 3.0)
+  }
+
+  for ring in sketch.loops {
+    trace_path(pen, layout, ring)
+    pen.close_path()
+    stroke(pen, ink, 2.5)
+  }
+
+  start = sketch.path.first() else return
+  trace_path(pen, layout, sketch.path)
+  stroke(pen, ink, 2.5)
+  (x, y) = layout.offset_of(start)
+  dot(pen, x, y, 6.0, paper)
+  stroke(pen, ink, 2.5)
+}
+
+// Shows where the next point would go.
+pub fn paint_pencil(pen: Pen, layout: Layout, sketch: Sketch, tip: Point) {
+  (x, y) = layout.offset_of(tip)
+  if sketch.path.last() is some(last) { line(pen, layout.offset_of(last), (x, y), ink, 1.0) }
+  circle(pen, x, y, if sketch.closes_at(tip) { 13.0 } else { 8.0 })
+  stroke(pen, ink, 1.5)
+}

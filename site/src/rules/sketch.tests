@@ -1,0 +1,26 @@
+import ./shapes { ring_km }
+
+fn drawn(corners: [(Int, Int)]) -> Sketch {
+  var sketch = Sketch {}
+  for point in ring_km(corners) { sketch.add(point) }
+  sketch
+}
+
+test "coming back to the start closes a loop, and the next point begins another" {
+  sketch = drawn([(0, 0), (10, 0), (10, 10), (1, 1), (20, 20)])
+  expect sketch.rings() == [ring_km([(0, 0), (10, 0), (10, 10)])]
+  expect sketch.loops.size == 1 and sketch.path.size == 1
+}
+
+test "a wobble at the start of a stroke doesn't close it" {
+  expect drawn([(0, 0), (1, 0), (1, 1), (0, 1)]).loops.is_empty()
+}
+
+test "an open path counts once it has an inside" {
+  expect drawn([(0, 0), (10, 0)]).rings().is_empty()
+  expect drawn([(0, 0), (10, 0), (10, 10)]).rings().size == 1
+}
+
+test "a point that's repeated or off the chart is left out" {
+  expect drawn([(5, 5), (5, 5), (30, 30), (-90, 0)]).path.size == 1
+}

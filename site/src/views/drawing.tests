@@ -1,0 +1,73 @@
+import test_tabs { BrowserTab, open_tab }
+import ../player {
+  chart_color, click_chart, drag_on_chart, paper, pixel_x, pixel_y, stage, watch_nights,
+}
+
+with test_tabs
+
+const ink = (35, 42, 69)
+const shaded_paper = (201, 196, 187)
+const square = [(-20.0, -20.0), (20.0, -20.0), (20.0, 20.0), (-20.0, 20.0)]
+
+// The telescopes are all far to the south, which leaves the middle of the chart blank.
+fn ready_to_draw() -> BrowserTab {
+  tab = open_tab("/")
+  tab.type("Telescope A", "-18")
+  watch_nights(tab, 5)
+  tab
+}
+
+fn is_shaded(tab: BrowserTab, east_km: F64, north_km: F64) -> Bool {
+  chart_color(tab, east_km, north_km) == shaded_paper
+}
+
+test "clicks draw a loop where they're made, and can be undone one at a time" {
+  tab = ready_to_draw()
+  expect tab.is_disabled("Undo") and tab.is_disabled("Clear")
+  click_chart(tab, square)
+  expect chart_color(tab, 20.0, 5.0) == ink and is_shaded(tab, -3.0, 6.0)
+  tab.click("Undo")
+  expect not is_shaded(tab, -3.0, 6.0) and is_shaded(tab, 6.0, -1.0)
+  tab.click("Redo")
+  tab.click("Close loop")
+  expect chart_color(tab, -20.0, 5.0) == ink and tab.is_disabled("Close loop")
+}
+
+test "a drag closes itself, drops its overshoot and is one step to undo" {
+  tab = ready_to_draw()
+  drag_on_chart(tab, square + [(-20.0, -19.0), (3.0, 6.0)])
+  expect chart_color(tab, -20.0, 5.0) == ink and is_shaded(tab, 1.0, 6.0)
+  tab.press("ctrl+z")
+  expect not is_shaded(tab, 1.0, 6.0) and tab.is_disabled("Undo")
+}
+
+test "clearing can be undone" {
+  tab = ready_to_draw()
+  drag_on_chart(tab, square)
+  tab.click("Clear")
+  expect not is_shaded(tab, 1.0, 6.0)
+  tab.click("Undo")
+  expect is_shaded(tab, 1.0, 6.0)
+}
+
+test "an interrupted stroke, or a click beside the chart, leaves no mark" {
+  tab = ready_to_draw()
+  tab.finger_down(stage(), pixel_x(-12.0), pixel_y(6.0))
+  tab.finger_move(stage(), pixel_x(12.0), pixel_y(6.0))
+  expect chart_color(tab, 1.0, 6.0) == ink
+  tab.cancel_touch()
+  click_chart(tab, [(-50.0, 0.0)])
+  expect chart_color(tab, 1.0, 6.0) == paper and tab.is_disabled("Undo")
+}
+
+test "the keyboard can draw" {
+  tab = ready_to_draw()
+  for key in ["right", "up", "left"] {
+    for _ in 0..7 { tab.press(key) }
+    tab.press("p")
+  }
+
+  tab.press("c")
+  expect is_shaded(tab, 5.0, 5.0) and not is_shaded(tab, 2.0, 2.0)
+  expect tab.is_disabled("Close loop")
+}
