@@ -16,9 +16,10 @@ pub data Expedition { telescopes: TelescopeCount, nights: NightCount, turn: Degr
 
 // The counts of telescopes and of nights. Later moons have to be made out from fewer lines.
 table kit(number: MoonNumber) -> (TelescopeCount, NightCount) {
-  1..=3 => (6, 5)
-  4..=7 => (5, 5)
-  else  => (5, 4)
+  1     => (6, 5)
+  2..=3 => (5, 4)
+  4..=7 => (4, 4)
+  else  => (3, 4)
 }
 
 pub fn Expedition.to(number: MoonNumber) -> Expedition {
@@ -34,5 +35,5 @@ pub fn name_of(number: MoonNumber) -> Text {
 }
 
 expect Expedition.to(1) == Expedition { telescopes: 6, nights: 5, turn: 38 }
-expect Expedition.to(8) == Expedition { telescopes: 5, nights: 4, turn: 47 }
+expect Expedition.to(8) == Expedition { telescopes: 3, nights: 4, turn: 47 }
 expect name_of(1) == "Pip" and name_of(21) == "Pip 2" and name_of(200) == "Yarrow 10"

@@ -34,7 +34,8 @@ test "every blink of every night ends on the hidden outline" (
   expedition = Expedition.to(number)
   var survey = Survey(moon_numbered(number), expedition)
   for i in 0..expedition.nights {
-    expect survey.watch(Lineup(expedition.telescopes).moved(i, stations[i]))
+    telescope = i % expedition.telescopes
+    expect survey.watch(Lineup(expedition.telescopes).moved(telescope, stations[i]))
   }
 
   // A millisecond is 20 meters, and rounding to whole meters adds a few more.
