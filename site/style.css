@@ -70,6 +70,7 @@ h2 { font-size: 1.5rem; }
 .panel h2 small { margin-left: 0.3rem; font: 0.8rem var(--font-sans); }
 .panel h3 { color: var(--primary); font-size: 0.78rem; letter-spacing: 0.1em; text-transform: uppercase; }
 .panel p { color: var(--muted-foreground); }
+.fine-print { font-size: 0.78rem; }
 .panel strong { color: var(--foreground); font-weight: 500; }
 .panel > :is(button, .button) { min-height: 2.6rem; }
 

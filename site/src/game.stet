@@ -3,6 +3,7 @@ import extra/undo
 import ./playback
 import ./rules/fieldwork { Fieldwork, survey_of }
 import ./rules/sketch { Sketch }
+import ./rules/moon { Feature }
 
 pub var work = Fieldwork(1)
 pub var history = undo.History<Sketch>.new()
@@ -11,6 +12,7 @@ pub live number = @work.number
 pub live phase = @work.phase()
 live watched = @work.watched
 pub live survey = survey_of(@number, @watched)
+pub live verdict = @work.verdict()
 pub live can_place = @phase == :placing and not playback.is_playing
 pub live can_draw = @phase == :drawing and not playback.is_playing
 
@@ -43,3 +45,7 @@ pub fn redo_drawing() {
   var sketch = copy @work.sketch
   if @history.redo(edit sketch) { @work.redraw(sketch) }
 }
+
+pub fn call(feature: Feature, is_there: Bool) { @work.call(feature, is_there) }
+
+pub fn hand_in() { @work.hand_in() }

@@ -1,6 +1,7 @@
 // What a player does, for the page tests. The stage is 840 by 600 pixels in a test's window, and
 // these places are worked out from that by hand, and not by the page's own Layout.
 import test_tabs { BrowserTab, css }
+import ./rules/catalog { moon_numbered }
 
 pub const road_x = 163.0
 pub const paper = (243, 236, 217)
@@ -60,3 +61,14 @@ pub fn drag_on_chart(tab: BrowserTab, places: [(F64, F64)]) {
   for place in places[1..] { point_on_chart(tab, place) }
   tab.pointer_up()
 }
+
+// Cheats, by following the true outline as it lies after four turns of 38°.
+pub fn trace_first_moon(tab: BrowserTab) {
+  ring = moon_numbered(1).outline.turned(152).rings[0]
+  drag_on_chart(
+    tab,
+    List.filled_by(ring.size / 4, i => (F64(ring[4 * i].x) / 1000.0, F64(ring[4 * i].y) / 1000.0)),
+  )
+}
+
+pub fn reveal_moon(tab: BrowserTab) { tab.click("Reveal the moon") }

@@ -2,10 +2,12 @@
 import ./catalog { MoonNumber, moon_numbered }
 import ./expedition { Expedition }
 import ./lineup { Lineup }
+import ./moon { Feature }
 import ./sketch { Sketch }
 import ./survey { Survey }
+import ./verdict { Verdict, judge }
 
-pub type Phase = placing | drawing
+pub type Phase = placing | drawing | revealed
 
 // `watched` has the lineup of each night so far, and `lineup` is where the telescopes are now.
 pub type Fieldwork {
@@ -13,6 +15,8 @@ pub type Fieldwork {
   pub readonly lineup: Lineup,
   pub readonly watched: List<Lineup> = [],
   pub readonly sketch: Sketch = Sketch {},
+  pub readonly called: List<Feature> = [],
+  is_handed_in: Bool = false,
 }
   claim @lineup.stations.size == Expedition.to(@number).telescopes
   claim every lineup in @watched { lineup.stations.size == Expedition.to(@number).telescopes }
@@ -23,7 +27,8 @@ pub fn Fieldwork.new(number: MoonNumber) -> Fieldwork {
 }
 
 pub fn Fieldwork.phase(self) -> Phase {
-  if @watched.size < Expedition.to(@number).nights { :placing } else { :drawing }
+  if @watched.size < Expedition.to(@number).nights { return :placing }
+  if @is_handed_in { :revealed } else { :drawing }
 }
 
 pub fn Fieldwork.move_telescope(edit self, telescope: Size, station: Int) {
@@ -33,11 +38,44 @@ pub fn Fieldwork.move_telescope(edit self, telescope: Size, station: Int) {
 }
 
 pub fn Fieldwork.watch(edit self) {
+  claim if old @phase() == :placing {
+    @watched == old @watched + [@lineup]
+  } else {
+    identical(self, old self)
+  }
+
   if @phase() == :placing { @watched.push(@lineup) }
 }
 
 pub fn Fieldwork.redraw(edit self, sketch: Sketch) {
+  claim if old @phase() == :drawing { @sketch == sketch } else { identical(self, old self) }
+
   if @phase() == :drawing { @sketch = sketch }
+}
+
+pub fn Fieldwork.call(edit self, feature: Feature, is_there: Bool) {
+  claim if old @phase() == :drawing {
+    @called.has(feature) == is_there
+  } else {
+    identical(self, old self)
+  }
+
+  if @phase() != :drawing { return }
+  @called.retain(other => other != feature)
+  if is_there { @called.push(feature) }
+}
+
+pub fn Fieldwork.can_hand_in(self) -> Bool {
+  @phase() == :drawing and not @sketch.rings().is_empty()
+}
+
+pub fn Fieldwork.hand_in(edit self) {
+  if @can_hand_in() { @is_handed_in = true }
+}
+
+pub fn Fieldwork.verdict(self) -> Verdict? {
+  if @phase() != :revealed { return none }
+  judge(moon_numbered(@number), @sketch.rings(), @called)
 }
 
 pub fn survey_of(number: MoonNumber, watched: [Lineup]) -> Survey {

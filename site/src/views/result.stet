@@ -1,0 +1,48 @@
+// The panel once the moon has been revealed.
+import icons { Icon }
+import ../rules/verdict { Call, Verdict, fine_match, good_match }
+import ./feature_icon { FeatureIcon }
+
+table headline(stars: Int) -> Str {
+  3    => "A true likeness"
+  2    => "A good likeness"
+  1    => "A passing resemblance"
+  else => "It kept its secret"
+}
+
+table remark(is_there: Bool, was_called: Bool) -> Str {
+  true  | true  => "You found it."
+  true  | false => "You missed it."
+  false | true  => "It has none after all."
+  false | false => "None, as you said."
+}
+
+pub view Result(verdict: Verdict) {
+  <h3>{headline(verdict.stars())}</h3>
+  <div class="score" role="status">
+    <span id="match"><b>"{verdict.match_percent}%"</b> " match"</span>
+    <Stars count={verdict.stars()}/>
+  </div>
+  <ul class="calls">
+    for call in verdict.calls { <CallRow call={call}/> }
+  </ul>
+  <p class="fine-print">
+    "A star each for three right calls, a match of {good_match}% and a match of {fine_match}%."
+  </p>
+}
+
+view CallRow(call: Call) {
+  <li class.wrong={not call.is_right()}>
+    <FeatureIcon feature={call.feature}/>
+    <span><strong>"{call.feature.title}: "</strong> {remark(call.is_there, call.was_called)}</span>
+    <span class="mark">
+      <Icon name={if call.is_right() { icons.check } else { icons.x }}/>
+    </span>
+  </li>
+}
+
+pub view Stars(count: Int) {
+  <span class="stars" role="img" aria-label="{count} of 3 stars">
+    for star in 0..3 { <span class.earned={star < count}>"★"</span> }
+  </span>
+}

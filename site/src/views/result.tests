@@ -1,0 +1,38 @@
+import test_tabs { css, open_tab, role }
+import ../player { click_chart, drag_on_chart, reveal_moon, trace_first_moon, watch_nights }
+
+with test_tabs
+
+test "a faithful drawing and the right call earn three stars" {
+  tab = open_tab("/")
+  watch_nights(tab, 5)
+  trace_first_moon(tab)
+  tab.click("Notch")
+  reveal_moon(tab)
+  expect tab.is_visible(role(:img, "3 of 3 stars"))
+  expect tab.texts(css(".calls li"))
+    == ["Notch: You found it.", "Waist: None, as you said.", "Companion: None, as you said."]
+}
+
+test "a box round the moon and a wrong call earn none" {
+  tab = open_tab("/")
+  watch_nights(tab, 5)
+  drag_on_chart(tab, [(-28.0, -28.0), (28.0, -28.0), (28.0, 28.0), (-28.0, 28.0)])
+  for feature in ["Notch", "Companion", "Notch"] { tab.click(feature) }
+  reveal_moon(tab)
+
+  // By the shoelace formula, the moon is 1,053 of the box's 3,136 square kilometers.
+  expect tab.texts(css("#match")) == ["33% match"]
+  expect tab.is_visible(role(:img, "0 of 3 stars"))
+  expect tab.texts(css(".calls .wrong"))
+    == ["Notch: You missed it.", "Companion: It has none after all."]
+}
+
+test "there's no reveal until something has been drawn" {
+  tab = open_tab("/")
+  watch_nights(tab, 5)
+  click_chart(tab, [(0.0, 0.0), (9.0, 0.0)])
+  expect tab.is_disabled("Reveal the moon")
+  click_chart(tab, [(9.0, 9.0)])
+  expect tab.is_enabled("Reveal the moon")
+}
