@@ -8,6 +8,7 @@
   --card: #121a30;
   --popover: #121a30;
   --muted: #1b2542;
+  --secondary: #222e52;
   --accent: #1f2a4a;
   --border: #27324f;
   --foreground: #ece9e0;

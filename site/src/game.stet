@@ -48,4 +48,8 @@ pub fn redo_drawing() {
 
 pub fn call(feature: Feature, is_there: Bool) { @work.call(feature, is_there) }
 
-pub fn hand_in() { @work.hand_in() }
+pub fn hand_in() {
+  if not @work.can_hand_in() { return }
+  @work.hand_in()
+  playback.play()
+}

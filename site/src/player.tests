@@ -71,4 +71,7 @@ pub fn trace_first_moon(tab: BrowserTab) {
   )
 }
 
-pub fn reveal_moon(tab: BrowserTab) { tab.click("Reveal the moon") }
+pub fn reveal_moon(tab: BrowserTab) {
+  tab.click("Reveal the moon")
+  tab.click("Skip ahead")
+}

@@ -1,5 +1,6 @@
 // How a pass plays out on the stage. The shadow crosses the road in real time, what was recorded
-// glides onto the chart, and then the chart turns to meet the next night.
+// glides onto the chart, and then the chart settles. That turns it to meet the next night, or
+// lights up a moon that has been revealed.
 import ./rules/occultation { recording_ms }
 
 const approach_ms = 300
@@ -18,12 +19,12 @@ pub fn Playhead.glided(self) -> F64 {
   1.0 - (1.0 - @share(approach_ms + recording_ms, glide_ms)).powi(2)
 }
 
-pub fn Playhead.turned(self) -> F64 {
+pub fn Playhead.settled(self) -> F64 {
   share = @share(approach_ms + recording_ms + glide_ms, turn_ms)
   share * share * (3.0 - 2.0 * share)
 }
 
-pub fn Playhead.is_over(self) -> Bool { @turned() >= 1.0 }
+pub fn Playhead.is_over(self) -> Bool { @settled() >= 1.0 }
 
 fn Playhead.share(self, start_ms: Int, length_ms: Int) -> F64 {
   ((@elapsed_ms - F64(start_ms)) / F64(length_ms)).clamp(0.0, 1.0)

@@ -46,6 +46,14 @@ pub fn glow(pen: Pen, x: F64, y: F64, radius: F64, rgb: Str, alpha: F64, solid_t
   pen.fill()
 }
 
+pub fn faded(pen: Pen, alpha: F64, paint: fn()) {
+  if alpha <= 0.0 { return }
+  pen.save()
+  pen.global_alpha = pen.global_alpha * alpha
+  paint()
+  pen.restore()
+}
+
 // Strokes the current path.
 pub fn stroke(pen: Pen, color: Str, width: F64, dash: F64 = 0.0) {
   pen.save()

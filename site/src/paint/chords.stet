@@ -2,7 +2,7 @@
 import browser
 import ../rules/occultation { Report, place_at }
 import ../rules/point { km }
-import ./brush { Pen, dot, line }
+import ./brush { Pen, dot, faded, line }
 import ./layout { Layout }
 import ./telescopes { chart_reach }
 
@@ -20,10 +20,11 @@ pub fn paint_report(pen: Pen, layout: Layout, report: Report, color: Str, until_
   reach = chart_reach(report.station)
   newest = max(place_at(until_ms), -reach)
   if newest >= reach { return }
-  pen.save()
-  pen.global_alpha = pen.global_alpha * 0.4
-  line(pen, (layout.pixels(reach), y), (layout.pixels(newest), y), color, 1.0)
-  pen.restore()
+  faded(
+    pen,
+    0.5,
+    () => line(pen, (layout.pixels(reach), y), (layout.pixels(newest), y), color, 1.0),
+  )
 
   for blink in report.blinks {
     if blink.vanished > until_ms { break }

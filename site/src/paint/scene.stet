@@ -6,16 +6,20 @@ import ../rules/point { Point, km }
 import ../rules/sketch { Sketch }
 import ../rules/survey { Survey }
 import ../timeline { Playhead }
-import ./brush { Pen, glow }
+import ./brush { Pen, faded, glow }
 import ./chart { paint_chart, turned_about }
 import ./chords { night_color, paint_report }
 import ./layout { Layout }
-import ./sketching { paint_pencil, paint_sketch }
+import ./landmarks { paint_landmarks }
+import ./portrait { paint_rock, paint_silhouette, paint_sky }
+import ./sketching { paint_pencil, paint_sketch, paint_tracing }
 import ./telescopes { paint_sight_line, paint_telescope }
 
 // While there's a playhead, the survey's latest night is being played.
 pub data Scene {
+  number: Int,
   survey: Survey,
+  is_revealed: Bool,
   playhead: Playhead?,
   lineup: Lineup,
   held_telescope: Size?,
@@ -24,22 +28,32 @@ pub data Scene {
 }
 
 pub fn Scene.paint(self, pen: Pen, layout: Layout) {
-  @paint_shadow(pen, layout)
-  turned_about(pen, layout, layout.chart_x(), @angle(), () => paint_chart(pen, layout))
-  for night in 0..@survey.nights.size { @paint_night(pen, layout, night) }
+  if not @is_revealed { @paint_shadow(pen, layout) }
   turned_about(pen, layout, layout.chart_x(), @angle(), () => {
-    paint_sketch(pen, layout, @sketch)
-    if @pencil_tip is some(tip) { paint_pencil(pen, layout, @sketch, tip) }
+    paint_chart(pen, layout)
+    faded(pen, @sunlight(), () => paint_sky(pen, layout))
   })
 
+  if @is_revealed { @paint_moon(pen, layout) }
+  faded(pen, 1.0 - @sunlight(), () => {
+    for night in 0..@survey.nights.size { @paint_night(pen, layout, night) }
+  })
+
+  @paint_drawing(pen, layout)
+  @paint_captions(pen, layout)
   @paint_telescopes(pen, layout)
+}
+
+// This goes from 0 to 1 at the end of the reveal, as the shadow becomes the moon itself.
+fn Scene.sunlight(self) -> F64 {
+  if @is_revealed { @playhead?.settled() else 1.0 } else { 0.0 }
 }
 
 fn Scene.angle(self) -> F64 {
   to = F64(@survey.present_angle())
   head = @playhead else return to
   from = F64(@survey.angle_on(@survey.nights.size - 1))
-  from + (to - from) * head.turned()
+  from + (to - from) * head.settled()
 }
 
 // Where the middle of the shadow is. It comes to rest on the chart.
@@ -62,6 +76,32 @@ fn Scene.paint_shadow(self, pen: Pen, layout: Layout) {
     alpha,
     solid_to: 0.4,
   )
+}
+
+fn Scene.paint_moon(self, pen: Pen, layout: Layout) {
+  outline = @survey.moon.outline.turned(@survey.present_angle())
+  turned_about(pen, layout, @shadow_x(layout), 0.0, () => {
+    paint_silhouette(pen, layout, outline)
+    faded(pen, @sunlight(), () => paint_rock(pen, layout, outline, @number))
+  })
+}
+
+fn Scene.paint_captions(self, pen: Pen, layout: Layout) {
+  turned_about(pen, layout, layout.chart_x(), 0.0, () => {
+    faded(
+      pen,
+      @sunlight(),
+      () => paint_landmarks(pen, layout, @survey.moon, @survey.present_angle()),
+    )
+  })
+}
+
+fn Scene.paint_drawing(self, pen: Pen, layout: Layout) {
+  turned_about(pen, layout, layout.chart_x(), @angle(), () => {
+    faded(pen, 1.0 - @sunlight(), () => paint_sketch(pen, layout, @sketch))
+    faded(pen, @sunlight(), () => paint_tracing(pen, layout, @sketch, @survey.edge_points()))
+    if @pencil_tip is some(tip) { paint_pencil(pen, layout, @sketch, tip) }
+  })
 }
 
 fn Scene.paint_night(self, pen: Pen, layout: Layout, night: Int) {

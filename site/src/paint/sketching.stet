@@ -30,6 +30,22 @@ pub fn paint_sketch(pen: Pen, layout: Layout, sketch: Sketch) {
   stroke(pen, ink, 2.5)
 }
 
+// The drawing as a bright line, and the dots that it was drawn from, to lay over the real moon.
+pub fn paint_tracing(pen: Pen, layout: Layout, sketch: Sketch, edge_points: [Point]) {
+  for ring in sketch.rings() {
+    trace_path(pen, layout, ring)
+    pen.close_path()
+    stroke(pen, "rgb(5 8 20 / 0.45)", 4.0)
+    stroke(pen, "#8ff0e4", 2.0)
+  }
+
+  for point in edge_points {
+    (x, y) = layout.offset_of(point)
+    dot(pen, x, y, max(1.8, layout.pixels(450)), paper)
+    stroke(pen, ink, 1.0)
+  }
+}
+
 // Shows where the next point would go.
 pub fn paint_pencil(pen: Pen, layout: Layout, sketch: Sketch, tip: Point) {
   (x, y) = layout.offset_of(tip)

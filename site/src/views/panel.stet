@@ -4,7 +4,7 @@ import ../rules/expedition { name_of }
 import ../playback
 import ./drawing { Drawing }
 import ./observing { Observing }
-import ./result { Result }
+import ./result { Result, Revealing }
 
 pub view Panel() {
   live expedition = game.survey.expedition
@@ -20,6 +20,7 @@ pub view Panel() {
       :placing => <Observing/>
       :drawing if playback.is_playing => <Observing/>
       :drawing => <Drawing/>
+      :revealed if playback.is_playing => <Revealing/>
       :revealed => if game.verdict is some(verdict) { <Result verdict={verdict}/> }
     }
   </section>

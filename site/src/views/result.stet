@@ -1,5 +1,6 @@
 // The panel once the moon has been revealed.
 import icons { Icon }
+import ../playback
 import ../rules/verdict { Call, Verdict, fine_match, good_match }
 import ./feature_icon { FeatureIcon }
 
@@ -17,6 +18,12 @@ table remark(is_there: Bool, was_called: Bool) -> Str {
   false | false => "None, as you said."
 }
 
+pub view Revealing() {
+  <h3>"Here it comes"</h3>
+  <p>"This is the last night again, with the shadow as it really was."</p>
+  <button on.click={playback.skip()}><Icon name={icons.fast_forward}/>"Skip ahead"</button>
+}
+
 pub view Result(verdict: Verdict) {
   <h3>{headline(verdict.stars())}</h3>
   <div class="score" role="status">
@@ -29,6 +36,7 @@ pub view Result(verdict: Verdict) {
   <p class="fine-print">
     "A star each for three right calls, a match of {good_match}% and a match of {fine_match}%."
   </p>
+  <button on.click={playback.play()}><Icon name={icons.rotate_ccw}/>"Replay"</button>
 }
 
 view CallRow(call: Call) {

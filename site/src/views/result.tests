@@ -1,5 +1,8 @@
 import test_tabs { css, open_tab, role }
-import ../player { click_chart, drag_on_chart, reveal_moon, trace_first_moon, watch_nights }
+import ../rules/catalog { moon_numbered }
+import ../player {
+  chart_color, click_chart, drag_on_chart, paper, reveal_moon, trace_first_moon, watch_nights,
+}
 
 with test_tabs
 
@@ -35,4 +38,32 @@ test "there's no reveal until something has been drawn" {
   expect tab.is_disabled("Reveal the moon")
   click_chart(tab, [(9.0, 9.0)])
   expect tab.is_enabled("Reveal the moon")
+}
+
+test "the moon stays hidden until it's revealed, and is then shown where it really is" {
+  tab = open_tab("/")
+  tab.type("Telescope A", "-18")
+  watch_nights(tab, 5)
+  click_chart(tab, [(-38.0, 0.0), (-35.0, 0.0), (-35.0, 3.0)])
+  expect chart_color(tab, 1.0, 6.0) == paper
+  reveal_moon(tab)
+
+  // The rock is warm, and the sky is blue.
+  (rock, sky) = (chart_color(tab, 1.0, 6.0), chart_color(tab, 0.0, 35.0))
+  expect rock != paper and rock.0 > rock.2 and sky.0 < sky.2 < 90
+  notch = moon_numbered(1).landmarks[0].center.turned(152)
+  expect chart_color(tab, F64(notch.x) / 1000.0, F64(notch.y) / 1000.0).0 < 50
+}
+
+test "an answer can't be improved once the moon has been seen" {
+  tab = open_tab("/")
+  watch_nights(tab, 5)
+  click_chart(tab, [(0.0, 0.0), (9.0, 0.0), (9.0, 9.0), (0.0, 9.0)])
+  reveal_moon(tab)
+  score = tab.texts(css("#match"))
+  trace_first_moon(tab)
+  tab.press("ctrl+z")
+  tab.click("Replay")
+  tab.click("Skip ahead")
+  expect tab.texts(css("#match")) == score and score.size == 1
 }

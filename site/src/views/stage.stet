@@ -11,7 +11,9 @@ import ../paint/landscape { paint_landscape }
 import ../paint/layout { Layout }
 
 live scene = Scene {
+  number: game.number,
   survey: game.survey,
+  is_revealed: game.phase == :revealed,
   playhead: playback.playhead,
   lineup: hand.lineup,
   held_telescope: hand.held_telescope,
