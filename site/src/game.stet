@@ -1,14 +1,23 @@
-// The state of play.
+// The state of play. The address says which moon is open, and the saved notebook has the rest.
+import router
+import storage
 import extra/undo
 import ./playback
+import ./rules/catalog { MoonNumber }
 import ./rules/fieldwork { Fieldwork, survey_of }
-import ./rules/sketch { Sketch }
 import ./rules/moon { Feature }
+import ./rules/notebook { Notebook }
+import ./rules/sketch { Sketch }
 
-pub var work = Fieldwork(1)
+live saved = storage.slot("notebook", Notebook {}, on.outside_change: forget_recent())
+pub live notebook = @saved.value
+
+// This is settled when the page opens, so that another tab can't change which moon this one shows.
+var resumed_number = @saved.value.latest()
 pub var history = undo.History<Sketch>.new()
 
-pub live number = @work.number
+pub live number = number_in(router.query("moon") else "") else @resumed_number
+pub live work = @notebook.page(@number)
 pub live phase = @work.phase()
 live watched = @work.watched
 pub live survey = survey_of(@number, @watched)
@@ -16,18 +25,40 @@ pub live verdict = @work.verdict()
 pub live can_place = @phase == :placing and not playback.is_playing
 pub live can_draw = @phase == :drawing and not playback.is_playing
 
-pub fn move_telescope(telescope: Size, station: Int) { @work.move_telescope(telescope, station) }
+task open_moon {
+  restart on @number
+
+  forget_recent()
+}
+
+fn number_in(text: Str) -> MoonNumber? { MoonNumber.of(try text.to_int()) }
+
+// The undo history and the playback are about the work as this tab last left it.
+fn forget_recent() {
+  @history.clear()
+  playback.skip()
+}
+
+fn change(make_change: fn(edit Fieldwork)) {
+  var changed = copy @work
+  make_change(edit changed)
+  @saved.change(it => it.write(changed))
+}
+
+pub fn move_telescope(telescope: Size, station: Int) {
+  change(it => it.move_telescope(telescope, station))
+}
 
 pub fn watch() {
   if not @can_place { return }
-  @work.watch()
+  change(it => it.watch())
   playback.play()
 }
 
 pub fn redraw(sketch: Sketch) {
   if not @can_draw or sketch == @work.sketch { return }
   @history.record(@work.sketch)
-  @work.redraw(sketch)
+  change(it => it.redraw(sketch))
 }
 
 pub fn close_loop() {
@@ -38,18 +69,18 @@ pub fn close_loop() {
 
 pub fn undo_drawing() {
   var sketch = copy @work.sketch
-  if @history.undo(edit sketch) { @work.redraw(sketch) }
+  if @history.undo(edit sketch) { change(it => it.redraw(sketch)) }
 }
 
 pub fn redo_drawing() {
   var sketch = copy @work.sketch
-  if @history.redo(edit sketch) { @work.redraw(sketch) }
+  if @history.redo(edit sketch) { change(it => it.redraw(sketch)) }
 }
 
-pub fn call(feature: Feature, is_there: Bool) { @work.call(feature, is_there) }
+pub fn call(feature: Feature, is_there: Bool) { change(it => it.call(feature, is_there)) }
 
 pub fn hand_in() {
   if not @work.can_hand_in() { return }
-  @work.hand_in()
+  change(it => it.hand_in())
   playback.play()
 }

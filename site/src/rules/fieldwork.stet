@@ -1,4 +1,5 @@
 // All that the player has chosen for one moon. What the telescopes saw is worked out from it.
+import json { Json }
 import ./catalog { MoonNumber, moon_numbered }
 import ./expedition { Expedition }
 import ./lineup { Lineup }
@@ -21,6 +22,8 @@ pub type Fieldwork {
   claim @lineup.stations.size == Expedition.to(@number).telescopes
   claim every lineup in @watched { lineup.stations.size == Expedition.to(@number).telescopes }
   claim @watched.size <= Expedition.to(@number).nights
+
+pub Fieldwork is Json
 
 pub fn Fieldwork.new(number: MoonNumber) -> Fieldwork {
   Fieldwork { number, lineup: Lineup(Expedition.to(number).telescopes) }

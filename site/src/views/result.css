@@ -2,6 +2,9 @@
 .score b { font: 2.6rem / 1 var(--font-heading); }
 .score .stars { font-size: 1.8rem; line-height: 1; }
 
+.next-steps { display: flex; gap: 0.4rem; }
+.next-steps button { flex: auto; min-height: 2.6rem; }
+
 .stars { color: #39456a; letter-spacing: 0.08em; }
 .earned { color: var(--primary); }
 

@@ -1,5 +1,7 @@
 // The panel once the moon has been revealed.
 import icons { Icon }
+import router
+import ../game
 import ../playback
 import ../rules/verdict { Call, Verdict, fine_match, good_match }
 import ./feature_icon { FeatureIcon }
@@ -36,7 +38,14 @@ pub view Result(verdict: Verdict) {
   <p class="fine-print">
     "A star each for three right calls, a match of {good_match}% and a match of {fine_match}%."
   </p>
-  <button on.click={playback.play()}><Icon name={icons.rotate_ccw}/>"Replay"</button>
+  <div class="next-steps">
+    <button on.click={playback.play()}><Icon name={icons.rotate_ccw}/>"Replay"</button>
+    if game.notebook.next_after(game.number) is some(next) {
+      <button class="primary" on.click={router.push("?moon={next}")}>
+        "Next moon"<Icon name={icons.arrow_right}/>
+      </button>
+    }
+  </div>
 }
 
 view CallRow(call: Call) {

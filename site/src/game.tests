@@ -1,0 +1,68 @@
+import test_tabs { css, open_blank_tab, open_tab, wait }
+import ./player { click_chart, reveal_moon, stations, watch_nights }
+
+with test_tabs
+
+const triangle = [(0.0, 0.0), (9.0, 0.0), (9.0, 9.0)]
+
+test "a reload keeps the telescopes, and doesn't give back a night that was being watched" {
+  tab = open_tab("/")
+  tab.type("Telescope A", "30")
+  tab.click("Watch the pass")
+  tab.reload()
+  expect tab.is_visible("Night 2 of 5") and stations(tab) == "30 6 2 -2 -6 -10"
+}
+
+test "the next moon starts afresh, and Back returns to the verdict" {
+  tab = open_tab("/")
+  watch_nights(tab, 5)
+  click_chart(tab, triangle)
+  tab.click("Notch")
+  reveal_moon(tab)
+  tab.click("Next moon")
+  expect tab.texts(css("h2")) == ["Bramble Moon 2"] and tab.address() == "/?moon=2"
+  watch_nights(tab, 4)
+  expect tab.is_disabled("Undo") and tab.is_disabled("Clear") and not tab.is_checked("Notch")
+  tab.back()
+  expect tab.is_visible("Notch: You found it.")
+}
+
+test "a link opens its moon, and any other address opens the one that was last worked on" {
+  tab = open_tab("/?moon=8")
+  expect tab.texts(css("#kit")) == ["3 telescopes · 4 nights · turns 47° a night"]
+  watch_nights(tab, 1)
+  for address in ["/", "/?moon=201", "/?moon=cheese"] {
+    tab.visit(address)
+    expect tab.texts(css("h2")) == ["Cobble Moon 8"] and tab.is_visible("Night 2 of 4")
+  }
+}
+
+test "two tabs keep each other's work" {
+  (first, second) = (open_tab("/"), open_tab("/?moon=2"))
+  for tab in [first, second, first] { watch_nights(tab, 1) }
+  second.reload()
+  expect first.is_visible("Night 3 of 5") and second.is_visible("Night 2 of 4")
+}
+
+test "Undo can't erase what another tab drew" {
+  first = open_tab("/")
+  watch_nights(first, 5)
+  click_chart(first, triangle)
+  click_chart(open_tab("/"), [(0.0, 9.0)])
+  wait(100ms)
+  expect first.is_disabled("Undo")
+}
+
+test "a save that can't be read starts a new game" {
+  tab = open_blank_tab()
+  tab.store(:local, "notebook", `{"pages":[{"number":1,"lineup":{"stations":[0,0]}}]}`)
+  tab.visit("/")
+  expect stations(tab) == "10 6 2 -2 -6 -10"
+}
+
+test "the game goes on when there's no room to save it" {
+  tab = open_tab("/")
+  tab.set_storage_full(true)
+  watch_nights(tab, 2)
+  expect tab.is_visible("Night 3 of 5")
+}

@@ -1,0 +1,36 @@
+// What's saved in the browser: the fieldwork for every moon that has been begun.
+import json { Json }
+import ./catalog { MoonNumber, moon_count }
+import ./fieldwork { Fieldwork }
+
+// The page that was written most recently comes last.
+pub data Notebook { pages: List<Fieldwork> = [] }
+pub Notebook is Json
+
+pub fn Notebook.page(self, number: MoonNumber) -> Fieldwork {
+  claim result.number == number
+
+  @pages.last_where(page => page.number == number) else Fieldwork(number)
+}
+
+pub fn Notebook.write(edit self, work: Fieldwork) {
+  claim @pages.last() == work
+
+  // Working on one moon never costs the player what they did on another.
+  claim every page in old @pages { page.number == work.number or @pages.has(page) }
+
+  @pages.retain(page => page.number != work.number)
+  @pages.push(work)
+}
+
+pub fn Notebook.latest(self) -> MoonNumber { @pages.last()?.number else 1 }
+
+// The next moon that hasn't been revealed, going round from the end of the catalog to its start.
+pub fn Notebook.next_after(self, number: MoonNumber) -> MoonNumber? {
+  for step in 0..moon_count {
+    next: MoonNumber = (number + step) % moon_count + 1
+    if @page(next).phase() != :revealed { return next }
+  }
+
+  none
+}
