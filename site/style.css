@@ -77,3 +77,5 @@ h2 { font-size: 1.5rem; }
 
 /* The button below stays in one place as the advice changes. */
 .advice { min-height: 4lh; }
+
+dialog.broad { width: 40rem; max-width: calc(100vw - 1.5rem); }

@@ -34,3 +34,15 @@ pub fn Notebook.next_after(self, number: MoonNumber) -> MoonNumber? {
 
   none
 }
+
+// The moons that have a page, and the first three that don't, in order.
+pub fn Notebook.contents(self) -> List<MoonNumber> {
+  var numbers = List<MoonNumber>(), unseen = 0
+  for number in 1..=moon_count {
+    has_page = @pages.any(page => page.number == number)
+    if not has_page { unseen += 1 }
+    if has_page or unseen <= 3 { numbers.push(number) }
+  }
+
+  numbers
+}

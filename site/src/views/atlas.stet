@@ -1,0 +1,60 @@
+// The moons that have been begun, and a few that haven't. Only a revealed one shows its shape.
+import widgets/dialog
+import ../game
+import ../rules/catalog { moon_count }
+import ../rules/expedition { name_of }
+import ../rules/fieldwork { Fieldwork, survey_of }
+import ./dialog_heading { DialogHeading }
+import ./result { Stars }
+
+pub view Atlas(on.close) {
+  live charted = game.notebook.pages.count(page => page.phase() == :revealed)
+
+  <dialog.Dialog aria-label="Atlas" class="broad" on.close={on.close()}>
+    <DialogHeading title="Your atlas" on.close={on.close()}/>
+    <p class="muted">
+      "{@charted} of {moon_count} moons charted. Later ones allow fewer telescopes."
+    </p>
+    <ul class="atlas">
+      for number in game.notebook.contents() {
+        <li>
+          <a
+            href="?moon={number}"
+            aria-current={if number == game.number { "page" }}
+            on.click={on.close()}
+          >
+            <Plate work={game.notebook.page(number)}/>
+          </a>
+        </li>
+      }
+    </ul>
+  </dialog.Dialog>
+}
+
+view Plate(work: Fieldwork) {
+  if work.verdict() is some(verdict) {
+    <Silhouette work={work}/>
+    <b>{name_of(work.number)}</b>
+    <small>"{verdict.match_percent}% " <Stars count={verdict.stars()}/></small>
+  } else {
+    <span class="unknown" aria-hidden="true">"?"</span>
+    <b>{name_of(work.number)}</b>
+    <small>
+      if work.watched.is_empty() {
+        "Unseen"
+      } else {
+        "{work.watched.size.with_noun("night", "nights")} in"
+      }
+    </small>
+  }
+}
+
+view Silhouette(work: Fieldwork) {
+  live survey = survey_of(work.number, work.watched)
+
+  <svg viewBox="-40000 -40000 80000 80000" aria-hidden="true">
+    for i, ring in @survey.moon.outline.turned(@survey.present_angle()).rings key i {
+      <polygon points={ring.map(corner => "{corner.x},{-corner.y}").join(" ")}/>
+    }
+  </svg>
+}

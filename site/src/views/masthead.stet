@@ -1,0 +1,34 @@
+// The title, and the buttons that are always there.
+import browser
+import icons { Icon }
+import widgets/toasts
+import ../game
+import ../rules/expedition { name_of }
+import ./atlas { Atlas }
+
+pub view Masthead() {
+  var shows_atlas = false
+
+  <header class="masthead">
+    <h1>"Shadow of a " <em>"Tumbling"</em> " Moon"</h1>
+    <nav>
+      <button class="ghost small" on.click={@shows_atlas = true}>
+        <Icon name={icons.book_open}/>"Atlas"
+      </button>
+      <button class="ghost small" on.click={await share()}><Icon name={icons.link}/>"Share"</button>
+    </nav>
+  </header>
+  if @shows_atlas { <Atlas on.close={@shows_atlas = false}/> }
+  <toasts.ToastList/>
+}
+
+fn share() {
+  name = name_of(game.number)
+  link = "{window.location.origin}{window.location.pathname}?moon={game.number}"
+  boast = game.verdict.map(verdict => " I matched {verdict.match_percent}%.") else ""
+  if await Clipboard.write("Can you chart {name} from its shadow?{boast} {link}") {
+    toasts.show("A link to {name} has been copied.", kind: :success)
+  } else {
+    toasts.show("The link couldn't be copied. It's {link}", duration: 0s)
+  }
+}

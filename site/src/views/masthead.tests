@@ -1,0 +1,38 @@
+import test_tabs { css, open_tab, role }
+import ../player { drag_on_chart, reveal_moon, watch_nights }
+
+with test_tabs
+
+test "the atlas shows the shapes of revealed moons alone, and opens any moon in it" {
+  tab = open_tab("/")
+  watch_nights(tab, 5)
+  drag_on_chart(tab, [(-28.0, -28.0), (28.0, -28.0), (28.0, 28.0), (-28.0, 28.0)])
+  tab.click("Notch")
+  reveal_moon(tab)
+  tab.visit("/?moon=8")
+  watch_nights(tab, 2)
+  tab.click("Atlas")
+  expect tab.is_visible("1 of 200 moons charted. Later ones allow fewer telescopes.")
+  expect tab.texts(css(".atlas b")) == ["Pip", "Bramble", "Tuppence", "Wick", "Cobble"]
+  expect tab.texts(css(".atlas small")) == ["33% ★★★", "Unseen", "Unseen", "Unseen", "2 nights in"]
+  expect tab.is_visible(role(:img, "1 of 3 stars")) and tab.count(css(".atlas polygon")) == 1
+
+  tab.click(css(".atlas a", showing: "Wick"))
+  expect tab.texts(css("h2")) == ["Wick Moon 4"]
+}
+
+test "leaving a moon during its pass stops the pass" {
+  tab = open_tab("/")
+  tab.click("Watch the pass")
+  tab.click("Atlas")
+  tab.click(css(".atlas a", showing: "Bramble"))
+  expect tab.is_visible("Night 1 of 4") and tab.is_visible("Watch the pass")
+}
+
+test "Share copies a link to the open moon" {
+  tab = open_tab("/?moon=3")
+  tab.click("Share")
+  copied = tab.copied() else ""
+  expect copied.starts_with("Can you chart Tuppence from its shadow? http")
+    and copied.ends_with("/?moon=3")
+}
