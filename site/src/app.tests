@@ -8,11 +8,11 @@ with test_tabs
 const first_night = (220, 90, 60)
 const second_night = (20, 150, 143)
 
-test "the page opens on the first night, with a blank chart" {
+test "the page opens on the first night, with only a haze on the chart" {
   tab = open_tab("/")
   expect tab.is_visible("Night 1 of 5")
   expect tab.texts(css("#kit")) == ["6 telescopes · 5 nights · turns 38° a night"]
-  expect chart_color(tab, 3.0, 15.0) == paper
+  expect chart_color(tab, 3.0, 35.0) == paper and chart_color(tab, 3.0, 15.0) != paper
 }
 
 test "a line is thick just where the moon is, and turns with the chart" {

@@ -1,7 +1,7 @@
 // The chart is a paper disc in a dial. It turns with the moon, so that old lines stay true.
 import browser
 import ../rules/point { chart_radius, km }
-import ./brush { Pen, brass, circle, dot, glow, label, line, paper, stroke }
+import ./brush { Pen, brass, circle, dot, glow, ink, label, line, paper, stroke }
 import ./layout { Layout, rim_radius }
 
 const ruling = "rgb(90 80 50 / 0.13)"
@@ -25,16 +25,6 @@ pub fn paint_chart(pen: Pen, layout: Layout) {
   for distance in 10..40 by 10 {
     circle(pen, 0.0, 0.0, layout.pixels(distance * km))
     stroke(pen, ruling, 1.0)
-    if layout.is_small() { continue }
-    label(
-      pen,
-      "{distance} km",
-      4.0,
-      9.0 - layout.pixels(distance * km),
-      "#968b6c",
-      size: 10.0,
-      align: :left,
-    )
   }
 }
 
@@ -54,5 +44,36 @@ fn paint_dial(pen: Pen, layout: Layout) {
     }
 
     pen.restore()
+  }
+}
+
+// Fills the chart until it has something on it.
+pub fn paint_invitation(pen: Pen, layout: Layout, name: Str) {
+  glow(pen, 0.0, 0.0, layout.pixels(27 * km), "35 42 69", 0.5, solid_to: 0.15)
+  inscribe(pen, "?", layout.pixels(1500), layout.pixels(20 * km), paper)
+  size = max(14.0, layout.pixels(4 * km))
+  inscribe(pen, "What shape is {name}?", -layout.pixels(25 * km), size, ink)
+  inscribe(pen, "Only its shadow can tell.", layout.pixels(25 * km), size, ink)
+}
+
+fn inscribe(pen: Pen, text: Str, y: F64, size: F64, color: Str) {
+  pen.font = "italic {size}px 'Iowan Old Style', Palatino, Georgia, 'Liberation Serif', serif"
+  pen.text_align = :center
+  pen.fill_style = color
+  pen.fill_text(text, 0, y)
+}
+
+// The rings' labels and the dial's pointer stay upright while the chart turns under them.
+pub fn paint_fittings(pen: Pen, layout: Layout) {
+  top = -layout.pixels(rim_radius)
+  size = layout.pixels(900)
+  pen.begin_path()
+  for (x, y) in [(-size, -size), (size, -size), (0.0, size * 0.8)] { pen.line_to(x, top + y) }
+  pen.fill_style = brass
+  pen.fill()
+
+  if layout.is_small() { return }
+  for distance in 10..40 by 10 {
+    label(pen, "{distance} km", layout.pixels(distance * km), 0.0, "#857a5c", size: 10.0)
   }
 }

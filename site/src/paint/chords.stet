@@ -20,11 +20,8 @@ pub fn paint_report(pen: Pen, layout: Layout, report: Report, color: Str, until_
   reach = chart_reach(report.station)
   newest = max(place_at(until_ms), -reach)
   if newest >= reach { return }
-  faded(
-    pen,
-    0.5,
-    () => line(pen, (layout.pixels(reach), y), (layout.pixels(newest), y), color, 1.0),
-  )
+  (east, west) = (layout.pixels(reach), layout.pixels(newest))
+  faded(pen, 0.5, () => line(pen, (east, y), (west, y), color, 1.0))
 
   for blink in report.blinks {
     if blink.vanished > until_ms { break }

@@ -4,12 +4,12 @@ import math { tau }
 import random { Rng }
 import ../rules/lineup { road_end_km }
 import ../rules/point { km }
-import ./brush { Pen, dot, glow, label, line, mist, stroke }
+import ./brush { Pen, brass, dot, glow, label, line, mist, stroke }
 import ./layout { Layout }
 
 // Each place is given as shares of the stage's width and height.
 const hills = [(0.04, 0.16), (0.33, 0.9), (0.02, 0.72), (0.36, 0.05), (0.98, 0.06), (0.97, 0.96)]
-const villages = [(0.1, 0.3), (0.27, 0.14), (0.13, 0.88), (0.28, 0.74), (0.93, 0.9)]
+const villages = [(0.035, 0.34), (0.27, 0.14), (0.13, 0.88), (0.28, 0.74), (0.93, 0.9)]
 
 pub fn paint_landscape(pen: Pen, layout: Layout) {
   var rng = random.new(11)
@@ -27,6 +27,7 @@ pub fn paint_landscape(pen: Pen, layout: Layout) {
     paint_village(pen, edit rng, x * layout.width, y * layout.height, layout.pixels(km))
   }
 
+  paint_track(pen, layout)
   paint_road(pen, layout)
 }
 
@@ -67,6 +68,20 @@ fn paint_village(pen: Pen, edit rng: Rng, x: F64, y: F64, unit: F64) {
   }
 }
 
+// Arrows run along the middle of the shadow's predicted track.
+fn paint_track(pen: Pen, layout: Layout) {
+  (y, size) = (layout.station_y(0), layout.pixels(600))
+  for step in 0..14 {
+    x = layout.pixels((2 + 3 * step) * km)
+    pen.begin_path()
+    for (east, south) in [(-size, -size), (0.0, 0.0), (-size, size)] {
+      pen.line_to(x + east, y + south)
+    }
+
+    stroke(pen, "rgb(217 180 106 / 0.35)", 1.2)
+  }
+}
+
 fn paint_road(pen: Pen, layout: Layout) {
   x = layout.road_x()
   line(pen, (x, 0.0), (x, layout.height), "rgb(10 18 36 / 0.55)", layout.pixels(1300))
@@ -78,5 +93,5 @@ fn paint_road(pen: Pen, layout: Layout) {
 
   if layout.is_small() { return }
   label(pen, "↑ North", 14.0, 18.0, mist, size: 11.0, align: :left)
-  label(pen, "Shadow moves east →", 14.0, layout.height - 18.0, mist, size: 11.0, align: :left)
+  label(pen, "› › Predicted track", 14.0, layout.height - 18.0, brass, size: 11.0, align: :left)
 }

@@ -1,5 +1,7 @@
 // Puts together everything on the stage that can change.
 import browser
+import ../rules/catalog { MoonNumber }
+import ../rules/expedition { name_of }
 import ../rules/lineup { Lineup }
 import ../rules/occultation { place_at, recording_ms }
 import ../rules/point { Point, km }
@@ -7,7 +9,7 @@ import ../rules/sketch { Sketch }
 import ../rules/survey { Survey }
 import ../timeline { Playhead }
 import ./brush { Pen, faded, glow }
-import ./chart { paint_chart, turned_about }
+import ./chart { paint_chart, paint_fittings, paint_invitation, turned_about }
 import ./chords { night_color, paint_report }
 import ./layout { Layout }
 import ./landmarks { paint_landmarks }
@@ -17,7 +19,7 @@ import ./telescopes { paint_sight_line, paint_telescope }
 
 // While there's a playhead, the survey's latest night is being played.
 pub data Scene {
-  number: Int,
+  number: MoonNumber,
   survey: Survey,
   is_revealed: Bool,
   playhead: Playhead?,
@@ -29,8 +31,9 @@ pub data Scene {
 
 pub fn Scene.paint(self, pen: Pen, layout: Layout) {
   if not @is_revealed { @paint_shadow(pen, layout) }
-  turned_about(pen, layout, layout.chart_x(), @angle(), () => {
-    paint_chart(pen, layout)
+  turned_about(pen, layout, layout.chart_x(), @angle(), () => paint_chart(pen, layout))
+  turned_about(pen, layout, layout.chart_x(), 0.0, () => {
+    paint_fittings(pen, layout)
     faded(pen, @sunlight(), () => paint_sky(pen, layout))
   })
 
@@ -87,12 +90,10 @@ fn Scene.paint_moon(self, pen: Pen, layout: Layout) {
 }
 
 fn Scene.paint_captions(self, pen: Pen, layout: Layout) {
+  degrees = @survey.present_angle()
   turned_about(pen, layout, layout.chart_x(), 0.0, () => {
-    faded(
-      pen,
-      @sunlight(),
-      () => paint_landmarks(pen, layout, @survey.moon, @survey.present_angle()),
-    )
+    if @survey.nights.is_empty() { paint_invitation(pen, layout, name_of(@number)) }
+    faded(pen, @sunlight(), () => paint_landmarks(pen, layout, @survey.moon, degrees))
   })
 }
 

@@ -5,13 +5,18 @@ import widgets/toasts
 import ../game
 import ../rules/expedition { name_of }
 import ./atlas { Atlas }
+import ./help { Help }
 
 pub view Masthead() {
   var shows_atlas = false
+  var shows_help = false
 
   <header class="masthead">
     <h1>"Shadow of a " <em>"Tumbling"</em> " Moon"</h1>
     <nav>
+      <button class="ghost small" on.click={@shows_help = true}>
+        <Icon name={icons.info}/>"Help"
+      </button>
       <button class="ghost small" on.click={@shows_atlas = true}>
         <Icon name={icons.book_open}/>"Atlas"
       </button>
@@ -19,6 +24,7 @@ pub view Masthead() {
     </nav>
   </header>
   if @shows_atlas { <Atlas on.close={@shows_atlas = false}/> }
+  if @shows_help { <Help on.close={@shows_help = false}/> }
   <toasts.ToastList/>
 }
 

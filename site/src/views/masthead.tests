@@ -36,3 +36,11 @@ test "Share copies a link to the open moon" {
   expect copied.starts_with("Can you chart Tuppence from its shadow? http")
     and copied.ends_with("/?moon=3")
 }
+
+test "the help opens, and Escape closes it" {
+  tab = open_tab("/")
+  tab.click("Help")
+  expect tab.has_text(role(:dialog), "one second of darkness is 20 km of moon")
+  tab.press("escape")
+  expect tab.count(role(:dialog)) == 0
+}

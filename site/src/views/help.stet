@@ -1,0 +1,51 @@
+import widgets/dialog
+import widgets/shortcuts
+import ../keys
+import ../rules/lineup { closest_spacing_km }
+import ../rules/moon { Feature }
+import ../rules/occultation { shadow_speed }
+import ./dialog_heading { DialogHeading }
+import ./feature_icon { FeatureIcon, feature_hint }
+
+pub view Help(on.close) {
+  <dialog.Dialog aria-label="How to play" class="broad" on.close={on.close()}>
+    <DialogHeading title="How to play" on.close={on.close()}/>
+    <p>
+      "When a tiny moon passes in front of a star, its shadow sweeps across the ground. "
+      "Astronomers call that an occultation, and really do chart small worlds this way."
+    </p>
+    <ol>
+      <li>
+        <b>"Station your telescopes. "</b>
+        "Each times the star's blink, and one second of darkness is {shadow_speed} km of moon. "
+        "A miss is useful too, since it shows where the moon isn't."
+      </li>
+      <li>
+        <b>"Come back each night. "</b>
+        "The moon turns by a known angle, so the new lines cross the old ones."
+      </li>
+      <li>
+        <b>"Draw the outline, and say what it has. "</b>
+        "Your match is the area that your drawing shares with the moon, out of all that either covers."
+      </li>
+    </ol>
+    <div class="features">
+      for feature in Feature.all {
+        <div>
+          <FeatureIcon feature={feature}/>
+          <b>{feature.title}</b>
+          <small>{feature_hint(feature)}</small>
+        </div>
+      }
+    </div>
+    <p>
+      "Every feature is wider than {closest_spacing_km} km, which is the closest that telescopes "
+      "can stand. Shallow dents don't count, and some moons have no feature at all."
+    </p>
+    <details>
+      <summary>"Keyboard"</summary>
+      <p>"Tab picks a telescope, and the arrows move it. These keys work while you draw."</p>
+      <shortcuts.Sheet commands={keys.commands}/>
+    </details>
+  </dialog.Dialog>
+}
