@@ -40,6 +40,8 @@ h2 { font-size: 1.5rem; }
   padding-block: 1.1rem;
 }
 
+.masthead nav { display: flex; align-items: center; gap: 0.15rem; }
+
 .workspace {
   display: grid;
   grid-template-columns: minmax(0, 1fr) 23rem;

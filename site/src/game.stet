@@ -52,7 +52,7 @@ pub fn move_telescope(telescope: Size, station: Int) {
 pub fn watch() {
   if not @can_place { return }
   change(it => it.watch())
-  playback.play()
+  play_latest_night()
 }
 
 pub fn redraw(sketch: Sketch) {
@@ -82,5 +82,9 @@ pub fn call(feature: Feature, is_there: Bool) { change(it => it.call(feature, is
 pub fn hand_in() {
   if not @work.can_hand_in() { return }
   change(it => it.hand_in())
-  playback.play()
+  play_latest_night()
+}
+
+pub fn play_latest_night() {
+  if @survey.nights.last() is some(night) { playback.play(night.reports) }
 }

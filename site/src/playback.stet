@@ -1,13 +1,14 @@
 // Plays a pass. That only shows what the game has already recorded, so it's safe to stop at any
 // time.
-import ./rules/occultation { recording_ms }
+import ./chimes
+import ./rules/occultation { Report, recording_ms }
 import ./timeline { Playhead }
 
 pub var playhead: Playhead? = none
 pub live is_playing = @playhead is not none
 pub live clock_ms = @playhead?.clock_ms() else recording_ms
 
-pub action play() {
+pub action play(reports: List<Report>) {
   restart if running
 
   if Window.matches_media("(prefers-reduced-motion: reduce)") { return }
@@ -16,11 +17,13 @@ pub action play() {
   var last_frame = await Window.next_frame()
   while not head.is_over() {
     now = await Window.next_frame()
+    heard_until = head.clock_ms()
 
     // A hidden tab gets no frames, and should pick up where it was.
     head.elapsed_ms += min(now - last_frame, 100.0)
     last_frame = now
     @playhead = head
+    chimes.sound(reports, heard_until, head.clock_ms())
   }
 
   @playhead = none

@@ -2,6 +2,7 @@
 import browser
 import icons { Icon }
 import widgets/toasts
+import ../chimes
 import ../game
 import ../rules/expedition { name_of }
 import ./atlas { Atlas }
@@ -21,6 +22,14 @@ pub view Masthead() {
         <Icon name={icons.book_open}/>"Atlas"
       </button>
       <button class="ghost small" on.click={await share()}><Icon name={icons.link}/>"Share"</button>
+      <button
+        class="ghost small icon"
+        aria-label="Sound"
+        aria-pressed={chimes.is_on}
+        on.click={chimes.toggle()}
+      >
+        <Icon name={if chimes.is_on { icons.volume_2 } else { icons.volume_x }}/>
+      </button>
     </nav>
   </header>
   if @shows_atlas { <Atlas on.close={@shows_atlas = false}/> }
