@@ -7,6 +7,7 @@
   --background: #0a0f1f;
   --card: #121a30;
   --popover: #121a30;
+  --sidebar: #121a30;
   --muted: #1b2542;
   --secondary: #222e52;
   --accent: #1f2a4a;
@@ -14,6 +15,7 @@
   --foreground: #ece9e0;
   --muted-foreground: #a3aecb;
   --primary: #e8c071;
+  --primary-text: #e8c071;
   --primary-foreground: #1c1503;
   --radius: 10px;
   --font-heading: "Iowan Old Style", "Palatino Linotype", Palatino, Georgia, "Liberation Serif", serif;

@@ -1,5 +1,5 @@
-import test_tabs { css, open_tab }
-import ./player { carry, chart_color, paper, watch_nights }
+import test_tabs { css, open_tab, wait }
+import ./player { carry, chart_color, paper, reveal_moon, stage, watch_nights }
 import ./rules/catalog { moon_numbered }
 import ./rules/shapes { at_km }
 
@@ -50,4 +50,25 @@ test "there's no pass after the last night" {
   expect tab.is_visible("Night 5 of 5")
   watch_nights(tab, 1)
   expect not tab.is_visible("Watch the pass")
+}
+
+test "a whole game fits a phone, and can be played with a finger" {
+  tab = open_tab("/")
+  tab.resize(360, 740, pixel_ratio: 2.0)
+  wait(100ms)
+  watch_nights(tab, 5)
+  expect not tab.overflows_horizontally(css("html"))
+  tab.finger_down(stage(), 150.0, 100.0)
+  for (x, y) in [(250.0, 100.0), (200.0, 200.0)] { tab.finger_move(stage(), x, y) }
+  tab.finger_up()
+  reveal_moon(tab)
+  expect tab.is_visible("Next moon") and not tab.overflows_horizontally(css("html"))
+}
+
+test "clicking about at random breaks nothing" {
+  set_time_limit(120s)
+  tab = open_tab("/")
+  tab.set_frame_rate(10)
+  watch_nights(tab, each(0, 5))
+  tab.run_random_steps(40)
 }

@@ -1,5 +1,5 @@
 import test_tabs { open_tab, wait }
-import ./player { carry, pixel_y, road_x, shows_star, stage, stations }
+import ./player { carry, click_chart, pixel_y, road_x, shows_star, stage, stations, watch_nights }
 
 with test_tabs
 
@@ -44,4 +44,16 @@ test "someone who asks for less motion gets the result at once" {
   tab.set_reduced_motion(true)
   tab.click("Watch the pass")
   expect tab.is_visible("Night 2 of 5")
+}
+
+test "the reveal plays to its end, and then gives the verdict" {
+  tab = open_tab("/")
+  tab.set_frame_rate(10)
+  watch_nights(tab, 5)
+  click_chart(tab, [(0.0, 0.0), (9.0, 0.0), (9.0, 9.0)])
+  tab.click("Reveal the moon")
+  wait(6s)
+  expect not tab.is_visible("Next moon")
+  wait(1s)
+  expect tab.is_visible("Next moon")
 }

@@ -8,16 +8,18 @@ import ./layout { Layout }
 const tag_height = 24.0
 const margin = 8.0
 
-// The tags go in the stage's two right-hand corners, where they hide nothing.
+// The tags go in the corners round the chart, where they hide nothing. Two never share one.
 pub fn paint_landmarks(pen: Pen, layout: Layout, moon: Moon, degrees: Int) {
   corner = layout.height / 2.0 - margin
   for i, mark in moon.landmarks.sorted_by(mark => -mark.center.turned(degrees).y) {
     width = moon.outline.width_at(mark.center)
     text = "{mark.feature.title}, {kilometers_text(width)} km"
     tag_width = 18.0 + 6.8 * F64(text.char_count())
-    tag_y = (corner - tag_height / 2.0) * (if i == 0 { -1.0 } else { 1.0 })
-    tag = (corner - tag_width / 2.0, tag_y)
-    paint_ring(pen, layout.offset_of(mark.center.turned(degrees)), layout.pixels(width / 2), tag)
+    center = layout.offset_of(mark.center.turned(degrees))
+    is_on_top = if moon.landmarks.size == 1 { center.1 < 0.0 } else { i == 0 }
+    tag_y = (corner - tag_height / 2.0) * (if is_on_top { -1.0 } else { 1.0 })
+    tag = ((corner - tag_width / 2.0).copysign(center.0), tag_y)
+    paint_ring(pen, center, layout.pixels(width / 2), tag)
     paint_tag(pen, text, tag, tag_width)
   }
 }

@@ -17,7 +17,7 @@ pub view Help(on.close) {
     <ol>
       <li>
         <b>"Station your telescopes. "</b>
-        "Each times the star's blink, and one second of darkness is {shadow_speed} km of moon. "
+        "Each one times the star's blink, and one second of darkness is {shadow_speed} km of moon. "
         "A miss is useful too, since it shows where the moon isn't."
       </li>
       <li>

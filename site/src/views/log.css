@@ -5,6 +5,10 @@
 .log :global([role=tabpanel]) { margin: 0; padding: 0; }
 .log :global(:is(th, td)) { height: auto; padding: 0.35rem 0.4rem; font-size: 0.8rem; }
 
+/* The columns hold still while a pass fills them in. */
+.log :global(th) { width: 28%; }
+.log :global(th:last-child) { width: 14%; }
+
 b { display: inline-block; width: 0.8rem; color: var(--primary); }
 .swatch { width: 0.5rem; height: 0.5rem; border-radius: 50%; }
 .curve { display: block; width: 5rem; height: 0.7rem; overflow: visible; }

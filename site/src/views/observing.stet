@@ -17,8 +17,8 @@ pub view Observing() {
       " The longer a telescope is in the dark, the longer its line across the moon."
     } else if @night == 1 {
       "{name_of(game.number)} is too small to see, but tonight it passes in front of a star. "
-      <strong>"Drag your telescopes"</strong>
-      " along the road to catch its shadow. They stay at least {closest_spacing_km} km apart."
+      <strong>"Drag your telescopes up and down the road"</strong>
+      " to spread them across its shadow. They stay at least {closest_spacing_km} km apart."
     } else {
       "The moon has turned {game.survey.expedition.turn}°, and your chart has turned with it. "
       <strong>"Aim the dashed lines"</strong>

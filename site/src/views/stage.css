@@ -2,7 +2,7 @@
   position: relative;
   aspect-ratio: 7 / 5;
   border-radius: 14px;
-  box-shadow: 0 0 0 1px var(--border), 0 20px 60px rgb(0 0 0 / 0.4);
+  box-shadow: 0 0 0 1px var(--border);
   user-select: none;
 }
 
