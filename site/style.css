@@ -2,12 +2,12 @@
 
 @palette { color: #e8c071; gray: cool }
 
-:root {
+/* It's always night here, so these replace only the palette's dark colors. */
+:root:has(.dark) {
   color-scheme: dark;
   --background: #0a0f1f;
   --card: #121a30;
   --popover: #121a30;
-  --sidebar: #121a30;
   --muted: #1b2542;
   --secondary: #222e52;
   --accent: #1f2a4a;
@@ -17,6 +17,9 @@
   --primary: #e8c071;
   --primary-text: #e8c071;
   --primary-foreground: #1c1503;
+}
+
+:root {
   --radius: 10px;
   --font-heading: "Iowan Old Style", "Palatino Linotype", Palatino, Georgia, "Liberation Serif", serif;
 }

@@ -39,10 +39,14 @@ fn forget_recent() {
   playback.skip()
 }
 
-fn change(make_change: fn(edit Fieldwork)) {
-  var changed = copy @work
-  make_change(edit changed)
-  @saved.change(it => it.write(changed))
+// The change is made to the newest saved page, which may be from a tab that this one hasn't heard.
+fn change(make_change: pure fn(edit Fieldwork)) {
+  open = @number
+  @saved.change(it => {
+    var page = it.page(open)
+    make_change(edit page)
+    it.write(page)
+  })
 }
 
 pub fn move_telescope(telescope: Size, station: Int) {

@@ -66,3 +66,13 @@ test "the game goes on when there's no room to save it" {
   watch_nights(tab, 2)
   expect tab.is_visible("Night 3 of 5")
 }
+
+test "a tab that slept through another's nights doesn't take them back" {
+  other = open_tab("/", browser: "other")
+  watch_nights(other, 2)
+  tab = open_tab("/")
+  tab.store(:local, "notebook", other.stored(:local, "notebook"), is_heard: false)
+  tab.type("Telescope A", "30")
+  tab.reload()
+  expect tab.is_visible("Night 3 of 5")
+}

@@ -25,8 +25,10 @@ pub live lineup = if @gesture is some(:carrying(telescope, station)) {
 
 pub live held_telescope = if @gesture is some(:carrying(telescope, _)) {
   some(telescope)
-} else {
+} else if game.can_place {
   @position.map(point => telescope_near(point)) else @focused_telescope
+} else {
+  none
 }
 
 pub live sketch = if @gesture is some(:sketching(stroke)) {
@@ -79,7 +81,7 @@ pub fn move(point: Point) {
 pub fn release() {
   match @gesture.take() {
     some(:carrying(telescope, station)) => game.move_telescope(telescope, station)
-    some(:sketching(stroke)) => game.redraw(stroke.sketch)
+    some(:sketching(stroke)) => game.redraw(finished(stroke))
     none => {}
   }
 }
@@ -106,6 +108,11 @@ fn extended(take stroke: Stroke, point: Point) -> Stroke {
   // Once the loop has closed, the rest of the stroke is only overshoot.
   if stroke.is_freehand and not stroke.sketch.path.is_empty() { stroke.sketch.add(charted(point)) }
   stroke
+}
+
+fn finished(take stroke: Stroke) -> Sketch {
+  if stroke.is_freehand { stroke.sketch.end_stroke() }
+  stroke.sketch
 }
 
 fn telescope_near(point: Point) -> Size { game.work.lineup.nearest(F64(point.y) / F64(km)) }

@@ -9,7 +9,7 @@ import ./layout { Layout }
 
 // Each place is given as shares of the stage's width and height.
 const hills = [(0.04, 0.16), (0.33, 0.9), (0.02, 0.72), (0.36, 0.05), (0.98, 0.06), (0.97, 0.96)]
-const villages = [(0.035, 0.34), (0.27, 0.14), (0.13, 0.88), (0.28, 0.74), (0.93, 0.9)]
+const villages = [(0.035, 0.34), (0.27, 0.14), (0.035, 0.64), (0.28, 0.74), (0.93, 0.9)]
 
 pub fn paint_landscape(pen: Pen, layout: Layout) {
   var rng = random.new(11)

@@ -45,11 +45,13 @@ test "no feature can slip between telescopes at the closest spacing" {
   moon = moon_numbered(number)
   for mark in moon.landmarks {
     for angle in number..number + 180 by 45 {
-      // The row is placed as badly as it can be, with the feature midway between two stations.
-      center = mark.center.turned(angle)
-      station = center.y.floor_div(km) + closest_spacing_km / 2
-      report = observe(moon.outline.turned(angle), station)
-      expect report.is_dark_at((40_000 - center.x) / 20) == mark.feature.is_rock
+      // Wherever such a row starts, it has one of these stations.
+      (center, shadow) = (mark.center.turned(angle), moon.outline.turned(angle))
+      northmost = center.y.floor_div(km) + closest_spacing_km / 2
+      for shift in 0..closest_spacing_km {
+        report = observe(shadow, northmost - shift)
+        expect report.is_dark_at((40_000 - center.x) / 20) == mark.feature.is_rock
+      }
     }
   }
 }

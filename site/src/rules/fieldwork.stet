@@ -35,6 +35,8 @@ pub fn Fieldwork.phase(self) -> Phase {
 }
 
 pub fn Fieldwork.move_telescope(edit self, telescope: Size, station: Int) {
+  claim identical(self, Fieldwork { ..old self, lineup: @lineup })
+
   if @phase() == :placing and telescope < @lineup.stations.size {
     @lineup = @lineup.moved(telescope, station)
   }
@@ -82,6 +84,9 @@ pub fn Fieldwork.verdict(self) -> Verdict? {
 }
 
 pub fn survey_of(number: MoonNumber, watched: [Lineup]) -> Survey {
+  claim result.nights.size == watched.size and result.expedition == Expedition.to(number)
+  claim every n, night in result.nights { night.lineup == watched[n] }
+
   var survey = Survey(moon_numbered(number), Expedition.to(number))
   for lineup in watched {
     if not survey.watch(lineup) { panic("these nights aren't from this moon's fieldwork") }

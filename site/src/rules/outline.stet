@@ -29,16 +29,31 @@ fn edge_crossing(from: Point, to: Point, y: Int) -> Int {
   from.x + (y - from.y) * (to.x - from.x) / (to.y - from.y)
 }
 
+// One crossing for each edge that straddles the line, of those that end at the first `count`
+// corners.
+spec fn crossings_up_to(ring: [Point], y: Int, count: Int) -> [Int] {
+  if not 0 < count <= ring.size { return [] }
+  (from, to) = (ring[if count == 1 { ring.size - 1 } else { count - 2 }], ring[count - 1])
+  earlier = crossings_up_to(ring, y, count - 1)
+  if min(from.y, to.y) <= y < max(from.y, to.y) {
+    earlier + [edge_crossing(from, to, y)]
+  } else {
+    earlier
+  }
+}
+
 // The x of each place where the line at `y` crosses the ring.
 pub fn ring_crossings(ring: [Point], y: Int) -> List<Int> {
   // A line that goes into a closed loop has to come out again.
   claim result.size % 2 == 0
   claim result.is_empty() == is_to_one_side(ring, y)
+  claim result == crossings_up_to(ring, y, ring.size)
 
   var found = List<Int>()
   start = ring.last() else return found
   var previous = start
   for at, corner in ring {
+    invariant found == crossings_up_to(ring, y, at)
     invariant previous == if at == 0 { start } else { ring[at - 1] }
     invariant (found.size % 2 == 0) == (is_north(previous, y) == is_north(start, y))
     invariant found.is_empty()
@@ -57,6 +72,7 @@ pub fn ring_crossings(ring: [Point], y: Int) -> List<Int> {
 pub fn Outline.crossings(self, y: Int) -> List<Int> {
   claim result.size % 2 == 0
   claim result.is_empty() == every ring in @rings { is_to_one_side(ring, y) }
+  claim result == @rings.flat_map(ring => ring_crossings(ring, y))
 
   var found = List<Int>()
   for ring in @rings { found.append(ring_crossings(ring, y)) }

@@ -28,11 +28,16 @@ pub fn Sketch.add(edit self, point: Point) {
 }
 
 // The path has to have left its start before it can come back.
-pub fn Sketch.closes_at(self, point: Point) -> Bool {
+pub fn Sketch.closes_at(self, point: Point, reach: Int = closing_reach) -> Bool {
   start = @path.first() else return false
   @can_close()
-    and point.distance_to(start) <= F64(closing_reach)
-    and @path.any(corner => corner.distance_to(start) > F64(2 * closing_reach))
+    and point.distance_to(start) <= F64(reach)
+    and @path.any(corner => corner.distance_to(start) > F64(2 * reach))
+}
+
+// A freehand loop seldom ends just where it began, so it's given more leeway than a click is.
+pub fn Sketch.end_stroke(edit self) {
+  if @path.last() is some(last) and @closes_at(last, reach: 5 * km) { @close() }
 }
 
 pub fn Sketch.can_close(self) -> Bool { @path.size >= 3 }

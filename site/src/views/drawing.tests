@@ -1,4 +1,4 @@
-import test_tabs { BrowserTab, open_tab }
+import test_tabs { BrowserTab, css, open_tab }
 import ../player {
   chart_color, click_chart, drag_on_chart, paper, pixel_x, pixel_y, stage, watch_nights,
 }
@@ -70,4 +70,25 @@ test "the keyboard can draw" {
   tab.press("c")
   expect is_shaded(tab, 5.0, 5.0) and not is_shaded(tab, 2.0, 2.0)
   expect tab.is_disabled("Close loop")
+}
+
+test "a stroke that stops just short of its start closes, so the next isn't joined to it" {
+  tab = ready_to_draw()
+  drag_on_chart(tab, square + [(-20.0, -16.0)])
+  expect tab.is_disabled("Close loop") and is_shaded(tab, 1.0, 6.0)
+}
+
+test "a click near a dot lands on it" {
+  tab = open_tab("/")
+
+  // The earlier nights are spent out of the way, so that they leave no nearer dot.
+  tab.type("Telescope A", "-18")
+  watch_nights(tab, 4)
+  tab.type("Telescope A", "15")
+  watch_nights(tab, 1)
+
+  // The star vanished at 1.566 s, which puts the dot 40 - 20 × 1.566 = 8.68 km to the east.
+  expect tab.texts(css("tbody tr"))[0] == "A 15 km N 1.566 – 2.266 14.0"
+  click_chart(tab, [(8.68, 35.0), (7.5, 16.0)])
+  expect chart_color(tab, 8.68, 19.0) == ink
 }
