@@ -75,6 +75,8 @@ pub fn Fieldwork.can_hand_in(self) -> Bool {
 }
 
 pub fn Fieldwork.hand_in(edit self) {
+  claim if old @phase() != :drawing { identical(self, old self) }
+
   if @can_hand_in() { @is_handed_in = true }
 }
 

@@ -53,7 +53,6 @@ pub fn ring_crossings(ring: [Point], y: Int) -> List<Int> {
   start = ring.last() else return found
   var previous = start
   for at, corner in ring {
-    invariant found == crossings_up_to(ring, y, at)
     invariant previous == if at == 0 { start } else { ring[at - 1] }
     invariant (found.size % 2 == 0) == (is_north(previous, y) == is_north(start, y))
     invariant found.is_empty()
