@@ -1,5 +1,7 @@
 import test_tabs { css, open_tab, wait }
-import ./player { carry, chart_color, paper, reveal_moon, stage, watch_nights }
+import ./player {
+  carry, chart_color, color_at, paper, pixel_y, reveal_moon, road_x, stage, watch_nights,
+}
 import ./rules/catalog { moon_numbered }
 import ./rules/shapes { at_km }
 
@@ -71,4 +73,17 @@ test "clicking about at random breaks nothing" {
   tab.set_frame_rate(10)
   watch_nights(tab, each(0, 5))
   tab.run_random_steps(40)
+}
+
+test "a line grows east from its telescope, and shows nothing that's still to come" {
+  tab = open_tab("/")
+  tab.set_frame_rate(10)
+  tab.click("Watch the pass")
+  wait(3s)
+
+  // This telescope has been dark for about 1.3 s, which is 26 km, or 170 pixels.
+  is_inked = [-25.0, 40.0, 150.0, 200.0].map(
+    east => color_at(tab, road_x + east, pixel_y(-10.0)) == first_night
+  )
+  expect is_inked == [false, true, true, false]
 }

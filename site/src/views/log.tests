@@ -1,4 +1,4 @@
-import test_tabs { css, open_tab, role, wait }
+import test_tabs { css, in_row, open_tab, role, wait }
 import ../player { watch_nights }
 
 with test_tabs
@@ -19,6 +19,9 @@ test "the log has a row for every telescope, and keeps each night" {
     "E 6 km S 1.350 – 2.963 32.3",
     "F 10 km S 1.374 – 2.985 32.2",
   ]
+
+  expect tab.attribute(in_row("1.467 – 2.823", css("polyline")), "points")
+    == "0,0 1467,0 1467,1 2823,1 2823,0 4000,0"
 
   tab.type("Telescope A", "37")
   watch_nights(tab, 1)

@@ -1,5 +1,6 @@
 import test_tabs { css, open_tab, role }
 import ../rules/catalog { moon_numbered }
+import ../rules/point { Point }
 import ../player {
   chart_color, click_chart, drag_on_chart, paper, reveal_moon, trace_first_moon, watch_nights,
 }
@@ -53,6 +54,13 @@ test "the moon stays hidden until it's revealed, and is then shown where it real
   expect rock != paper and rock.0 > rock.2 and sky.0 < sky.2 < 90
   notch = moon_numbered(1).landmarks[0].center.turned(152)
   expect chart_color(tab, F64(notch.x) / 1000.0, F64(notch.y) / 1000.0).0 < 50
+
+  // The notch is 11.4 km wide, and its dashed ring shows against the sky on the open side.
+  arc = List.filled_by(8, i => Point { x: 5700, y: 0 }.turned(110 + 4 * i))
+  colors = arc.map(
+    step => chart_color(tab, F64(notch.x + step.x) / 1000.0, F64(notch.y + step.y) / 1000.0)
+  )
+  expect colors.count(color => color.0 > color.2) >= 3
 }
 
 test "an answer can't be improved once the moon has been seen" {
