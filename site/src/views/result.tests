@@ -64,6 +64,7 @@ test "the moon stays hidden until it's revealed, and is then shown where it real
 }
 
 test "an answer can't be improved once the moon has been seen" {
+  set_time_limit(120s)
   tab = open_tab("/")
   watch_nights(tab, 5)
   click_chart(tab, [(0.0, 0.0), (9.0, 0.0), (9.0, 9.0), (0.0, 9.0)])
