@@ -1,0 +1,35 @@
+// A save or a link keeps only a moon's number. So once a moon has been published, nothing about it
+// may change, or a returning player's blinks would come from another outline. If this fails, mend
+// the generator, and leave published.txt as it is. A new moon gets a new line at its end.
+import codec
+import sha256 { sha256 }
+import ./catalog { MoonNumber, moon_count, moon_numbered }
+import ./expedition { Expedition, name_of }
+import ./moon { Moon }
+
+const published: Str = embed "published.txt"
+
+// This changes if any corner or landmark moves by a meter.
+fn fingerprint(moon: Moon) -> Text {
+  parts = moon.outline.rings + [moon.landmarks.map(mark => mark.center)]
+  text = parts.map(points => points.map(point => "{point.x},{point.y}").join(" ")).join("\n")
+  codec.hex(sha256(text)[..8])
+}
+
+fn listing(number: MoonNumber) -> Text {
+  (moon, kit) = (moon_numbered(number), Expedition.to(number))
+  features = moon.landmarks.map(mark => mark.feature.name).join(" and ")
+  [
+    "{number}",
+    name_of(number),
+    "{kit.telescopes} telescopes, {kit.nights} nights, {kit.turn}°",
+    if features.is_empty() { "plain" } else { features },
+    fingerprint(moon),
+  ].join(" | ")
+}
+
+test "every moon is just as it was published" {
+  lines = published.lines()
+  expect lines.size == moon_count
+  for number in 1..=moon_count { expect listing(number) == lines[number - 1] }
+}
