@@ -76,3 +76,30 @@ test "a tab that slept through another's nights doesn't take them back" {
   tab.reload()
   expect tab.is_visible("Night 3 of 5")
 }
+
+test "a save from the first release still has its blinks, and is judged against its own moon" {
+  tab = open_blank_tab()
+  lineup = `{"stations":[24,8,-4,-38]}`
+  nights = List.filled(4, lineup).join(",")
+  sketch = `{"loops":[[{"x":-40000,"y":0},{"x":40000,"y":0},{"x":0,"y":40000}]],"path":[]}`
+  page = `{"number":4,"lineup":` + lineup + `,"watched":[` + nights + `],"sketch":` + sketch
+  tab.store(
+    :local,
+    "notebook",
+    `{"pages":[` + page + `,"called":["companion"],"is_handed_in":true}]}`,
+  )
+  tab.visit("/")
+  expect tab.texts(css("h2")) == ["Wick Moon 4"]
+  expect tab.texts(css(".calls li"))
+    == ["Notch: You missed it.", "Waist: None, as you said.", "Companion: You found it."]
+
+  // These were worked out from the moon's corners, apart from the page. It has 1,387 square
+  // kilometers and the triangle has 1,600, of which they share 589.
+  expect tab.texts(css("#match")) == ["24% match"]
+  expect tab.texts(css("tbody tr")) == [
+    "A 24 km N missed",
+    "B 8 km N 1.159 – 3.011 37.0",
+    "C 4 km S 0.951 – 2.961 3.327 – 3.773 40.2 8.9",
+    "D 38 km S missed",
+  ]
+}

@@ -81,11 +81,19 @@ pub fn Fieldwork.hand_in(edit self) {
 }
 
 pub fn Fieldwork.verdict(self) -> Verdict? {
+  claim (result is none) == (@phase() != :revealed)
+
+  // The drawing is judged against this page's own moon, which is the one that `survey_of` watches.
+  claim if result is some(verdict) {
+    verdict == judge(moon_numbered(@number), @sketch.rings(), @called)
+  }
+
   if @phase() != :revealed { return none }
   judge(moon_numbered(@number), @sketch.rings(), @called)
 }
 
 pub fn survey_of(number: MoonNumber, watched: [Lineup]) -> Survey {
+  claim identical(result.moon, moon_numbered(number))
   claim result.nights.size == watched.size and result.expedition == Expedition.to(number)
   claim every n, night in result.nights { night.lineup == watched[n] }
 

@@ -39,7 +39,7 @@ pub fn Survey.present_angle(self) -> Int { @angle_on(min(@nights.size, @expediti
 // Observes the next pass. Returns false if there's none left, or if the lineup is the wrong size.
 pub fn Survey.watch(edit self, lineup: Lineup) -> Bool {
   claim result == (not old @is_complete() and lineup.stations.size == @expedition.telescopes)
-  claim @moon == old @moon and @expedition == old @expedition
+  claim identical(@moon, old @moon) and @expedition == old @expedition
   claim @nights.size == old @nights.size + (if result { 1 } else { 0 })
   claim every n, night in old @nights { @nights[n] == night }
   claim if result { @nights[@nights.size - 1].lineup == lineup }

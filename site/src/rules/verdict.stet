@@ -16,6 +16,15 @@ pub data Verdict { match_percent: Percent, calls: List<Call> }
 pub fn Call.is_right(self) -> Bool { @was_called == @is_there }
 
 pub fn judge(moon: Moon, drawn: [Ring], called: [Feature]) -> Verdict {
+  claim result.match_percent == match_percent(moon.outline, drawn)
+
+  // Each feature is judged once, and is right just when the player and the moon agree about it.
+  claim result.calls.map(call => call.feature) == Feature.all
+  claim every call in result.calls {
+    call.is_right()
+      == (called.has(call.feature) == any mark in moon.landmarks { mark.feature == call.feature })
+  }
+
   Verdict {
     match_percent: match_percent(moon.outline, drawn),
     calls: Feature.all.map(feature => Call {
