@@ -22,6 +22,16 @@ pub type Fieldwork {
   claim @lineup.stations.size == Expedition.to(@number).telescopes
   claim every lineup in @watched { lineup.stations.size == Expedition.to(@number).telescopes }
   claim @watched.size <= Expedition.to(@number).nights
+  // These also bind any method that's added later. None swaps the moon or takes back a night.
+  claim every method { @number == old @number and keeps_nights(old self, self) }
+  // Nothing at all changes once the moon has been seen.
+  claim every method {
+    if old @phase() == :revealed { identical(self, old self) }
+  }
+
+spec fn keeps_nights(before: Fieldwork, after: Fieldwork) -> Bool {
+  every n, lineup in before.watched { after.watched.get(n) == lineup }
+}
 
 pub Fieldwork is Json
 
@@ -36,6 +46,7 @@ pub fn Fieldwork.phase(self) -> Phase {
 
 pub fn Fieldwork.move_telescope(edit self, telescope: Size, station: Int) {
   claim identical(self, Fieldwork { ..old self, lineup: @lineup })
+  claim if old @phase() != :placing { identical(self, old self) }
 
   if @phase() == :placing and telescope < @lineup.stations.size {
     @lineup = @lineup.moved(telescope, station)
@@ -43,6 +54,7 @@ pub fn Fieldwork.move_telescope(edit self, telescope: Size, station: Int) {
 }
 
 pub fn Fieldwork.watch(edit self) {
+  claim identical(self, Fieldwork { ..old self, watched: @watched })
   claim if old @phase() == :placing {
     @watched == old @watched + [@lineup]
   } else {
@@ -53,12 +65,18 @@ pub fn Fieldwork.watch(edit self) {
 }
 
 pub fn Fieldwork.redraw(edit self, sketch: Sketch) {
+  claim identical(self, Fieldwork { ..old self, sketch: @sketch })
   claim if old @phase() == :drawing { @sketch == sketch } else { identical(self, old self) }
 
   if @phase() == :drawing { @sketch = sketch }
 }
 
 pub fn Fieldwork.call(edit self, feature: Feature, is_there: Bool) {
+  claim identical(self, Fieldwork { ..old self, called: @called })
+  claim every other: Feature {
+    other == feature or @called.has(other) == old @called.has(other)
+  }
+
   claim if old @phase() == :drawing {
     @called.has(feature) == is_there
   } else {
@@ -75,7 +93,9 @@ pub fn Fieldwork.can_hand_in(self) -> Bool {
 }
 
 pub fn Fieldwork.hand_in(edit self) {
+  claim identical(self, Fieldwork { ..old self, is_handed_in: @is_handed_in })
   claim if old @phase() != :drawing { identical(self, old self) }
+  claim if old @phase() == :drawing { (@phase() == :revealed) == not @sketch.rings().is_empty() }
 
   if @can_hand_in() { @is_handed_in = true }
 }

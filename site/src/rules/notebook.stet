@@ -10,11 +10,15 @@ pub Notebook is Json
 pub fn Notebook.page(self, number: MoonNumber) -> Fieldwork {
   claim result.number == number
 
+  // A moon that has been begun never starts afresh.
+  claim if @pages.any(page => page.number == number) { @pages.has(result) }
+
   @pages.last_where(page => page.number == number) else Fieldwork(number)
 }
 
 pub fn Notebook.write(edit self, work: Fieldwork) {
   claim @pages.last() == work
+  claim @page(work.number) == work
 
   // Working on one moon never costs the player what they did on another.
   claim every page in old @pages { page.number == work.number or @pages.has(page) }
