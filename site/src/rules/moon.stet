@@ -1,7 +1,7 @@
 // A moon that's fair to hide. The only way to make one is through the check in this file.
 import json { Json }
 import ./lineup { closest_spacing_km }
-import ./outline { Outline, Ring }
+import ./outline { Outline, Ring, ring_crossings }
 import ./point { Point, chart_radius, km, origin }
 
 const closest_spacing = closest_spacing_km * km
@@ -23,19 +23,30 @@ pub Feature is Json
 pub data Landmark { feature: Feature, center: Point }
 
 pub type Moon { pub readonly outline: Outline, pub readonly landmarks: List<Landmark> }
-  // Each feature is really there, and is wider than the closest allowed telescope spacing.
+  // Each feature is wider than the closest allowed telescope spacing.
   claim every mark in @landmarks {
     @outline.covers(mark.center) == mark.feature.is_rock
       and @outline.width_at(mark.center) > closest_spacing_km * km
   }
+  // So is each body, whether or not it has a landmark.
+  claim every ring in @outline.rings {
+    any center: Point { is_wide_at(ring, center) }
+  }
   claim fits_chart(@outline) and has_no_narrows(@outline)
+  // The landmarks name all that the outline has, and each is on the thing that it names.
+  claim @outline.rings.size == 1 + count_of(@landmarks, :companion) <= 2
+  claim every mark in @landmarks { is_in_place(@outline, mark) }
 
-// Returns none for a shape that the telescopes couldn't be expected to make out.
+// Returns none for a shape that the telescopes couldn't be expected to make out, or that its
+// landmarks don't describe. The first ring is the main body, and a second is its companion.
 pub fn Moon.if_fair(take outline: Outline, take landmarks: List<Landmark>) -> Moon? {
   claim if result is some(moon) { moon.outline == outline and moon.landmarks == landmarks }
 
   if not landmarks.all(mark => is_wide_enough(outline, mark)) { return none }
   if not fits_chart(outline) or not has_no_narrows(outline) { return none }
+  if not outline.rings.all(ring => is_wide_body(ring)) { return none }
+  if not names_every_feature(outline, landmarks) { return none }
+  if not landmarks.all(mark => is_in_place(outline, mark)) { return none }
   Moon { outline, landmarks }
 }
 
@@ -46,6 +57,42 @@ fn is_wide_enough(outline: Outline, mark: Landmark) -> Bool {
     and outline.width_at(mark.center) > closest_spacing
 }
 
+// Whether a circle here is inside the body, and wider than the closest spacing.
+fn is_wide_at(ring: Ring, center: Point) -> Bool {
+  body = Outline.of(ring)
+  body.covers(center) and body.width_at(center) > closest_spacing
+}
+
+// Tries the middle of each chord, on lines that are a kilometer apart.
+fn is_wide_body(ring: Ring) -> Bool {
+  claim if result {
+    any center: Point { is_wide_at(ring, center) }
+  }
+
+  for y in km / 2 - chart_radius..chart_radius by km {
+    for chord in ring_crossings(ring, y).sorted().chunks(2) {
+      if is_wide_at(ring, Point { x: chord.sum() / 2, y }) { return true }
+    }
+  }
+
+  false
+}
+
+fn count_of(landmarks: [Landmark], feature: Feature) -> Int {
+  landmarks.count(mark => mark.feature == feature)
+}
+
+fn names_every_feature(outline: Outline, landmarks: [Landmark]) -> Bool {
+  outline.rings.size == 1 + count_of(landmarks, :companion) <= 2
+}
+
+fn is_in_place(outline: Outline, mark: Landmark) -> Bool {
+  match mark.feature {
+    :notch | :waist => true
+    :companion => outline.rings is [_, companion] and Outline.of(companion).covers(mark.center)
+  }
+}
+
 // The margin lets every recording begin and end with the star in view.
 fn fits_chart(outline: Outline) -> Bool {
   outline.rings.all(ring => ring.all(corner => is_within(corner, origin, chart_radius - 2 * km)))
@@ -54,7 +101,9 @@ fn fits_chart(outline: Outline) -> Bool {
 fn has_no_narrows(outline: Outline) -> Bool {
   for i, ring in outline.rings {
     if not is_detailed(ring) or is_pinched(ring) { return false }
-    if outline.rings[..i].any(other => are_close(ring, other)) { return false }
+    if outline.rings[..i].any(other => are_close(ring, other) or are_nested(ring, other)) {
+      return false
+    }
   }
 
   true
@@ -82,6 +131,12 @@ fn is_pinched(ring: Ring) -> Bool {
 
 fn are_close(ring: Ring, other: Ring) -> Bool {
   ring.any(a => other.any(b => is_within(a, b, closest_spacing)))
+}
+
+// Rings that aren't close can't cross, so one corner of each is enough to try.
+fn are_nested(ring: Ring, other: Ring) -> Bool {
+  (ring.first() is some(a) and Outline.of(other).covers(a))
+    or (other.first() is some(b) and Outline.of(ring).covers(b))
 }
 
 fn is_within(a: Point, b: Point, distance: Int) -> Bool { a.distance_to(b) <= F64(distance) }

@@ -52,3 +52,40 @@ test "a companion has to be wide enough, clear of the moon and on the chart" {
 test "an outline with long edges can't be checked, so it's refused" {
   expect Moon.if_fair(Outline { rings: [box_km(-10, -10, 10, 10)] }, []) is none
 }
+
+fn mark_at(feature: Feature, x: Int, y: Int) -> Landmark {
+  Landmark { feature, center: at_km(x, y) }
+}
+
+fn is_fair(rings: [Ring], landmarks: [Landmark]) -> Bool {
+  Moon.if_fair(detailed(rings), landmarks) is not none
+}
+
+const square = box_km(-10, -10, 10, 10)
+
+test "a body that could slip between telescopes is refused, however it's marked" {
+  speck = box_km(20, 0, 21, 1)
+  expect is_fair([square], [])
+  expect not is_fair([square, speck], [])
+  expect not is_fair([square, speck], [mark_at(:companion, 0, 0)])
+  expect not is_fair([speck, square], [mark_at(:companion, 0, 0)])
+  expect not is_fair([speck], []) and not is_fair([], []) and not is_fair([[]], [])
+  expect is_fair([box_km(0, 0, 5, 5)], []) and not is_fair([box_km(0, 0, 4, 3)], [])
+}
+
+test "a second body has to be marked once as a companion, and nothing else may be" {
+  (second, third) = (box_km(16, -3, 22, 3), box_km(-22, -3, -16, 3))
+  mark = mark_at(:companion, 19, 0)
+  expect is_fair([square, second], [mark])
+  expect not is_fair([square, second], [])
+  expect not is_fair([square, second], [mark, mark])
+  expect not is_fair([square, second], [mark_at(:companion, 0, 0)])
+  expect not is_fair([square, second, third], [mark])
+  expect not is_fair([square], [mark_at(:companion, 0, 0)])
+}
+
+test "one ring inside another is a hole, and not a companion" {
+  around = box_km(-20, -20, 20, 20)
+  expect not is_fair([square, around], [mark_at(:companion, 15, 0)])
+  expect not is_fair([around, square], [mark_at(:companion, each(0, 15), 0)])
+}

@@ -7,6 +7,8 @@ pub type Ring = List<Point>
 // There's one ring for each separate body.
 pub data Outline { rings: List<Ring> }
 
+pub fn Outline.of(ring: Ring) -> Outline { Outline { rings: [ring] } }
+
 pub fn Outline.turned(self, degrees: Int) -> Outline {
   Outline { rings: @rings.map(ring => ring.map(corner => corner.turned(degrees))) }
 }
