@@ -1,5 +1,6 @@
 // A moon that's fair to hide. The only way to make one is through the check in this file.
 import json { Json }
+import ./hollow { deep_hollows }
 import ./lineup { closest_spacing_km }
 import ./outline { Outline, Ring, ring_crossings }
 import ./point { Point, chart_radius, km, origin }
@@ -34,7 +35,9 @@ pub type Moon { pub readonly outline: Outline, pub readonly landmarks: List<Land
   }
   claim fits_chart(@outline) and has_no_narrows(@outline)
   // The landmarks name all that the outline has, and each is on the thing that it names.
-  claim @outline.rings.size == 1 + count_of(@landmarks, :companion) <= 2
+  claim every feature: Feature { count_of(@landmarks, feature) <= 1 }
+  claim @outline.rings.size == 1 + count_of(@landmarks, :companion)
+  claim hollow_count(@outline) == count_of(@landmarks, :notch) + 2 * count_of(@landmarks, :waist)
   claim every mark in @landmarks { is_in_place(@outline, mark) }
 
 // Returns none for a shape that the telescopes couldn't be expected to make out, or that its
@@ -82,13 +85,19 @@ fn count_of(landmarks: [Landmark], feature: Feature) -> Int {
   landmarks.count(mark => mark.feature == feature)
 }
 
+fn hollow_count(outline: Outline) -> Int { outline.rings.sum(ring => deep_hollows(ring).size) }
+
 fn names_every_feature(outline: Outline, landmarks: [Landmark]) -> Bool {
-  outline.rings.size == 1 + count_of(landmarks, :companion) <= 2
+  Feature.all.all(feature => count_of(landmarks, feature) <= 1)
+    and outline.rings.size == 1 + count_of(landmarks, :companion)
+    and hollow_count(outline) == count_of(landmarks, :notch) + 2 * count_of(landmarks, :waist)
 }
 
 fn is_in_place(outline: Outline, mark: Landmark) -> Bool {
+  body = outline.rings.first() else return false
   match mark.feature {
-    :notch | :waist => true
+    :notch => deep_hollows(body) is [hollow] and hollow.holds(mark.center)
+    :waist => deep_hollows(body) is [one, other] and one.makes_neck_at(other, mark.center)
     :companion => outline.rings is [_, companion] and Outline.of(companion).covers(mark.center)
   }
 }

@@ -89,3 +89,56 @@ test "one ring inside another is a hole, and not a companion" {
   expect not is_fair([square, around], [mark_at(:companion, 15, 0)])
   expect not is_fair([around, square], [mark_at(:companion, each(0, 15), 0)])
 }
+
+test "a plain body can't be said to have any feature" {
+  marks = [mark_at(:notch, 30, 0), mark_at(:waist, 0, 0), mark_at(:companion, 0, 0)]
+  expect not is_fair([square], marks)
+  for mark in marks { expect not is_fair([square], [mark]) }
+}
+
+// The square, with a bite 8 km wide out of its north side.
+fn bitten(depth: Int) -> Ring {
+  floor = 10 - depth
+  ring_km([(-10, -10), (10, -10), (10, 10), (4, 10), (4, floor), (-4, floor), (-4, 10), (-10, 10)])
+}
+
+test "a hollow over 4 km deep has to be marked as a notch, and a dent mustn't be" {
+  mark = mark_at(:notch, 0, 9)
+  expect is_fair([bitten(5)], [mark]) and not is_fair([bitten(5)], [])
+  expect is_fair([bitten(4)], []) and not is_fair([bitten(4)], [mark])
+}
+
+test "a notch's mark is in it or at its mouth, wherever the ring starts and whichever way it runs" {
+  (corners, start) = (each(bitten(8), bitten(8).reversed()), each(0..8))
+  ring = corners[start..] + corners[..start]
+  expect is_fair([ring], [mark_at(:notch, 0, 6)]) and is_fair([ring], [mark_at(:notch, 0, 13)])
+  expect not is_fair([ring], [mark_at(:notch, 0, 14)])
+  expect not is_fair([ring], [mark_at(:notch, 30, 0)])
+}
+
+test "a companion can't have a notch of its own" {
+  (rings, mark) = ([box_km(16, -10, 30, 10), bitten(8)], mark_at(:companion, 0, -4))
+  expect not is_fair(rings, [mark]) and not is_fair(rings, [mark, mark_at(:notch, 0, 6)])
+}
+
+// Two lobes, joined by a neck whose south side is at -2 km.
+fn dumbbell(neck: Int) -> Ring {
+  south = [(-20, -10), (-4, -10), (-4, -2), (4, -2), (4, -10), (20, -10)]
+  north = [(20, 10), (4, 10), (4, neck - 2), (-4, neck - 2), (-4, 10), (-20, 10)]
+  ring_km(south) + ring_km(north)
+}
+
+test "a waist has to be wider than the closest spacing, and marked at its neck" {
+  mark = Landmark { feature: :waist, center: Point { x: 0, y: 500 } }
+  expect is_fair([dumbbell(5)], [mark])
+  expect not is_fair([dumbbell(4)], [mark_at(:waist, 0, 0)])
+  expect not is_fair([dumbbell(5)], [])
+  expect not is_fair([dumbbell(5)], [mark_at(:waist, 8, 0)])
+  expect not is_fair([dumbbell(5)], [mark_at(:notch, 0, 7), mark_at(:notch, 0, -6)])
+}
+
+test "the tooth between two bites in one side isn't a waist" {
+  bites = [(11, 10), (11, 2), (3, 2), (3, 10), (-3, 10), (-3, 2), (-11, 2), (-11, 10)]
+  ring = ring_km([(-20, 10), (-20, -10), (20, -10), (20, 10)]) + ring_km(bites)
+  expect deep_hollows(ring).size == 2 and not is_fair([ring], [mark_at(:waist, 0, 5)])
+}
