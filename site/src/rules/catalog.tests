@@ -56,6 +56,14 @@ test "no feature can slip between telescopes at the closest spacing" {
   }
 }
 
+test "the gap to a companion is wide enough between the corners too" {
+  if moon_numbered(each(1..=moon_count)).outline.rings is [body, companion] {
+    for (near, far) in [(body, companion), (companion, body)] {
+      expect near.all(corner => Outline.of(far).width_at(corner) / 2 > 4000)
+    }
+  }
+}
+
 test "a number always gives the same moon, and the next gives another" {
   expect moon_numbered(7) == moon_numbered(7)
   expect moon_numbered(7) != moon_numbered(8)

@@ -34,11 +34,34 @@ pub type Moon { pub readonly outline: Outline, pub readonly landmarks: List<Land
     any center: Point { is_wide_at(ring, center) }
   }
   claim fits_chart(@outline) and has_no_narrows(@outline)
+  // No two corners on opposite sides of a neck, a spike, a crack or a gap are within the spacing.
+  claim every ring in @outline.rings { keeps_sides_apart(ring) }
+  claim if @outline.rings is [body, companion] {
+    every a in companion {
+      every b in body { are_spaced(a, b) }
+    }
+  }
   // The landmarks name all that the outline has, and each is on the thing that it names.
   claim every feature: Feature { count_of(@landmarks, feature) <= 1 }
   claim @outline.rings.size == 1 + count_of(@landmarks, :companion)
   claim hollow_count(@outline) == count_of(@landmarks, :notch) + 2 * count_of(@landmarks, :waist)
   claim every mark in @landmarks { is_in_place(@outline, mark) }
+
+spec fn are_spaced(a: Point, b: Point) -> Bool {
+  squared_distance(a, b) > (closest_spacing_km * km) * (closest_spacing_km * km)
+}
+
+spec fn squared_distance(a: Point, b: Point) -> Int {
+  (a.x - b.x) * (a.x - b.x) + (a.y - b.y) * (a.y - b.y)
+}
+
+spec fn keeps_sides_apart(ring: Ring) -> Bool {
+  every i in 0..ring.size {
+    every j in 0..i {
+      if 8 <= i - j <= ring.size - 8 { are_spaced(ring[i], ring[j]) }
+    }
+  }
+}
 
 // Returns none for a shape that the telescopes couldn't be expected to make out, or that its
 // landmarks don't describe. The first ring is the main body, and a second is its companion.
@@ -128,6 +151,8 @@ fn is_detailed(ring: Ring) -> Bool {
 }
 
 fn is_pinched(ring: Ring) -> Bool {
+  claim result == not keeps_sides_apart(ring)
+
   for i, corner in ring {
     for j, other in ring[..i] {
       edges_apart = min(i - j, ring.size - (i - j))
@@ -148,4 +173,11 @@ fn are_nested(ring: Ring, other: Ring) -> Bool {
     or (other.first() is some(b) and Outline.of(ring).covers(b))
 }
 
-fn is_within(a: Point, b: Point, distance: Int) -> Bool { a.distance_to(b) <= F64(distance) }
+fn is_within(a: Point, b: Point, distance: Size) -> Bool {
+  claim result == (squared_distance(a, b) <= distance * distance)
+
+  (east, north) = (a.x - b.x, a.y - b.y)
+  -distance <= east <= distance
+    and -distance <= north <= distance
+    and east * east + north * north <= distance * distance
+}
