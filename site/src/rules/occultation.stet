@@ -1,5 +1,5 @@
 // What one telescope sees as a shadow sweeps over it from west to east.
-import ./outline { Outline, is_to_one_side }
+import ./outline { Outline, is_inside, is_to_one_side }
 import ./point { chart_radius, km }
 
 // In meters a millisecond, which is the same as kilometers a second.
@@ -55,11 +55,62 @@ pub fn observe(shadow: Outline, station: Int) -> Report {
   claim result.is_miss() == every ring in shadow.rings { is_to_one_side(ring, station * km) }
   claim result.station == station
 
+  // At every millisecond of the recording, the star is dark just if the shadow is over the station.
+  claim every ms in 0..=recording_ms {
+    result.is_dark_at(ms) == is_inside(shadow.crossings(station * km), place_at(ms))
+  }
+
   times = edge_times(shadow, station)
   var blinks = List<Blink>()
   for i in 0..times.size / 2 {
     blinks.push(Blink { vanished: times[2 * i], returned: times[2 * i + 1] })
   }
 
+  spec crossings = shadow.crossings(station * km)
+  prove every ms in 0..=recording_ms {
+    is_in_blink(blinks, ms) == is_inside(crossings, place_at(ms))
+  } by {
+    odd_edges_darken(blinks, times, ms)
+    passed_edges_are_east(crossings, crossings.map(time_of), ms, place_at(ms))
+    prove edges_passed(times, ms) == edges_passed(crossings.map(time_of), ms)
+  }
+
   Report { station, blinks }
+}
+
+spec fn is_in_blink(blinks: [Blink], ms: Int) -> Bool {
+  any blink in blinks { blink.vanished <= ms < blink.returned }
+}
+
+spec fn edges_passed(times: [Int], ms: Int) -> Int { times.count(time => time <= ms) }
+
+// The star is dark just when an odd number of edges have passed.
+proof fn odd_edges_darken(blinks: [Blink], times: [Int], ms: Int) {
+  require times.size == 2 * blinks.size
+  require every i, blink in blinks {
+    blink.vanished == times[2 * i] and blink.returned == times[2 * i + 1]
+  }
+
+  require every i in 0..times.size {
+    every j in i..times.size { times[i] <= times[j] }
+  }
+
+  claim is_in_blink(blinks, ms) == (edges_passed(times, ms) % 2 == 1)
+
+  if blinks.size > 0 {
+    odd_edges_darken(blinks[1..], times[2..], ms)
+    prove edges_passed(times, ms) == Int(times[0] <= ms) + edges_passed(times[1..], ms)
+    prove edges_passed(times[1..], ms) == Int(times[1] <= ms) + edges_passed(times[2..], ms)
+    prove if ms < times[1] { edges_passed(times[2..], ms) == 0 }
+    prove is_in_blink(blinks, ms) == (times[0] <= ms < times[1] or is_in_blink(blinks[1..], ms))
+  }
+}
+
+// The edges that have passed are all but those that are still west of the telescope.
+proof fn passed_edges_are_east(crossings: [Int], times: [Int], ms: Int, place: Int) {
+  require times.size == crossings.size
+  require every i, x in crossings { (times[i] <= ms) == (x >= place) }
+  claim edges_passed(times, ms) + crossings.count(x => x < place) == crossings.size
+
+  if crossings.size > 0 { passed_edges_are_east(crossings[1..], times[1..], ms, place) }
 }

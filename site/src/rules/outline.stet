@@ -10,6 +10,13 @@ pub data Outline { rings: List<Ring> }
 pub fn Outline.of(ring: Ring) -> Outline { Outline { rings: [ring] } }
 
 pub fn Outline.turned(self, degrees: Int) -> Outline {
+  // No body or corner is lost, and they all turn together.
+  claim result.rings.size == @rings.size
+  claim every r, ring in @rings {
+    result.rings[r].size == ring.size
+      and every c, corner in ring { result.rings[r][c] == corner.turned(degrees) }
+  }
+
   Outline { rings: @rings.map(ring => ring.map(corner => corner.turned(degrees))) }
 }
 
