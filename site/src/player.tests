@@ -1,7 +1,11 @@
 // What a player does, for the page tests. The stage is 840 by 600 pixels in a test's window, and
 // these places are worked out from that by hand, and not by the page's own Layout.
-import test_tabs { BrowserTab, css }
-import ./rules/catalog { moon_numbered }
+import json
+import test_tabs { BrowserTab, css, open_blank_tab }
+import ./rules/catalog { MoonNumber, moon_numbered }
+import ./rules/fieldwork { Fieldwork }
+import ./rules/notebook { Notebook }
+import ./rules/point { Point }
 
 pub const road_x = 163.0
 pub const paper = (243, 236, 217)
@@ -19,6 +23,10 @@ pub fn color_at(tab: BrowserTab, x: F64, y: F64) -> (Int, Int, Int) {
 
 pub fn chart_color(tab: BrowserTab, east_km: F64, north_km: F64) -> (Int, Int, Int) {
   color_at(tab, pixel_x(east_km), pixel_y(north_km))
+}
+
+pub fn color_of(tab: BrowserTab, place: Point) -> (Int, Int, Int) {
+  chart_color(tab, F64(place.x) / 1000.0, F64(place.y) / 1000.0)
 }
 
 pub fn shows_star(tab: BrowserTab, station: Int) -> Bool {
@@ -74,4 +82,20 @@ pub fn trace_first_moon(tab: BrowserTab) {
 pub fn reveal_moon(tab: BrowserTab) {
   tab.click("Reveal the moon")
   tab.click("Skip ahead")
+}
+
+// The work of a player who has left the telescopes at the same stations for some nights.
+pub fn surveyed(number: MoonNumber, north_km: [Int], nights: Int) -> Fieldwork {
+  var work = Fieldwork(number)
+  for telescope, station in north_km { work.move_telescope(telescope, station) }
+  for _ in 0..nights { work.watch() }
+  work
+}
+
+// Each moon gets a browser of its own, so that two can be open without sharing a notebook.
+pub fn open_saved(work: Fieldwork) -> BrowserTab {
+  tab = open_blank_tab(browser: "moon {work.number}")
+  tab.store(:local, "notebook", json.encode(Notebook { pages: [work] }))
+  tab.visit("/")
+  tab
 }

@@ -1,0 +1,93 @@
+// These read the canvas back on moon 4, which has a notch and a companion, and turns 45° a night.
+import test_tabs { BrowserTab, wait }
+import ../player { color_at, color_of, open_saved, paper, pixel_y, road_x, shows_star, surveyed }
+
+with test_tabs
+
+const stations = [24, 8, -4, -38]
+const night_colors = [(220, 90, 60), (20, 150, 143), (204, 140, 10), (140, 100, 220)]
+
+// Each blink's night and station, and its western and eastern ends in meters. They were worked out
+// from the moon's corners, apart from the page.
+const blinks = [
+  (0, 24, 14_114, 24_475), (0, 8, -8018, 20_245), (0, -4, -24_842, 27_278),
+  (1, 8, -16_955, 22_920), (1, -4, -11_281, 18_425),
+  (2, 24, -25_880, -22_169), (2, 24, -2170, 8682), (2, 8, -17_705, 16_695),
+  (2, -4, -18_240, 17_857),
+  (3, 8, -20_211, 16_827), (3, -4, -35_460, -26_528), (3, -4, -19_217, 20_988),
+]
+
+// A place on one night's line, as the chart lies for a later night.
+fn on_line(night: Int, station: Int, east: Int, tonight: Int = 3) -> Point {
+  Point { x: east, y: station * km }.turned(45 * (tonight - night))
+}
+
+fn start_pass(tab: BrowserTab) {
+  tab.set_frame_rate(10)
+  tab.click("Watch the pass")
+}
+
+test "every blink of every night is on the chart, with a dot at each end" {
+  tab = open_saved(surveyed(4, stations, 4))
+  for (night, station, west, east) in blinks {
+    // Only a dot reaches 400 meters past the end.
+    for place in [west - 400, west + 1500, east + 400] {
+      expect color_of(tab, on_line(night, station, place)) == night_colors[night]
+    }
+  }
+}
+
+test "a miss leaves a thin line on the chart" {
+  tab = open_saved(surveyed(4, stations, 4))
+  for night in 0..4 {
+    color = color_of(tab, on_line(night, -38, 5 * km))
+    expect color != paper and color != night_colors[night]
+    expect color_of(tab, on_line(night, -37, 5 * km)) == paper
+  }
+}
+
+test "a pass draws nothing that hasn't reached the telescopes" {
+  tab = open_saved(surveyed(4, stations, 0))
+  start_pass(tab)
+  wait(1200ms)
+
+  // About 0.8 s has been recorded. C has gone dark, and B's blink is 25 pixels short of the road.
+  expect color_at(tab, road_x + 18.0, pixel_y(-4.0)) == night_colors[0]
+  for west in 16..60 by 2 {
+    (red, _, blue) = color_at(tab, road_x - F64(west), pixel_y(8.0))
+    expect red < blue
+  }
+}
+
+test "a later pass has its own blinks, and leaves the earlier lines where they were" {
+  tab = open_saved(surveyed(4, stations, 1))
+  start_pass(tab)
+  wait(1400ms)
+
+  // At this time on the first night, the companion was over A.
+  expect shows_star(tab, 24) and not shows_star(tab, 8)
+  expect color_of(tab, on_line(0, -4, -20 * km, tonight: 1)) == night_colors[0]
+}
+
+fn sampled(tab: BrowserTab) -> List<(Int, Int, Int)> {
+  var colors = List<(Int, Int, Int)>()
+  for y in 20..600 by 70 {
+    for x in 20..840 by 70 { colors.push(color_at(tab, F64(x), F64(y))) }
+  }
+
+  colors
+}
+
+test "two moons that every telescope has missed look the same, even during a pass" {
+  set_time_limit(120s)
+  tabs = [8, 29].map(number => open_saved(surveyed(number, [-30, -34, -38], 3)))
+  before = sampled(tabs[0])
+  expect before == sampled(tabs[1])
+  for tab in tabs { start_pass(tab) }
+  wait(2400ms)
+  during = sampled(tabs[0])
+  expect during == sampled(tabs[1]) and during != before
+  for tab in tabs { tab.click("Skip ahead") }
+  expect sampled(tabs[0]) == sampled(tabs[1])
+  expect tabs[0].screen().replace("Cobble Moon 8", "Sorrel 2 Moon 29") == tabs[1].screen()
+}
