@@ -6,6 +6,8 @@ import ./rules/catalog { MoonNumber, moon_numbered }
 import ./rules/fieldwork { Fieldwork }
 import ./rules/notebook { Notebook }
 import ./rules/point { Point }
+import ./rules/shapes { box_km }
+import ./rules/sketch { Sketch }
 
 pub const road_x = 163.0
 pub const paper = (243, 236, 217)
@@ -89,6 +91,15 @@ pub fn surveyed(number: MoonNumber, north_km: [Int], nights: Int) -> Fieldwork {
   var work = Fieldwork(number)
   for telescope, station in north_km { work.move_telescope(telescope, station) }
   for _ in 0..nights { work.watch() }
+  work
+}
+
+// The same, once the player has seen every night and handed in a square that's 9 km wide.
+pub fn revealed(number: MoonNumber, north_km: [Int]) -> Fieldwork {
+  var work = surveyed(number, north_km, 5), sketch = Sketch {}
+  for corner in box_km(0, 0, 9, 9) { sketch.add(corner) }
+  work.redraw(sketch)
+  work.hand_in()
   work
 }
 

@@ -1,6 +1,6 @@
 // Rings each feature of a revealed moon, and says how wide it is. The origin is the chart's middle.
 import browser
-import ../rules/moon { Moon }
+import ../rules/moon { Landmark, Moon }
 import ../words { kilometers_text }
 import ./brush { Pen, brass, circle, label, line, stroke }
 import ./layout { Layout }
@@ -13,7 +13,7 @@ pub fn paint_landmarks(pen: Pen, layout: Layout, moon: Moon, degrees: Int) {
   corner = layout.height / 2.0 - margin
   for i, mark in moon.landmarks.sorted_by(mark => -mark.center.turned(degrees).y) {
     width = moon.outline.width_at(mark.center)
-    text = "{mark.feature.title}, {kilometers_text(width)} km"
+    text = tag_text(moon, mark)
     tag_width = 18.0 + 6.8 * F64(text.char_count())
     center = layout.offset_of(mark.center.turned(degrees))
     is_on_top = if moon.landmarks.size == 1 { center.1 < 0.0 } else { i == 0 }
@@ -22,6 +22,10 @@ pub fn paint_landmarks(pen: Pen, layout: Layout, moon: Moon, degrees: Int) {
     paint_ring(pen, center, layout.pixels(width / 2), tag)
     paint_tag(pen, text, tag, tag_width)
   }
+}
+
+fn tag_text(moon: Moon, mark: Landmark) -> Text {
+  "{mark.feature.title}, {kilometers_text(moon.outline.width_at(mark.center))} km"
 }
 
 fn paint_ring(pen: Pen, center: (F64, F64), radius: F64, tag: (F64, F64)) {

@@ -1,6 +1,10 @@
 // These read the canvas back on moon 4, which has a notch and a companion, and turns 45° a night.
 import test_tabs { BrowserTab, wait }
-import ../player { color_at, color_of, open_saved, paper, pixel_y, road_x, shows_star, surveyed }
+import ../player {
+  color_at, color_of, open_saved, paper, pixel_y, point_on_chart, revealed, road_x, shows_star,
+  stage, surveyed,
+}
+import ../rules/shapes { at_km }
 
 with test_tabs
 
@@ -90,4 +94,56 @@ test "two moons that every telescope has missed look the same, even during a pas
   for tab in tabs { tab.click("Skip ahead") }
   expect sampled(tabs[0]) == sampled(tabs[1])
   expect tabs[0].screen().replace("Cobble Moon 8", "Sorrel 2 Moon 29") == tabs[1].screen()
+}
+
+test "the blur of the shadow is over the road in the middle of a pass" {
+  tab = open_saved(surveyed(4, stations, 0))
+  start_pass(tab)
+  wait(2400ms)
+  expect tab.color_at(stage(), road_x + 60.0, pixel_y(0.0)).a > 200
+  expect tab.color_at(stage(), road_x + 60.0, pixel_y(40.0)).a == 0
+}
+
+// Whether there's a fine or dashed line at a place, or a few pixels to its east.
+fn is_marked(tab: BrowserTab, place: Point) -> Bool {
+  any east in 0..=900 by 150 { color_of(tab, Point { ..place, x: place.x + east }) != paper }
+}
+
+test "a dashed line shows where each telescope's line will fall" {
+  tab = open_saved(surveyed(4, stations, 1))
+  expect is_marked(tab, at_km(25, 24)) and not is_marked(tab, at_km(25, -24))
+}
+
+test "the chart's rings are 10 km apart, and its axes turn with the moon" {
+  tab = open_saved(surveyed(4, [38, 34, -34, -38], 1))
+  for radius in [10, 20, 30] {
+    expect is_marked(tab, at_km(0, radius)) and not is_marked(tab, at_km(0, radius - 1))
+  }
+
+  expect is_marked(tab, at_km(11, 11)) and not is_marked(tab, at_km(-15, 0))
+}
+
+test "the pencil's ring follows the pointer" {
+  tab = open_saved(surveyed(4, stations, 4))
+  expect not is_marked(tab, at_km(15, 21))
+  point_on_chart(tab, (14.0, 21.0))
+  expect is_marked(tab, at_km(15, 21))
+}
+
+test "the reveal shows both bodies, under the drawing and every measured edge" {
+  tab = open_saved(revealed(4, stations))
+
+  // The rock is warm and the sky is blue. C's last line crossed the companion, a gap and the moon.
+  is_warm = [-32, -23, -10].map(east => {
+    (red, _, blue) = color_of(tab, at_km(east, -4))
+    red > blue
+  })
+
+  expect is_warm == [true, false, true]
+  expect color_of(tab, at_km(9, 4).turned(135)) == (143, 240, 228)
+  for (night, station, west, east) in blinks {
+    for place in [west, east] {
+      expect color_of(tab, on_line(night, station, place)) == paper
+    }
+  }
 }

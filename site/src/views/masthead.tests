@@ -1,5 +1,6 @@
 import test_tabs { css, open_tab, role }
-import ../player { drag_on_chart, reveal_moon, watch_nights }
+import ../player { drag_on_chart, open_saved, reveal_moon, revealed, watch_nights }
+import ../rules/catalog { moon_numbered }
 
 with test_tabs
 
@@ -19,6 +20,16 @@ test "the atlas shows the shapes of revealed moons alone, and opens any moon in 
 
   tab.click(css(".atlas a", showing: "Wick"))
   expect tab.texts(css("h2")) == ["Wick Moon 4"]
+}
+
+test "the atlas shows each body of a moon as it lay on the last night, with north at the top" {
+  tab = open_saved(revealed(4, []))
+  tab.visit("/?moon=2")
+  tab.click("Atlas")
+  for i, ring in moon_numbered(4).outline.turned(135).rings {
+    expect tab.attribute(css(".atlas polygon:nth-of-type({i + 1})"), "points")
+      == ring.map(corner => "{corner.x},{-corner.y}").join(" ")
+  }
 }
 
 test "leaving a moon during its pass stops the pass" {
