@@ -1,0 +1,223 @@
+# Each mistake has a title, its file in site/src, the command that has to notice it, and the change.
+
+Every drawing is judged against the first moon
+rules/fieldwork.stet
+stet prove site/src/rules/fieldwork.stet
+-   judge(moon_numbered(@number)
++   judge(moon_numbered(1)
+
+Every survey is of the first moon
+rules/fieldwork.stet
+stet prove site/src/rules/fieldwork.stet
+- Survey(moon_numbered(number)
++ Survey(moon_numbered(1)
+
+Drawing takes back the nights
+rules/fieldwork.stet
+stet prove site/src/rules/fieldwork.stet
+- { @sketch = sketch }
++ { @sketch = sketch; @watched.clear() }
+
+A call wipes the other calls
+rules/fieldwork.stet
+stet prove site/src/rules/fieldwork.stet
+- @called.retain(other => other != feature)
++ @called.clear()
+
+Handing in changes the first night
+rules/fieldwork.stet
+stet prove site/src/rules/fieldwork.stet
+- { @is_handed_in = true }
++ { @is_handed_in = true; @watched[0] = @lineup }
+
+Waists are squeezed a little differently
+rules/catalog.stet
+stet test site/src/rules/published.tests
+- 0.55 + 0.15 *
++ 0.57 + 0.13 *
+
+Moon 7 loses a telescope
+rules/expedition.stet
+stet test site/src/rules/published.tests
+- 4..=7
++ 4..=6
+
+A narrow body is kept
+rules/moon.stet
+stet test site/src/rules/moon.tests
+- body.width_at(center) > closest_spacing
++ body.width_at(center) > 0
+
+Two bites in one side make a waist
+rules/hollow.stet
+stet test site/src/rules/moon.tests
+- other_span.y >= 0
++ other_span.y == 0
+
+A blink is drawn before it begins
+paint/chords.stet
+stet test site/src/paint/scene.tests
+- if blink.vanished > until_ms { break }
++ if blink.vanished > 9999 { break }
+
+A blink is drawn to its end while still dark
+paint/chords.stet
+stet test site/src/app.tests
+- min(blink.returned, until_ms)
++ blink.returned
+
+Tonight's lines are drawn whole from the start
+paint/scene.stet
+stet test site/src/app.tests
+- until_ms = if is_latest { @clock_ms() } else { recording_ms }
++ until_ms = recording_ms
+
+Tonight's lines don't travel with the shadow
+paint/scene.stet
+stet test site/src/app.tests
+- x = if is_latest { @shadow_x(layout) } else { layout.chart_x() }
++ x = layout.chart_x()
+
+The light curve is upside down
+views/log.stet
+stet test site/src/views/log.tests
+- if shows { 0 } else { 1 }
++ if shows { 1 } else { 0 }
+
+A feature's ring isn't turned with the moon
+paint/landmarks.stet
+stet test site/src/views/result.tests
+- layout.offset_of(mark.center.turned(degrees))
++ layout.offset_of(mark.center)
+
+A feature's ring is twice as wide
+paint/landmarks.stet
+stet test site/src/views/result.tests
+- layout.pixels(width / 2)
++ layout.pixels(width)
+
+The thin line runs ahead of the clock
+paint/chords.stet
+stet test site/src/paint/scene.tests
+- max(place_at(until_ms), -reach)
++ -reach
+
+A miss leaves no line
+paint/chords.stet
+stet test site/src/paint/scene.tests
+- if newest >= reach { return }
++ if newest >= reach or report.is_miss() { return }
+
+Only the first blink is drawn
+paint/chords.stet
+stet test site/src/paint/scene.tests
+- for blink in report.blinks {
++ for blink in report.blinks[..min(1, report.blinks.size)] {
+
+A return has no dot
+paint/chords.stet
+stet test site/src/paint/scene.tests
+- for x in ends {
++ for x in ends[..1] {
+
+Earlier nights aren't drawn
+paint/scene.stet
+stet test site/src/paint/scene.tests
+- for night in 0..@survey.nights.size {
++ for night in max(0, @survey.nights.size - 1)..@survey.nights.size {
+
+Earlier nights are wiped during a pass
+paint/scene.stet
+stet test site/src/paint/scene.tests
+- until_ms = if is_latest { @clock_ms() } else { recording_ms }
++ until_ms = @clock_ms()
+
+Earlier nights lie at tonight's angle
+paint/scene.stet
+stet test site/src/paint/scene.tests
+- F64(@survey.angle_on(night))
++ F64(@survey.angle_on(@survey.nights.size - 1))
+
+The features are ringed before the reveal
+paint/scene.stet
+stet test site/src/paint/scene.tests
+- faded(pen, @sunlight(), () => paint_landmarks
++ faded(pen, 1.0, () => paint_landmarks
+
+A pass shows the true shadow
+paint/scene.stet
+stet test site/src/paint/scene.tests
+- if @is_revealed { @paint_moon
++ if @is_revealed or @playhead is not none { @paint_moon
+
+The companion isn't painted
+paint/portrait.stet
+stet test site/src/paint/scene.tests
+- for ring in outline.rings {
++ for ring in outline.rings[..1] {
+
+The drawing isn't laid over the moon
+paint/scene.stet
+stet test site/src/paint/scene.tests
+- faded(pen, @sunlight(), () => paint_tracing
++ faded(pen, 0.0, () => paint_tracing
+
+The measured edges are mirrored after the reveal
+paint/sketching.stet
+stet test site/src/paint/scene.tests
+- dot(pen, x, y, max(1.8
++ dot(pen, x, -y, max(1.8
+
+The stars blink as on the first night
+paint/scene.stet
+stet test site/src/paint/scene.tests
+- @survey.nights.last() is some(night)
++ @survey.nights.first() is some(night)
+
+The aiming lines are mirrored
+paint/scene.stet
+stet test site/src/paint/scene.tests
+- paint_sight_line(pen, layout, station, is_held)
++ paint_sight_line(pen, layout, -station, is_held)
+
+A tag gives half the width
+paint/landmarks.stet
+stet test site/src/paint/landmarks.tests
+- width_at(mark.center))}
++ width_at(mark.center) / 2)}
+
+The atlas shows the moon upside down
+views/atlas.stet
+stet test site/src/views/masthead.tests
+- {-corner.y}
++ {corner.y}
+
+The atlas shows the first moon
+views/atlas.stet
+stet test site/src/views/masthead.tests
+- survey_of(work.number, work.watched)
++ survey_of(1, work.watched[..0])
+
+The pencil's tip isn't shown
+paint/scene.stet
+stet test site/src/paint/scene.tests
+- if @pencil_tip is some(tip) {
++ if @pencil_tip is some(tip) and @is_revealed {
+
+The scale rings are too small
+paint/chart.stet
+stet test site/src/paint/scene.tests
+- circle(pen, 0.0, 0.0, layout.pixels(distance * km))
++ circle(pen, 0.0, 0.0, layout.pixels(distance * 900))
+
+The dial doesn't turn
+paint/scene.stet
+stet test site/src/paint/scene.tests
+- @angle(), () => paint_chart
++ 0.0, () => paint_chart
+
+The shadow isn't painted
+paint/scene.stet
+stet test site/src/paint/scene.tests
+- alpha = 0.85 *
++ alpha = 0.0 *
