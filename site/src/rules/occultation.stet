@@ -72,7 +72,6 @@ pub fn observe(shadow: Outline, station: Int) -> Report {
   } by {
     odd_edges_darken(blinks, times, ms)
     passed_edges_are_east(crossings, crossings.map(time_of), ms, place_at(ms))
-    prove edges_passed(times, ms) == edges_passed(crossings.map(time_of), ms)
   }
 
   Report { station, blinks }
@@ -97,13 +96,7 @@ proof fn odd_edges_darken(blinks: [Blink], times: [Int], ms: Int) {
 
   claim is_in_blink(blinks, ms) == (edges_passed(times, ms) % 2 == 1)
 
-  if blinks.size > 0 {
-    odd_edges_darken(blinks[1..], times[2..], ms)
-    prove edges_passed(times, ms) == Int(times[0] <= ms) + edges_passed(times[1..], ms)
-    prove edges_passed(times[1..], ms) == Int(times[1] <= ms) + edges_passed(times[2..], ms)
-    prove if ms < times[1] { edges_passed(times[2..], ms) == 0 }
-    prove is_in_blink(blinks, ms) == (times[0] <= ms < times[1] or is_in_blink(blinks[1..], ms))
-  }
+  if blinks.size > 0 { odd_edges_darken(blinks[1..], times[2..], ms) }
 }
 
 // The edges that have passed are all but those that are still west of the telescope.
