@@ -56,8 +56,9 @@ fn Hollow.distance_to(self, point: Point) -> F64 {
 
 // The positions of the corners that the band touches, in order, by Andrew's monotone chain.
 fn outermost_corners(ring: Ring) -> List<Int> {
-  eastward = List.filled_by(ring.size, i => Int(i)).sorted_by(i => (ring[i].x, ring[i].y))
-  var touched = List<Int>()
+  positions = List.filled_by(ring.size, i => Int(i))
+  eastward = positions.sorted_by(i => (ring[i].x, ring[i].y))
+  var is_touched = List.filled(ring.size, false)
   for sweep in [eastward, eastward.reversed()] {
     var chain = List<Int>()
     for next in sweep {
@@ -65,10 +66,10 @@ fn outermost_corners(ring: Ring) -> List<Int> {
       chain.push(next)
     }
 
-    touched.append(chain.filter(i => not touched.has(i)))
+    for i in chain { is_touched[i] = true }
   }
 
-  touched.sorted()
+  positions.filter(i => is_touched[i])
 }
 
 fn turns_right(a: Point, b: Point, c: Point) -> Bool {
