@@ -142,3 +142,9 @@ test "the tooth between two bites in one side isn't a waist" {
   ring = ring_km([(-20, 10), (-20, -10), (20, -10), (20, 10)]) + ring_km(bites)
   expect deep_hollows(ring).size == 2 and not is_fair([ring], [mark_at(:waist, 0, 5)])
 }
+
+test "a narrow spike or crack is refused once it's 2 km long, and a shorter one is only roughness" {
+  tip = each(6, 8, 9, 11, 12, 14)
+  north = [(10, 10), (1, 10), (1, tip), (0, tip), (0, 10), (-10, 10)]
+  expect is_fair([ring_km([(-10, -10), (10, -10)]) + ring_km(north)], []) == (9 <= tip <= 11)
+}
