@@ -13,37 +13,66 @@ There are 200 moons, and later ones allow fewer telescopes. Your work is saved i
 
 The page is written in Stet, whose pages are experimental. It has only been tried in Chromium.
 
-    stet run --watch    # serves it locally
-    stet test           # the page tests need Chromium
+    stet run --watch          # serves it locally
+    stet test --scripts       # the page tests need Chromium
     stet prove
-    stet release        # writes the site to site/dist
+    slow/plant_mistakes.py    # checks that the checks notice mistakes, in about 8 minutes
+    stet release              # writes the site to site/dist
 
 ## The rules that it keeps
 
-The proofs cover calls that return. They don't rule out a panic, and they say nothing of what's drawn.
+The proofs cover calls that return. They don't rule out a panic, and they stop at site/src/rules:
+what the page passes to the rules, and what it draws, are only tested.
 
-**Every blink comes from the same hidden outline.** It's proved that each report in a survey is an
-observation of that survey's one outline, turned by the known angle, from where the telescope stood.
-It's also proved that each time in a report is that of an edge which crosses the telescope's line,
-rounded to the millisecond. Turning an outline, and turning its lines back onto the chart, are only tested.
+**Every blink comes from the same hidden outline.** It's proved that a survey is of the moon with its
+number, and that each report is an observation of that one outline, turned by the known angle, from
+where the telescope stood. It's also proved that a turn moves every corner by that angle, and that
+each time in a report is that of an edge which crosses the telescope's line, rounded to the
+millisecond. The arithmetic of a turn, and turning the lines back onto the chart, are only tested.
+
+**A moon never changes once it's published,** since a save or a link keeps only its number. That's
+tested on all 200, natively and as JavaScript, against site/src/rules/published.txt. It has each
+moon's name, telescopes, nights, turn and features, and a fingerprint of every corner.
 
 **Disappearances and returns pair up exactly.** It's proved that a line crosses an outline an even
 number of times, that each crossing is in just one blink, and that the star never vanishes again
-before it has returned. That the star is dark just while the shadow covers the telescope is only tested.
+before it has returned. It's also proved that at each millisecond of the recording, the star is dark
+just if the shadow covers the telescope.
 
 **A miss is recorded.** It's proved that every telescope reports every night, and that it reports a
 miss just when each body passes wholly to one side of it.
 
 **Every feature is wider than the closest telescope spacing.** It's proved that neighboring
-telescopes are at least 4 km apart. The generator checks every shape that it makes, and it's proved
-that no moon exists without passing: a circle over 4 km wide has to fit in each feature, and no two
-corners on opposite sides of a neck, a crack or a gap may be within 4 km. The measuring is only
-tested. So are these, on all 200 moons: that the generator finishes, that each moon has the features
-that it's said to have and no others, and that none can slip between telescopes 4 km apart.
+telescopes are at least 4 km apart. The rest is checked each time that a moon is made, and it's
+proved that no moon exists without passing:
 
-It's also proved that a drawing and its calls can't be changed after the reveal, and that writing
-one moon's page in the notebook keeps the others. The score, the drawing tools, the log, the
-pictures and the browser's storage are only tested. The chimes' notes are tested, but not how they sound.
+- A circle over 4 km wide fits in each body, and at each feature's mark.
+- No corner is within 4 km of a corner of the other body, or of one that's eight or more edges away
+  on its own. An edge is at most 1 km, so a bump or a nick under about 2 km long may be narrower.
+- A second body is marked as a companion, a single hollow over 4 km deep as a notch, and two on
+  opposite sides as a waist. There's no other body, deep hollow or mark.
+- A companion's mark is inside it, a waist's is at its neck, and a notch's is in it or within 3 km
+  of its mouth.
+
+The distances between corners are proved. Measuring the circles, finding the hollows and telling
+whether a mark is in its place are only tested. So are these, on all 200 moons: that the generator
+finishes, that a separate way of finding hollows agrees, and that no feature can slip between
+telescopes 4 km apart.
+
+**The verdict is about the moon that was surveyed.** It's proved that there's a verdict just when the
+moon has been revealed, that it judges the saved drawing and calls against the moon with that number,
+and that a call is right just when it agrees with the moon's marks. Working out the match and the
+stars is only tested.
+
+**Nothing is taken back.** It's proved that no move changes the moon's number or a night that has been
+watched, that each move changes only its own part of the work, and that none changes anything after
+the reveal. It's also proved that a page in the notebook reads back as it was written, and that
+writing it keeps the others. The drawing tools, the log and the browser's storage are only tested.
+
+**The pictures** are tested by reading back sample pixels, including that two moons look the same
+until a telescope or the reveal tells them apart. slow/mistakes.txt has 37 mistakes, 28 of them in
+the pictures, and a test or a proof catches each. No test reads the lettering on the canvas, the
+countryside or the craters. The chimes' notes are tested, but not how they sound.
 
 ## What the brief left open
 
