@@ -1,5 +1,5 @@
 import test_tabs { css, open_blank_tab, open_tab, wait }
-import ./player { click_chart, reveal_moon, stations, watch_nights }
+import ./player { click_chart, open_saved, reveal_moon, stations, surveyed, watch_nights }
 
 with test_tabs
 
@@ -75,6 +75,17 @@ test "a tab that slept through another's nights doesn't take them back" {
   tab.type("Telescope A", "30")
   tab.reload()
   expect tab.is_visible("Night 3 of 5")
+}
+
+test "a tab that slept through another's drawing doesn't draw over it" {
+  other = open_saved(surveyed(1, [], 5))
+  click_chart(other, triangle)
+  tab = open_tab("/")
+  watch_nights(tab, 5)
+  tab.store(:local, "notebook", other.stored(:local, "notebook"), is_heard: false)
+  click_chart(tab, [(-30.0, 0.0)])
+  tab.reload()
+  expect tab.is_enabled("Close loop")
 }
 
 test "a save from the first release still has its blinks, and is judged against its own moon" {
