@@ -4,12 +4,12 @@ import storage
 import extra/undo
 import ./playback
 import ./rules/catalog { MoonNumber }
-import ./rules/fieldwork { Fieldwork, survey_of }
+import ./rules/fieldwork { Move, survey_of }
 import ./rules/moon { Feature }
 import ./rules/notebook { Notebook }
 import ./rules/sketch { Sketch }
 
-live saved = storage.slot("notebook", Notebook {}, on.outside_change: forget_recent())
+live saved = storage.slot("notebook", Notebook(), on.outside_change: forget_recent())
 pub live notebook = @saved.value
 
 // This is settled when the page opens, so that another tab can't change which moon this one shows.
@@ -39,30 +39,23 @@ fn forget_recent() {
   playback.skip()
 }
 
-// The change is made to the newest saved page, which may be from a tab that this one hasn't heard.
-fn change(make_change: pure fn(edit Fieldwork)) {
-  open = @number
-  @saved.change(it => {
-    var page = it.page(open)
-    make_change(edit page)
-    it.write(page)
-  })
+fn make(move: Move) {
+  seen = @work
+  _ = @saved.change(it => it.make(move, seen))
 }
 
-pub fn move_telescope(telescope: Size, station: Int) {
-  change(it => it.move_telescope(telescope, station))
-}
+pub fn move_telescope(telescope: Size, station: Int) { make(:move_telescope(telescope, station)) }
 
 pub fn watch() {
   if not @can_place { return }
-  change(it => it.watch())
+  make(:watch)
   play_latest_night()
 }
 
 pub fn redraw(sketch: Sketch) {
   if not @can_draw or sketch == @work.sketch { return }
   @history.record(@work.sketch)
-  change(it => it.redraw(sketch))
+  make(:redraw(sketch))
 }
 
 pub fn close_loop() {
@@ -73,19 +66,19 @@ pub fn close_loop() {
 
 pub fn undo_drawing() {
   var sketch = copy @work.sketch
-  if @history.undo(edit sketch) { change(it => it.redraw(sketch)) }
+  if @history.undo(edit sketch) { make(:redraw(sketch)) }
 }
 
 pub fn redo_drawing() {
   var sketch = copy @work.sketch
-  if @history.redo(edit sketch) { change(it => it.redraw(sketch)) }
+  if @history.redo(edit sketch) { make(:redraw(sketch)) }
 }
 
-pub fn call(feature: Feature, is_there: Bool) { change(it => it.call(feature, is_there)) }
+pub fn call(feature: Feature, is_there: Bool) { make(:call(feature, is_there)) }
 
 pub fn hand_in() {
   if not @work.can_hand_in() { return }
-  change(it => it.hand_in())
+  make(:hand_in)
   play_latest_night()
 }
 

@@ -1,5 +1,7 @@
-import test_tabs { css, open_blank_tab, open_tab, wait }
-import ./player { click_chart, open_saved, reveal_moon, stations, surveyed, watch_nights }
+import json
+import test_tabs { BrowserTab, css, open_blank_tab, open_tab, role, wait }
+import ./player { click_chart, open_saved, reveal_moon, sketched, stations, surveyed, watch_nights }
+import ./rules/fieldwork { Fieldwork }
 
 with test_tabs
 
@@ -86,6 +88,33 @@ test "a tab that slept through another's drawing doesn't draw over it" {
   click_chart(tab, [(-30.0, 0.0)])
   tab.reload()
   expect tab.is_enabled("Close loop")
+}
+
+// Has the tab miss a save, and checks that the next move only brings it up to date.
+fn expect_to_catch_up(tab: BrowserTab, newer: Fieldwork, move: fn()) {
+  save = json.encode(Notebook(pages: [newer]))
+  tab.store(:local, "notebook", save, is_heard: false)
+  move()
+  expect tab.stored(:local, "notebook") == save
+  expect tab.has_text(css("body"), "This moon was changed in another tab")
+}
+
+test "a tab that slept spends no night, and moves no telescope, that it hasn't shown" {
+  tab = open_saved(surveyed(1, [], 1))
+  expect_to_catch_up(tab, surveyed(1, [30], 1), () => tab.click("Watch the pass"))
+  expect tab.is_visible("Watch the pass") and stations(tab) == "30 6 2 -2 -6 -10"
+  expect_to_catch_up(tab, surveyed(1, [30], 2), () => tab.press_in("Telescope F", "down"))
+  expect tab.is_visible("Night 3 of 5")
+}
+
+test "a tab that slept changes no answer, and hands in none, that it hasn't shown" {
+  tab = open_saved(sketched(1, []))
+  click_chart(tab, [(-20.0, 20.0), (-20.0, 30.0)])
+  tab.click("Undo")
+  control = each("Close loop", "Undo", "Redo", "Clear", "Notch", "Reveal the moon")
+  expect_to_catch_up(tab, sketched(1, []).after(:call(:waist, true)), () => tab.click(control))
+  expect tab.is_checked("Waist") and not tab.is_checked("Notch")
+  expect tab.is_disabled("Undo") and tab.is_disabled("Redo")
 }
 
 test "a save from the first release still has its blinks, and is judged against its own moon" {

@@ -94,19 +94,21 @@ pub fn surveyed(number: MoonNumber, north_km: [Int], nights: Int) -> Fieldwork {
   work
 }
 
-// The same, once the player has seen every night and handed in a square that's 9 km wide.
-pub fn revealed(number: MoonNumber, north_km: [Int]) -> Fieldwork {
-  var work = surveyed(number, north_km, 5), sketch = Sketch {}
+// The same, once the player has seen every night and drawn a square that's 9 km wide.
+pub fn sketched(number: MoonNumber, north_km: [Int]) -> Fieldwork {
+  var sketch = Sketch {}
   for corner in box_km(0, 0, 9, 9) { sketch.add(corner) }
-  work.redraw(sketch)
-  work.hand_in()
-  work
+  surveyed(number, north_km, 5).after(:redraw(sketch))
+}
+
+pub fn revealed(number: MoonNumber, north_km: [Int]) -> Fieldwork {
+  sketched(number, north_km).after(:hand_in)
 }
 
 // Each moon gets a browser of its own, so that two can be open without sharing a notebook.
 pub fn open_saved(work: Fieldwork) -> BrowserTab {
   tab = open_blank_tab(browser: "moon {work.number}")
-  tab.store(:local, "notebook", json.encode(Notebook { pages: [work] }))
+  tab.store(:local, "notebook", json.encode(Notebook(pages: [work])))
   tab.visit("/")
   tab
 }

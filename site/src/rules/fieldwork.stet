@@ -10,6 +10,13 @@ import ./verdict { Verdict, judge }
 
 pub type Phase = placing | drawing | revealed
 
+pub type Move =
+  | move_telescope(telescope: Size, station: Int)
+  | watch
+  | redraw(Sketch)
+  | call(feature: Feature, is_there: Bool)
+  | hand_in
+
 // `watched` has the lineup of each night so far, and `lineup` is where the telescopes are now.
 pub type Fieldwork {
   pub readonly number: MoonNumber,
@@ -98,6 +105,19 @@ pub fn Fieldwork.hand_in(edit self) {
   claim if old @phase() == :drawing { (@phase() == :revealed) == not @sketch.rings().is_empty() }
 
   if @can_hand_in() { @is_handed_in = true }
+}
+
+pub fn Fieldwork.after(self, move: Move) -> Fieldwork {
+  var work = copy self
+  match move {
+    :move_telescope(telescope, station) => work.move_telescope(telescope, station)
+    :watch => work.watch()
+    :redraw(sketch) => work.redraw(sketch)
+    :call(feature, is_there) => work.call(feature, is_there)
+    :hand_in => work.hand_in()
+  }
+
+  work
 }
 
 pub fn Fieldwork.verdict(self) -> Verdict? {

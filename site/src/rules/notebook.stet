@@ -1,11 +1,13 @@
 // What's saved in the browser: the fieldwork for every moon that has been begun.
 import json { Json }
 import ./catalog { MoonNumber, moon_count }
-import ./fieldwork { Fieldwork }
+import ./fieldwork { Fieldwork, Move }
 
 // The page that was written most recently comes last.
-pub data Notebook { pages: List<Fieldwork> = [] }
+pub type Notebook { pub readonly pages: List<Fieldwork> = [] }
 pub Notebook is Json
+
+pub fn Notebook.new(take pages: List<Fieldwork> = []) -> Notebook { Notebook { pages } }
 
 pub fn Notebook.page(self, number: MoonNumber) -> Fieldwork {
   claim result.number == number
@@ -16,15 +18,23 @@ pub fn Notebook.page(self, number: MoonNumber) -> Fieldwork {
   @pages.last_where(page => page.number == number) else Fieldwork(number)
 }
 
-pub fn Notebook.write(edit self, work: Fieldwork) {
-  claim @pages.last() == work
-  claim @page(work.number) == work
+// `seen` is the page that the player was looking at when they chose the move. Returns false if
+// another tab has changed that page since.
+pub fn Notebook.make(edit self, move: Move, seen: Fieldwork) -> Bool {
+  // No move lands on work that the player hasn't seen.
+  claim result == (old @page(seen.number) == seen)
+  claim if not result { identical(self, old self) }
+  claim if result {
+    @page(seen.number) == seen.after(move) and @latest() == seen.number
+  }
 
   // Working on one moon never costs the player what they did on another.
-  claim every page in old @pages { page.number == work.number or @pages.has(page) }
+  claim every page in old @pages { page.number == seen.number or @pages.has(page) }
 
-  @pages.retain(page => page.number != work.number)
+  work = @page(seen.number).after(move)
+  @pages.retain(page => page.number != seen.number)
   @pages.push(work)
+  true
 }
 
 pub fn Notebook.latest(self) -> MoonNumber { @pages.last()?.number else 1 }
