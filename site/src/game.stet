@@ -2,6 +2,7 @@
 import router
 import storage
 import extra/undo
+import widgets/toasts
 import ./playback
 import ./rules/catalog { MoonNumber }
 import ./rules/fieldwork { Move, survey_of }
@@ -39,17 +40,21 @@ fn forget_recent() {
   playback.skip()
 }
 
-fn make(move: Move) {
+// A tab that has slept may not have heard of another's moves. Then it only catches up.
+fn make(move: Move) -> ignorable Bool {
   seen = @work
-  _ = @saved.change(it => it.make(move, seen))
+  is_made = @saved.change(it => it.make(move, seen))
+  if not is_made {
+    toasts.show("This moon was changed in another tab. Here it is as it stands.")
+  }
+
+  is_made
 }
 
 pub fn move_telescope(telescope: Size, station: Int) { make(:move_telescope(telescope, station)) }
 
 pub fn watch() {
-  if not @can_place { return }
-  make(:watch)
-  play_latest_night()
+  if @can_place and make(:watch) { play_latest_night() }
 }
 
 pub fn redraw(sketch: Sketch) {
@@ -77,9 +82,7 @@ pub fn redo_drawing() {
 pub fn call(feature: Feature, is_there: Bool) { make(:call(feature, is_there)) }
 
 pub fn hand_in() {
-  if not @work.can_hand_in() { return }
-  make(:hand_in)
-  play_latest_night()
+  if @work.can_hand_in() and make(:hand_in) { play_latest_night() }
 }
 
 pub fn play_latest_night() {

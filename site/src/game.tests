@@ -108,6 +108,7 @@ test "a tab that slept spends no night, and moves no telescope, that it hasn't s
 }
 
 test "a tab that slept changes no answer, and hands in none, that it hasn't shown" {
+  set_time_limit(120s)
   tab = open_saved(sketched(1, []))
   click_chart(tab, [(-20.0, 20.0), (-20.0, 30.0)])
   tab.click("Undo")

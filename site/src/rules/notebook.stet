@@ -31,9 +31,9 @@ pub fn Notebook.make(edit self, move: Move, seen: Fieldwork) -> Bool {
   // Working on one moon never costs the player what they did on another.
   claim every page in old @pages { page.number == seen.number or @pages.has(page) }
 
-  work = @page(seen.number).after(move)
+  if @page(seen.number) != seen { return false }
   @pages.retain(page => page.number != seen.number)
-  @pages.push(work)
+  @pages.push(seen.after(move))
   true
 }
 
