@@ -55,6 +55,17 @@ test "Undo can't erase what another tab drew" {
   expect first.is_disabled("Undo")
 }
 
+test "a drawing that was cleared can be brought back after work on another moon in another tab" {
+  tab = open_tab("/")
+  watch_nights(tab, 5)
+  click_chart(tab, triangle)
+  tab.click("Clear")
+  open_tab("/?moon=2").type("Telescope A", "30")
+  wait(100ms)
+  tab.click("Undo")
+  expect tab.is_enabled("Close loop")
+}
+
 test "a save that can't be read starts a new game" {
   tab = open_blank_tab()
   tab.store(:local, "notebook", `{"pages":[{"number":1,"lineup":{"stations":[0,0]}}]}`)
