@@ -1,6 +1,8 @@
 import json
 import test_tabs { BrowserTab, css, open_blank_tab, open_tab, role, wait }
-import ./player { click_chart, open_saved, reveal_moon, sketched, stations, surveyed, watch_nights }
+import ./player {
+  click_chart, open_saved, reveal_moon, revealed, sketched, stations, surveyed, watch_nights,
+}
 import ./rules/fieldwork { Fieldwork }
 
 with test_tabs
@@ -64,6 +66,35 @@ test "a drawing that was cleared can be brought back after work on another moon 
   wait(100ms)
   tab.click("Undo")
   expect tab.is_enabled("Close loop")
+}
+
+// Saves a page as another tab would, beside those that are there.
+fn save_elsewhere(tab: BrowserTab, work: Fieldwork) {
+  stored = json.decode<Notebook>(tab.stored(:local, "notebook") else "")
+  others = stored.pages.filter(page => page.number != work.number)
+  tab.store(:local, "notebook", json.encode(Notebook(pages: others + [work])))
+}
+
+test "no work on other moons changes what a tab shows, in a pass, a drawing or a reveal" {
+  set_time_limit(120s)
+  tab = open_saved(surveyed(1, [], 4))
+  tab.set_frame_rate(1)
+  for i, control in ["Watch the pass", "Skip ahead", "Clear", "Undo", "Reveal the moon"] {
+    if control == "Clear" { click_chart(tab, triangle) }
+    tab.click(control)
+    before = tab.screen()
+    for work in [surveyed(2 + i, [30], 1), sketched(2 + i, []), revealed(2 + i, [])] {
+      save_elsewhere(tab, work)
+      expect tab.screen() == before
+    }
+  }
+}
+
+test "another tab's work on this moon ends this tab's pass" {
+  tab = open_saved(surveyed(1, [], 0))
+  tab.click("Watch the pass")
+  save_elsewhere(tab, surveyed(1, [30], 3))
+  expect tab.is_visible("Night 4 of 5") and tab.is_visible("Watch the pass")
 }
 
 test "a save that can't be read starts a new game" {
