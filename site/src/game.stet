@@ -5,17 +5,18 @@ import extra/undo
 import widgets/toasts
 import ./playback
 import ./rules/catalog { MoonNumber }
-import ./rules/fieldwork { Move, survey_of }
+import ./rules/fieldwork { Fieldwork, Move, survey_of }
 import ./rules/moon { Feature }
 import ./rules/notebook { Notebook }
 import ./rules/sketch { Sketch }
 
-live saved = storage.slot("notebook", Notebook(), on.outside_change: forget_recent())
+live saved = storage.slot("notebook", Notebook())
 pub live notebook = @saved.value
 
 // This is settled when the page opens, so that another tab can't change which moon this one shows.
 var resumed_number = @saved.value.latest()
 pub var history = undo.History<Sketch>.new()
+var after_own_move: Fieldwork? = none
 
 pub live number = number_in(router.query("moon") else "") else @resumed_number
 pub live work = @notebook.page(@number)
@@ -26,29 +27,29 @@ pub live verdict = @work.verdict()
 pub live can_place = @phase == :placing and not playback.is_playing
 pub live can_draw = @phase == :drawing and not playback.is_playing
 
-task open_moon {
-  restart on @number
+// The undo history and the playback are about the work as this tab last left it. So they go when
+// another moon is opened, or another tab changes this one.
+task forget_recent {
+  restart on @work
 
-  forget_recent()
-}
-
-fn number_in(text: Str) -> MoonNumber? { MoonNumber.of(try text.to_int()) }
-
-// The undo history and the playback are about the work as this tab last left it.
-fn forget_recent() {
+  if @after_own_move == @work { return }
+  @after_own_move = none
   @history.clear()
   playback.skip()
 }
 
+fn number_in(text: Str) -> MoonNumber? { MoonNumber.of(try text.to_int()) }
+
 // A tab that has slept may not have heard of another's moves. Then it only catches up.
 fn make(move: Move) -> ignorable Bool {
   seen = @work
-  is_made = @saved.change(it => it.make(move, seen))
-  if not is_made {
+  if not @saved.change(it => it.make(move, seen)) {
     toasts.show("This moon was changed in another tab. Here it is as it stands.")
+    return false
   }
 
-  is_made
+  @after_own_move = @work
+  true
 }
 
 pub fn move_telescope(telescope: Size, station: Int) { make(:move_telescope(telescope, station)) }

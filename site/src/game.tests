@@ -3,7 +3,6 @@ import test_tabs { BrowserTab, css, open_blank_tab, open_tab, role, wait }
 import ./player {
   click_chart, open_saved, reveal_moon, revealed, sketched, stations, surveyed, watch_nights,
 }
-import ./rules/fieldwork { Fieldwork }
 
 with test_tabs
 
