@@ -103,6 +103,16 @@ test "a save that can't be read starts a new game" {
   expect stations(tab) == "10 6 2 -2 -6 -10"
 }
 
+test "a page that can't be read doesn't cost the player their other moons" {
+  tab = open_blank_tab()
+  save = json.encode(Notebook(pages: [revealed(8, []), revealed(1, [])]))
+  tab.store(:local, "notebook", save.replace(`"number":8`, `"number":201`))
+  tab.visit("/?moon=2")
+  watch_nights(tab, 1)
+  tab.visit("/?moon=1")
+  expect tab.is_visible("Next moon")
+}
+
 test "the game goes on when there's no room to save it" {
   tab = open_tab("/")
   tab.set_storage_full(true)
