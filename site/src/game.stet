@@ -10,7 +10,7 @@ import ./rules/moon { Feature }
 import ./rules/notebook { Notebook }
 import ./rules/sketch { Sketch }
 
-live saved = storage.slot("notebook", Notebook())
+live saved = storage.slot("notebook", Notebook(), from_text: Notebook.from_save)
 pub live notebook = @saved.value
 
 // This is settled when the page opens, so that another tab can't change which moon this one shows.

@@ -9,6 +9,8 @@ pub Notebook is Json
 
 pub fn Notebook.new(take pages: List<Fieldwork> = []) -> Notebook { Notebook { pages } }
 
+pub fn Notebook.from_save(text: Str) -> Notebook? { json.try_decode<Notebook>(text) }
+
 pub fn Notebook.page(self, number: MoonNumber) -> Fieldwork {
   claim result.number == number
 

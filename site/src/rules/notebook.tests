@@ -26,3 +26,33 @@ test "a saved page with another moon's telescopes is refused" {
   saved = json.encode(Notebook { pages: [finished(8)] })
   expect json.try_decode<Notebook>(saved.replace(`"number":8`, `"number":1`)) is none
 }
+
+// Each of these makes a page that this release can't read, though another might.
+table Flaw        | good: Str            | bad: Str {
+  later_moon      | `"number":`          | `"number":900`
+  new_feature     | `"waist"`            | `"ring"`
+  more_telescopes | `"stations":[`       | `"stations":[38,`
+  wider_chart     | `"x":9000`           | `"x":90000`
+  not_a_list      | `"called":["waist"]` | `"called":7`
+}
+
+fn read_back(text: Str) -> Notebook { Notebook.from_save(text) else panic("it was all refused") }
+
+test "whichever pages can't be read, the others are, and a move loses none of either kind" (
+  flaws: [Flaw?; 4],
+) {
+  var texts = List<Text>(), readable = List<Fieldwork>(), unreadable = List<Text>()
+  for i, flaw in flaws {
+    page = finished(10 + i)
+    text = json.encode(page)
+    texts.push(if flaw is some(it) { text.replace(it.good, it.bad) } else { text })
+    if flaw is none { readable.push(page) } else { unreadable.push(texts[i]) }
+  }
+
+  var notebook = read_back(`{"pages":[` + texts.join(",") + "]}")
+  expect notebook.pages == readable
+  expect notebook.make(:watch, Fieldwork(1))
+  save = json.encode(read_back(json.encode(notebook)))
+  expect read_back(save).pages == readable + [Fieldwork(1).after(:watch)]
+  for text in unreadable { expect save.contains(text) }
+}
