@@ -38,6 +38,16 @@ task forget_recent {
   playback.skip()
 }
 
+task warn_of_unreadable_save {
+  run while @saved.is_unreadable
+
+  toasts.show(
+    "Your saved work couldn't be read, so this is a new game.",
+    kind: :warning,
+    duration: 0s,
+  )
+}
+
 fn number_in(text: Str) -> MoonNumber? { MoonNumber.of(try text.to_int()) }
 
 // A tab that has slept may not have heard of another's moves. Then it only catches up.

@@ -111,6 +111,17 @@ test "a page that can't be read doesn't cost the player their other moons" {
   watch_nights(tab, 1)
   tab.visit("/?moon=1")
   expect tab.is_visible("Next moon")
+  tab.click("Atlas")
+  expect tab.is_visible("Your work on 1 moon couldn't be read, and has been set aside.")
+}
+
+test "a save that isn't a notebook at all is kept, and the player is told" {
+  tab = open_blank_tab()
+  tab.store(:local, "notebook", `{"pages":[{"numb`)
+  tab.visit("/")
+  expect tab.is_visible("Your saved work couldn't be read, so this is a new game.")
+  watch_nights(tab, 1)
+  expect tab.stored(:local, "notebook.unread") == `{"pages":[{"numb`
 }
 
 test "the game goes on when there's no room to save it" {

@@ -1,15 +1,39 @@
 // What's saved in the browser: the fieldwork for every moon that has been begun.
-import json { Json }
+import json { Json, RawJson }
 import ./catalog { MoonNumber, moon_count }
 import ./fieldwork { Fieldwork, Move }
 
-// The page that was written most recently comes last.
-pub type Notebook { pub readonly pages: List<Fieldwork> = [] }
+// The page that was written most recently comes last. Those that this release can't read are set
+// aside and saved again as they were, since another release may have written them.
+pub type Notebook {
+  pub readonly pages: List<Fieldwork> = [],
+  pub readonly set_aside: List<RawJson> = [],
+}
+
 pub Notebook is Json
 
 pub fn Notebook.new(take pages: List<Fieldwork> = []) -> Notebook { Notebook { pages } }
 
-pub fn Notebook.from_save(text: Str) -> Notebook? { json.try_decode<Notebook>(text) }
+// A notebook whose pages have yet to be read.
+data Save { pages: List<RawJson> = [], set_aside: List<RawJson> = [] }
+Save is Json
+
+// A page that was set aside comes back once it can be read, unless its moon has been begun again.
+pub fn Notebook.from_save(text: Str) -> Notebook? {
+  if json.try_decode<Notebook>(text) is some(whole) and whole.set_aside.is_empty() { return whole }
+  save = try json.try_decode<Save>(text)
+  var notebook = Notebook {}
+  for saved in reverse save.set_aside + save.pages {
+    match json.try_decode<Fieldwork>(saved.text()) {
+      some(page) if not notebook.has_page(page.number) => notebook.pages.insert(0, page)
+      else => notebook.set_aside.insert(0, saved)
+    }
+  }
+
+  notebook
+}
+
+fn Notebook.has_page(self, number: MoonNumber) -> Bool { @pages.any(page => page.number == number) }
 
 pub fn Notebook.page(self, number: MoonNumber) -> Fieldwork {
   claim result.number == number
@@ -32,6 +56,7 @@ pub fn Notebook.make(edit self, move: Move, seen: Fieldwork) -> Bool {
 
   // Working on one moon never costs the player what they did on another.
   claim every page in old @pages { page.number == seen.number or @pages.has(page) }
+  claim identical(@set_aside, old @set_aside)
 
   if @page(seen.number) != seen { return false }
   @pages.retain(page => page.number != seen.number)
@@ -55,7 +80,7 @@ pub fn Notebook.next_after(self, number: MoonNumber) -> MoonNumber? {
 pub fn Notebook.contents(self) -> List<MoonNumber> {
   var numbers = List<MoonNumber>(), unseen = 0
   for number in 1..=moon_count {
-    has_page = @pages.any(page => page.number == number)
+    has_page = @has_page(number)
     if not has_page { unseen += 1 }
     if has_page or unseen <= 3 { numbers.push(number) }
   }

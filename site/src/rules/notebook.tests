@@ -56,3 +56,10 @@ test "whichever pages can't be read, the others are, and a move loses none of ei
   expect read_back(save).pages == readable + [Fieldwork(1).after(:watch)]
   for text in unreadable { expect save.contains(text) }
 }
+
+test "a page that was set aside comes back, but not over newer work" {
+  set_aside = [finished(8), finished(9)].map(page => json.encode_raw(page))
+  notebook = read_back(json.encode(Notebook { pages: [Fieldwork(9)], set_aside }))
+  expect notebook.pages == [finished(8), Fieldwork(9)]
+  expect notebook.set_aside.map(page => page.json()) == [json.encode(finished(9))]
+}

@@ -9,12 +9,18 @@ import ./result { Stars }
 
 pub view Atlas(on.close) {
   live charted = game.notebook.pages.count(page => page.phase() == :revealed)
+  live set_aside = game.notebook.set_aside.size
 
   <dialog.Dialog aria-label="Atlas" class="broad" on.close={on.close()}>
     <DialogHeading title="Your atlas" on.close={on.close()}/>
     <p class="muted">
       "{@charted} of {moon_count} moons charted. Later ones allow fewer telescopes."
     </p>
+    if @set_aside > 0 {
+      <p class="muted">
+        "Your work on {@set_aside.with_noun("moon", "moons")} couldn't be read, and has been set aside."
+      </p>
+    }
     <ul class="atlas">
       for number in game.notebook.contents() {
         <li>
