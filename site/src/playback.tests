@@ -1,4 +1,4 @@
-import test_tabs { open_tab, wait }
+import test_tabs { becomes_true, open_tab, wait }
 import ./player { carry, click_chart, pixel_y, road_x, shows_star, stage, stations, watch_nights }
 
 with test_tabs
@@ -37,6 +37,18 @@ test "a double click spends one night, and doesn't skip it" {
   expect tab.is_visible("Night 1 of 5")
   tab.click("Skip ahead")
   expect tab.is_visible("Night 2 of 5") and tab.is_focused("Watch the pass")
+}
+
+test "a click on Skip ahead that's let go just after the pass ends doesn't spend a night" {
+  tab = open_tab("/")
+  tab.set_frame_rate(10)
+  tab.click("Watch the pass")
+  wait(6200ms)
+  tab.hover("Skip ahead")
+  tab.pointer_down()
+  expect becomes_true(1s, () => tab.is_visible("Night 2 of 5"))
+  tab.pointer_up()
+  expect tab.is_visible("Watch the pass")
 }
 
 test "someone who asks for less motion gets the result at once" {
