@@ -1,4 +1,4 @@
-import test_tabs { becomes_true, open_tab, wait }
+import test_tabs { becomes_true, css, open_tab, wait }
 import ./player { carry, click_chart, pixel_y, road_x, shows_star, stage, stations, watch_nights }
 
 with test_tabs
@@ -49,6 +49,38 @@ test "a click on Skip ahead that's let go just after the pass ends doesn't spend
   expect becomes_true(1s, () => tab.is_visible("Night 2 of 5"))
   tab.pointer_up()
   expect tab.is_visible("Watch the pass")
+}
+
+type LatePress = held_pointer | held_space | click | tap | enter
+
+test "no press that was meant for Skip ahead spends a night, and the next press does" {
+  set_time_limit(120s)
+  (tab, press) = (open_tab("/"), each(LatePress.all))
+  tab.resize(400, 800)
+  tab.set_frame_rate(10)
+  tab.click("Watch the pass")
+  tab.hover("Skip ahead")
+  if press == :held_pointer { tab.pointer_down() }
+  if press == :held_space { tab.key_down("space") }
+  expect becomes_true(7s, () => tab.is_visible("Night 2 of 5"))
+
+  // A person takes about a quarter of a second to see that the button has changed.
+  wait(if press is :held_pointer | :held_space { 2s } else { 300ms })
+  match press {
+    :held_pointer => tab.pointer_up()
+    :held_space => {
+      tab.key_repeat("space")
+      tab.key_up("space")
+    }
+    :click => tab.click(css(".panel button"))
+    :tap => tab.tap(css(".panel button"))
+    :enter => tab.press("enter")
+  }
+
+  wait(1s)
+  expect tab.is_visible("Watch the pass")
+  tab.click("Watch the pass")
+  expect tab.is_visible("Skip ahead")
 }
 
 test "someone who asks for less motion gets the result at once" {
