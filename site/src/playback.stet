@@ -8,6 +8,9 @@ pub var playhead: Playhead? = none
 pub live is_playing = @playhead is not none
 pub live clock_ms = @playhead?.clock_ms() else recording_ms
 
+// This lasts a moment longer than the pass, since a person takes that long to see that it's over.
+pub live seems_to_play = play.running
+
 pub action play(reports: List<Report>) {
   restart if running
 
@@ -27,6 +30,7 @@ pub action play(reports: List<Report>) {
   }
 
   @playhead = none
+  await sleep(500ms)
 }
 
 pub fn skip() {

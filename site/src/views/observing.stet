@@ -9,6 +9,14 @@ import ../rules/occultation { shadow_speed }
 pub view Observing() {
   live night = game.survey.nights.size + (if playback.is_playing { 0 } else { 1 })
 
+  // The pass may end in the middle of a press, which mustn't then spend the next night.
+  var began_as_skip = false
+
+  fn watch_or_skip() {
+    if @began_as_skip or playback.seems_to_play { playback.skip() } else { game.watch() }
+    @began_as_skip = false
+  }
+
   <h3 aria-live="polite">"Night {@night} of {game.survey.expedition.nights}"</h3>
   <p class="advice">
     if playback.is_playing {
@@ -29,6 +37,8 @@ pub view Observing() {
   // One button does both jobs, so that it keeps the focus. A double click counts as one press.
   <button
     class.primary={not playback.is_playing}
+    on.pointerdown={@began_as_skip = playback.seems_to_play}
+    on.keydown={if not event.repeat { @began_as_skip = playback.seems_to_play }}
     on.click={if event.click_count <= 1 { watch_or_skip() }}
   >
     if playback.is_playing {
@@ -37,8 +47,4 @@ pub view Observing() {
       <Icon name={icons.telescope}/>"Watch the pass"
     }
   </button>
-}
-
-fn watch_or_skip() {
-  if playback.is_playing { playback.skip() } else { game.watch() }
 }
