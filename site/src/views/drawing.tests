@@ -1,6 +1,7 @@
 import test_tabs { BrowserTab, css, open_tab }
 import ../player {
-  chart_color, click_chart, drag_on_chart, paper, pixel_x, pixel_y, stage, watch_nights,
+  chart_color, click_chart, drag_on_chart, paper, pixel_x, pixel_y, point_on_chart, stage,
+  watch_nights,
 }
 
 with test_tabs
@@ -70,6 +71,16 @@ test "the keyboard can draw" {
   tab.press("c")
   expect is_shaded(tab, 5.0, 5.0) and not is_shaded(tab, 2.0, 2.0)
   expect tab.is_disabled("Close loop")
+}
+
+test "pressing P in the middle of a stroke doesn't lose it" {
+  tab = ready_to_draw()
+  point_on_chart(tab, square[0])
+  tab.pointer_down()
+  for corner in square[1..] { point_on_chart(tab, corner) }
+  tab.press("p")
+  tab.pointer_up()
+  expect is_shaded(tab, 1.0, 6.0)
 }
 
 test "a stroke that stops just short of its start closes, so the next isn't joined to it" {
