@@ -1,7 +1,8 @@
 import test_tabs { BrowserTab, css, open_tab }
+import ../keys
 import ../player {
-  chart_color, click_chart, drag_on_chart, paper, pixel_x, pixel_y, point_on_chart, stage,
-  watch_nights,
+  chart_color, click_chart, drag_on_chart, open_saved, paper, pixel_x, pixel_y, point_on_chart,
+  sketched, stage, watch_nights,
 }
 
 with test_tabs
@@ -81,6 +82,28 @@ test "pressing P in the middle of a stroke doesn't lose it" {
   tab.press("p")
   tab.pointer_up()
   expect is_shaded(tab, 1.0, 6.0)
+}
+
+// Draws a stroke and then the square, with some keys pressed partway round, and gives what's saved.
+fn saved_after_stroke(tab: BrowserTab, pressed: [Text]) -> Text? {
+  tab.click("Clear")
+  drag_on_chart(tab, [(-30.0, 0.0), (-30.0, 10.0), (-30.0, 20.0)])
+  point_on_chart(tab, square[0])
+  tab.pointer_down()
+  for corner in square[1..3] { point_on_chart(tab, corner) }
+  for key in pressed { tab.press(key) }
+  point_on_chart(tab, square[3])
+  tab.pointer_up()
+  tab.stored(:local, "notebook")
+}
+
+test "no key changes a stroke that's under way" {
+  set_time_limit(120s)
+  tab = open_saved(sketched(1, [-18]))
+  undisturbed = saved_after_stroke(tab, [])
+  for command in keys.commands {
+    expect saved_after_stroke(tab, [command.keys.replace("mod", "ctrl")]) == undisturbed
+  }
 }
 
 test "a stroke that stops just short of its start closes, so the next isn't joined to it" {
