@@ -17,6 +17,8 @@ var gesture: Gesture? = none
 var focused_telescope: Size? = none
 var position: Point? = none
 
+pub live is_down = @gesture is not none
+
 pub live lineup = if @gesture is some(:carrying(telescope, station)) {
   game.work.lineup.moved(telescope, station)
 } else {

@@ -21,6 +21,7 @@ var listener = shortcuts.Listener()
 pub fn press(event: KeyEvent) {
   if not game.can_draw { return }
   chosen = @listener.press(event, commands) else return
+  if hand.is_down { return }
   match chosen {
     :nudge(east, north) => hand.nudge(east, north)
     :place => hand.click()
