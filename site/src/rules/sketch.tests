@@ -24,3 +24,9 @@ test "an open path counts once it has an inside" {
 test "a point that's repeated or off the chart is left out" {
   expect drawn([(5, 5), (5, 5), (30, 30), (-90, 0)]).path.size == 1
 }
+
+test "a stroke round a small companion closes, so the next isn't joined to it" {
+  var sketch = drawn([(4, 0), (3, 4), (0, 5), (-4, 3), (-5, 0), (-3, -4), (0, -5), (3, -3)])
+  sketch.end_stroke()
+  expect sketch.loops.size == 1 and sketch.path.is_empty()
+}
