@@ -35,9 +35,12 @@ pub fn Sketch.closes_at(self, point: Point, reach: Int = closing_reach) -> Bool 
     and @path.any(corner => corner.distance_to(start) > F64(2 * reach))
 }
 
-// A freehand loop seldom ends just where it began, so it's given more leeway than a click is.
+// A freehand loop seldom ends just where it began, so it's given more leeway than a click is. It
+// takes no more than it needs, or a small loop would never have gone far enough to come back.
 pub fn Sketch.end_stroke(edit self) {
-  if @path.last() is some(last) and @closes_at(last, reach: 5 * km) { @close() }
+  [start, .., last] = @path else return
+  gap = last.distance_to(start).ceil().to_int_clamped(closing_reach, 5 * km)
+  if @closes_at(last, reach: gap) { @close() }
 }
 
 pub fn Sketch.can_close(self) -> Bool { @path.size >= 3 }
