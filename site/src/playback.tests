@@ -1,5 +1,8 @@
 import test_tabs { becomes_true, css, open_tab, wait }
-import ./player { carry, click_chart, pixel_y, road_x, shows_star, stage, stations, watch_nights }
+import ./player {
+  carry, click_chart, open_saved, pixel_y, road_x, shows_star, sketched, stage, stations,
+  watch_nights,
+}
 
 with test_tabs
 
@@ -88,6 +91,14 @@ test "someone who asks for less motion gets the result at once" {
   tab.set_reduced_motion(true)
   tab.click("Watch the pass")
   expect tab.is_visible("Night 2 of 5")
+}
+
+test "someone who asks for less motion can still ask for a replay" {
+  tab = open_saved(sketched(1, []))
+  tab.set_reduced_motion(true)
+  tab.click("Reveal the moon")
+  tab.click("Replay")
+  expect tab.is_visible("Here it comes")
 }
 
 test "the reveal plays to its end, and then gives the verdict" {
