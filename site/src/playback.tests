@@ -1,7 +1,7 @@
 import test_tabs { becomes_true, css, open_tab, wait }
 import ./player {
-  carry, click_chart, open_saved, pixel_y, road_x, shows_star, sketched, stage, stations,
-  watch_nights,
+  carry, click_chart, open_saved, pixel_y, revealed, road_x, shows_star, sketched, stage, stations,
+  surveyed, watch_nights,
 }
 
 with test_tabs
@@ -99,6 +99,21 @@ test "someone who asks for less motion can still ask for a replay" {
   tab.click("Reveal the moon")
   tab.click("Replay")
   expect tab.is_visible("Here it comes")
+}
+
+test "with less motion, every button that's offered still does something" {
+  set_time_limit(120s)
+  work = each(surveyed(1, [], 0), sketched(1, []), revealed(1, []))
+  tab = open_saved(work)
+  tab.set_reduced_motion(true)
+  save = tab.stored(:local, "notebook")
+  for button in tab.texts(css(".panel button:enabled")) {
+    tab.store(:local, "notebook", save)
+    tab.visit("/")
+    before = tab.screen()
+    tab.click(button)
+    expect tab.screen() != before
+  }
 }
 
 test "the reveal plays to its end, and then gives the verdict" {
