@@ -65,7 +65,7 @@ fn make(move: Move) -> ignorable Bool {
 pub fn move_telescope(telescope: Size, station: Int) { make(:move_telescope(telescope, station)) }
 
 pub fn watch() {
-  if @can_place and make(:watch) { play_latest_night() }
+  if @can_place and make(:watch) { play_unasked() }
 }
 
 pub fn redraw(sketch: Sketch) {
@@ -93,7 +93,11 @@ pub fn redo_drawing() {
 pub fn call(feature: Feature, is_there: Bool) { make(:call(feature, is_there)) }
 
 pub fn hand_in() {
-  if @work.can_hand_in() and make(:hand_in) { play_latest_night() }
+  if @work.can_hand_in() and make(:hand_in) { play_unasked() }
+}
+
+fn play_unasked() {
+  if not Window.matches_media("(prefers-reduced-motion: reduce)") { play_latest_night() }
 }
 
 pub fn play_latest_night() {

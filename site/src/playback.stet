@@ -14,7 +14,6 @@ pub live seems_to_play = play.running
 pub action play(reports: List<Report>) {
   restart if running
 
-  if Window.matches_media("(prefers-reduced-motion: reduce)") { return }
   var head = Playhead {}
   @playhead = head
   var last_frame = await Window.next_frame()
