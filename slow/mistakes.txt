@@ -30,6 +30,30 @@ stet prove site/src/rules/fieldwork.stet
 - { @is_handed_in = true }
 + { @is_handed_in = true; @watched[0] = @lineup }
 
+A telescope can't be moved
+rules/fieldwork.stet
+stet prove site/src/rules/fieldwork.stet
+-     @lineup = @lineup.moved(telescope, station)
++     _ = @lineup.moved(telescope, station)
+
+The last night is never offered
+rules/fieldwork.stet
+stet prove site/src/rules/fieldwork.stet
+- if @watched.size < Expedition.to(@number).nights { return
++ if @watched.size + 1 < Expedition.to(@number).nights { return
+
+Telescopes spring back when one is moved away
+rules/lineup.stet
+stet prove site/src/rules/lineup.stet
+- if is_clear { station }
++ if is_clear and station > 0 { station }
+
+A moon can be started again
+rules/notebook.stet
+stet prove site/src/rules/notebook.stet
+- // The moons that have a page, and the first three that don't, in order.
++ pub fn Notebook.start_again(edit self) { @pages.clear() }
+
 Waists are squeezed a little differently
 rules/catalog.stet
 stet test site/src/rules/published.tests

@@ -13,7 +13,7 @@ from pathlib import Path
 SLOW = Path(__file__).resolve().parent
 
 # A mistake that doesn't compile shows nothing, so only a failed test or a refused claim counts.
-NOTICED = re.compile(r":\d+: (failed|false|not proved)")
+NOTICED = re.compile(r":\d+: (failed|false|this claim is false|not proved)")
 
 
 def run(command, project):

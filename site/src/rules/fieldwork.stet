@@ -36,7 +36,7 @@ pub type Fieldwork {
     if old @phase() == :revealed { identical(self, old self) }
   }
 
-spec fn keeps_nights(before: Fieldwork, after: Fieldwork) -> Bool {
+pub spec fn keeps_nights(before: Fieldwork, after: Fieldwork) -> Bool {
   every n, lineup in before.watched { after.watched.get(n) == lineup }
 }
 
@@ -47,13 +47,21 @@ pub fn Fieldwork.new(number: MoonNumber) -> Fieldwork {
 }
 
 pub fn Fieldwork.phase(self) -> Phase {
+  // Every night can be watched, and the moon is revealed only once the answer has been handed in.
+  claim (result == :placing) == (@watched.size < Expedition.to(@number).nights)
+  claim if result != :placing { (result == :revealed) == @is_handed_in }
+
   if @watched.size < Expedition.to(@number).nights { return :placing }
   if @is_handed_in { :revealed } else { :drawing }
 }
 
 pub fn Fieldwork.move_telescope(edit self, telescope: Size, station: Int) {
   claim identical(self, Fieldwork { ..old self, lineup: @lineup })
-  claim if old @phase() != :placing { identical(self, old self) }
+  claim if old @phase() == :placing and telescope < @lineup.stations.size {
+    @lineup == (old @lineup).moved(telescope, station)
+  } else {
+    identical(self, old self)
+  }
 
   if @phase() == :placing and telescope < @lineup.stations.size {
     @lineup = @lineup.moved(telescope, station)

@@ -26,14 +26,21 @@ pub fn Lineup.new(count: TelescopeCount) -> Lineup {
 pub fn Lineup.moved(self, telescope: Size, wanted: Int) -> Lineup {
   require telescope < @stations.size <= 6
   claim result.stations.size == @stations.size
-  claim result.stations[telescope] == wanted
-    or result.stations.first() == road_end_km
-    or result.stations.last() == -road_end_km
 
-  // Any other telescope that moves is pushed no further than it has to be.
+  // It stops short only when those ahead of it are packed against that end of the road.
+  spec reached = result.stations[telescope]
+  spec to_south = @stations.size - 1 - telescope
+  claim if reached < wanted { reached + telescope * closest_spacing_km == road_end_km }
+  claim if reached > wanted { reached - to_south * closest_spacing_km == -road_end_km }
+
+  // Any other telescope moves only if it's in the way, and no further than it has to.
   claim every i, station in result.stations {
-    station == @stations[i]
-      or station == result.stations[telescope] + (telescope - i) * closest_spacing_km
+    packed = reached + (telescope - i) * closest_spacing_km
+    if i < telescope {
+      station == max(@stations[i], packed)
+    } else {
+      i == telescope or station == min(@stations[i], packed)
+    }
   }
 
   northmost = road_end_km - telescope * closest_spacing_km

@@ -1,7 +1,7 @@
 // What's saved in the browser: the fieldwork for every moon that has been begun.
 import json { Json, RawJson }
 import ./catalog { MoonNumber, moon_count }
-import ./fieldwork { Fieldwork, Move }
+import ./fieldwork { Fieldwork, Move, keeps_nights }
 
 // The page that was written most recently comes last. Those that this release can't read are set
 // aside and saved again as they were, since another release may have written them.
@@ -9,6 +9,13 @@ pub type Notebook {
   pub readonly pages: List<Fieldwork> = [],
   pub readonly set_aside: List<RawJson> = [],
 }
+  // Whatever the page asks of it, no moon loses a night, and a revealed one never changes.
+  claim every method {
+    every number: MoonNumber {
+      keeps_nights(old @page(number), @page(number))
+        and if old @page(number).phase() == :revealed { @page(number) == old @page(number) }
+    }
+  }
 
 pub Notebook is Json
 
@@ -40,6 +47,7 @@ pub fn Notebook.page(self, number: MoonNumber) -> Fieldwork {
 
   // A moon that has been begun never starts afresh.
   claim if @pages.any(page => page.number == number) { @pages.has(result) }
+  claim if not @pages.any(page => page.number == number) { result == Fieldwork(number) }
 
   @pages.last_where(page => page.number == number) else Fieldwork(number)
 }

@@ -25,6 +25,9 @@ pub fn judge(moon: Moon, drawn: [Ring], called: [Feature]) -> Verdict {
       == (called.has(call.feature) == any mark in moon.landmarks { mark.feature == call.feature })
   }
 
+  // The player is told what they said and what's there, and not the other way round.
+  claim every call in result.calls { call.was_called == called.has(call.feature) }
+
   Verdict {
     match_percent: match_percent(moon.outline, drawn),
     calls: Feature.all.map(feature => Call {
