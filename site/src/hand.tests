@@ -1,4 +1,4 @@
-import test_tabs { open_tab }
+import test_tabs { css, open_tab }
 import ./player { carry, pixel_y, road_x, shows_star, stage, stations }
 
 with test_tabs
@@ -32,6 +32,16 @@ test "a second finger is ignored, and an interrupted drag changes nothing" {
   expect stations(tab) == "30 6 2 -2 -6 -10"
   tab.cancel_touch()
   expect stations(tab) == "10 6 2 -2 -6 -10"
+}
+
+test "going back in the middle of a drag, to a moon with fewer telescopes, drops the drag" {
+  tab = open_tab("/?moon=8")
+  tab.click("Atlas")
+  tab.click(css(".atlas a", showing: "Pip"))
+  carry(tab, -10, -30)
+  tab.back()
+  tab.pointer_up()
+  expect ["A", "B", "C"].map(letter => tab.value("Telescope {letter}")) == ["4", "0", "-4"]
 }
 
 test "the arrow keys move a telescope" {

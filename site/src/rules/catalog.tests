@@ -56,6 +56,27 @@ test "no feature can slip between telescopes at the closest spacing" {
   }
 }
 
+// The widest circle that's centered between two blinks of one telescope, as the body turns.
+fn widest_gap(body: Outline) -> Int {
+  var widest = 0
+  for angle in 0..180 by 15 {
+    shadow = body.turned(angle)
+    for y in -38 * km..=38 * km by km {
+      if shadow.crossings(y).sorted() is [_, west, east, _] {
+        widest = max(widest, shadow.width_at(Point { x: (west + east) / 2, y }))
+      }
+    }
+  }
+
+  widest
+}
+
+// A notch's mark may be outside its mouth, where there would be room for a circle anyway.
+test "a notch is wider than the closest spacing between its own walls" {
+  moon = moon_numbered(each(1..=moon_count))
+  if moon.has(:notch) { expect widest_gap(Outline.of(moon.outline.rings[0])) > 4000 }
+}
+
 test "the gap to a companion is wide enough between the corners too" {
   if moon_numbered(each(1..=moon_count)).outline.rings is [body, companion] {
     for (near, far) in [(body, companion), (companion, body)] {

@@ -148,3 +148,15 @@ test "a narrow spike or crack is refused once it's 2 km long, and a shorter one 
   north = [(10, 10), (1, 10), (1, tip), (0, tip), (0, 10), (-10, 10)]
   expect is_fair([ring_km([(-10, -10), (10, -10)]) + ring_km(north)], []) == (9 <= tip <= 11)
 }
+
+test "a bump that tapers can be longer than that, and still be only roughness" {
+  sides = [(3500, 10_860), (3000, 11_720), (2500, 12_580)]
+  bump = sides + sides.reversed().map(((x, y)) => (4000 - x, y))
+  var ring = List<Point>()
+  for corner in detailed([square]).rings[0] {
+    if corner.y < 10 * km or not 0 < corner.x < 4 * km { ring.push(corner) }
+    if corner == at_km(4, 10) { ring.extend(bump.map(((x, y)) => Point { x, y })) }
+  }
+
+  expect Moon.if_fair(Outline.of(ring), []) is not none
+}
