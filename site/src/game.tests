@@ -131,6 +131,16 @@ test "the game goes on when there's no room to save it" {
   expect tab.is_visible("Night 3 of 5")
 }
 
+test "moves that couldn't be saved aren't taken for another tab's, and are saved once there's room" {
+  tab = open_saved(surveyed(1, [], 1))
+  tab.set_storage_full(true)
+  watch_nights(tab, 2)
+  tab.set_storage_full(false)
+  watch_nights(tab, 1)
+  tab.reload()
+  expect tab.is_visible("Night 5 of 5")
+}
+
 test "a tab that slept through another's nights doesn't take them back" {
   other = open_tab("/", browser: "other")
   watch_nights(other, 2)
