@@ -19,6 +19,16 @@ The page is written in Stet, whose pages are experimental. It has only been trie
     slow/plant_mistakes.py    # checks that the checks notice mistakes, in about 8 minutes
     stet release              # writes the site to site/dist
 
+## Questions for the owner
+
+- **Should moon 188 count as notched?** Its bite is 4.3 km deep and 18 km across, and the reveal's
+  ring sticks out of it. Other notches are at least 5.5 km deep, and dents at most 2.9 km. It counts
+  for now, since any change would alter a published moon.
+- **Is a narrow tip a "feature"?** Only notches, waists and companions are, for now. Moons 14 and 46
+  each have a tip that's 2.5 km long and under 4 km wide. Refusing such tips would replace them.
+- **Should saves outlast a browser's crash?** One can now lose the last minute of play. Stet's
+  `:unsent` storage wouldn't, but everyone's saves would have to be moved to it.
+
 ## The rules that it keeps
 
 The proofs cover calls that return. They don't rule out a panic, and they stop at site/src/rules:
@@ -48,7 +58,8 @@ proved that no moon exists without passing:
 
 - A circle over 4 km wide fits in each body, and at each feature's mark.
 - No corner is within 4 km of a corner of the other body, or of one that's eight or more edges away
-  on its own. An edge is at most 1 km, so a bump or a nick under about 2 km long may be narrower.
+  on its own. An edge is at most 1 km, so a bump or a nick may be narrower if it's under about
+  2 km long, or 3 km if it tapers.
 - A second body is marked as a companion, a single hollow over 4 km deep as a notch, and two on
   opposite sides as a waist. There's no other body, deep hollow or mark.
 - A companion's mark is inside it, a waist's is at its neck, and a notch's is in it or within 3 km
@@ -56,21 +67,31 @@ proved that no moon exists without passing:
 
 The distances between corners are proved. Measuring the circles, finding the hollows and telling
 whether a mark is in its place are only tested. So are these, on all 200 moons: that the generator
-finishes, that a separate way of finding hollows agrees, and that no feature can slip between
-telescopes 4 km apart.
+finishes, that a separate way of finding hollows agrees, that each notch is over 4 km wide between
+its own walls, and that no feature can slip between telescopes 4 km apart.
 
 **The verdict is about the moon that was surveyed.** It's proved that there's a verdict just when the
 moon has been revealed, that it judges the saved drawing and calls against the moon with that number,
-and that a call is right just when it agrees with the moon's marks. Working out the match and the
-stars is only tested.
+and that a call is right just when it agrees with the moon's marks. Turning the drawing into loops,
+and working out the match and the stars, are only tested.
 
 **Nothing is taken back.** It's proved that no move changes the moon's number or a night that has been
 watched, that each move changes only its own part of the work, and that none changes anything after
-the reveal. It's also proved that a page in the notebook reads back as it was written, and that
-writing it keeps the others. The drawing tools, the log and the browser's storage are only tested.
+the reveal. It's also proved that the notebook, once it has been read, never loses a night or alters
+a revealed moon.
+
+**One moon's work doesn't overwrite another's, and nor does one tab's.** It's proved that the notebook
+takes a move just when its page is the one that the move was chosen on, and keeps the other pages.
+The drawing tools, the log and the browser's storage are only tested, which includes these:
+
+- A tab that has missed another's work on its moon drops the move, catches up and says so.
+- A saved page that can't be read is set aside, and the atlas says so. The others are read as usual.
+- Undo lasts until the page is reloaded, another moon is opened or another tab changes this one.
+
+If two tabs save within a few milliseconds, the browser may keep only one of the two moves.
 
 **The pictures** are tested by reading back sample pixels, including that two moons look the same
-until a telescope or the reveal tells them apart. slow/mistakes.txt has 37 mistakes, 28 of them in
+until a telescope or the reveal tells them apart. slow/mistakes.txt has 41 mistakes, 28 of them in
 the pictures, and a test or a proof catches each. No test reads the lettering on the canvas, the
 countryside or the craters. The chimes' notes are tested, but not how they sound.
 
@@ -82,7 +103,11 @@ countryside or the craters. The chimes' notes are tested, but not how they sound
 - A telescope that only grazes a corner may report a blink of no length.
 - The match is the area in both the drawing and the moon, out of the area in either, rounded down.
   A loop that's left open counts as closed.
-- A night can't be taken back, and each moon gets one answer.
+- A night can't be taken back, and each moon gets one answer. So a press that begins during a pass,
+  or within half a second of its end, only skips.
+- A stroke closes itself if it ends within 5 km of its start, and has been twice as far away. The
+  drawing keys do nothing until it ends.
+- Someone who asks for less motion gets each result at once, though Replay still plays.
 - Until the reveal, the shadow is a blur that's the same for every moon. The craters are only for show.
 
 ## The code
