@@ -8,8 +8,9 @@ telescopes in its way, and recover its outline from how long each one loses the 
 3. **Draw the outline,** from dot to dot or freehand, and say whether it has a notch, a waist or a companion.
 4. **Reveal the moon.** Its true shadow sweeps in and lands on your drawing.
 
-There are 200 moons, and later ones allow fewer telescopes. Your work is saved in the browser, and
-`?moon=12` is the same moon for everyone. It takes a mouse, a finger or the keyboard.
+There are 200 moons, of which the later ones allow fewer telescopes, and 100 far moons. Your work is
+saved in the browser, and `?moon=12` is the same moon for everyone. It takes a mouse, a finger or
+the keyboard.
 
 The page is written in Stet, whose pages are experimental. It has only been tried in Chromium.
 
@@ -19,15 +20,24 @@ The page is written in Stet, whose pages are experimental. It has only been trie
     slow/plant_mistakes.py    # checks that the checks notice mistakes, in about 8 minutes
     stet release              # writes the site to site/dist
 
-## Questions for the owner
+## Far moons
 
-- **Should moon 188 count as notched?** Its bite is 4.3 km deep and 18 km across, and the reveal's
-  ring sticks out of it. Other notches are at least 5.5 km deep, and dents at most 2.9 km. It counts
-  for now, since any change would alter a published moon.
-- **Is a narrow tip a "feature"?** Only notches, waists and companions are, for now. Moons 14 and 46
-  each have a tip that's 2.5 km long and under 4 km wide. Refusing such tips would replace them.
-- **Should saves outlast a browser's crash?** One can now lose the last minute of play. Stet's
-  `:unsent` storage wouldn't, but everyone's saves would have to be moved to it.
+Moons 201 to 300 have 3 telescopes and 5 nights, and the same features, drawing and stars as the
+rest. They're open from the start, in their own section of the atlas, and every verdict from moon 8
+to 200 offers them. Moons 1 to 200 have exact tracks and clear skies.
+
+- **The track is in doubt.** The shadow passes a whole number of kilometers north or south of the
+  predicted track, up to the night's margin. That starts at 16 km, and halves after each night with
+  a blink. Each line is charted where it really crossed the moon, and one that's off the chart is
+  only logged.
+- **Cloud is forecast.** Each night has two banks that don't overlap. A bank's ends are 8 to 14 km
+  apart, and it has a 40%, 60% or 80% chance of closing for the whole pass. A telescope under a
+  closed bank, or at either end of it, is "Clouded out". That's neither a blink nor a miss, and the
+  night is still spent.
+- **It's fair.** The weather depends only on the moon and the night, and the error only on those and
+  the margin. Neither is given away before the pass. Whatever the margins, each feature can be
+  crossed on some night from outside both banks. Joining the dots without moving a telescope reaches
+  88% on a third of the far moons at most.
 
 ## The rules that it keeps
 
@@ -97,17 +107,20 @@ countryside or the craters. The chimes' notes are tested, but not how they sound
 
 ## What the brief left open
 
-- The shadow moves east at 20 km a second, the predicted track is exact, and no night is cloudy.
+- The shadow moves east at 20 km a second.
 - The moon turns counterclockwise in the plane of the sky, so its outline never changes.
 - A moon has a notch, a waist or neither, and any of those may have a companion.
 - A telescope that only grazes a corner may report a blink of no length.
 - The match is the area in both the drawing and the moon, out of the area in either, rounded down.
   A loop that's left open counts as closed.
+- A stroke leaves a hole where it overlaps itself, in the shading and in the match alike. Separate
+  loops that overlap leave none.
 - A night can't be taken back, and each moon gets one answer. So a press that begins during a pass,
   or within half a second of its end, only skips.
 - A stroke closes itself if it ends within 5 km of its start, and has been twice as far away. The
   drawing keys do nothing until it ends.
 - Someone who asks for less motion gets each result at once, though Replay still plays.
+- A link to a moon that doesn't exist opens the one that was last worked on, or moon 1, and says so.
 - Until the reveal, the shadow is a blur that's the same for every moon. The craters are only for show.
 
 ## The code
