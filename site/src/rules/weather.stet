@@ -1,0 +1,79 @@
+// The cloud over the road, and how far the shadow strays from its predicted track.
+import random { Rng }
+import ./lineup { Station }
+
+pub const widest_margin_km = 16
+
+// The moons' own seed is another, so the weather says nothing about their shapes.
+const seed = 5
+
+// A bank reaches no further than this from the track, since few telescopes stand beyond it.
+const cloudy_reach_km = 30
+
+// How many kilometers north or south of the predicted track the shadow may pass.
+pub type Margin = Int where 0 <= it <= widest_margin_km
+
+// In percent.
+pub type Chance = Int where it == 40 or it == 60 or it == 80
+
+pub data Bank { south: Station, north: Station, chance: Chance } where 8 <= north - south <= 14
+
+pub fn Bank.covers(self, station: Int) -> Bool { @south <= station <= @north }
+
+// All that the player is told about a night beforehand. The banks are listed from north to south.
+pub data Forecast { margin: Margin, banks: List<Bank> }
+
+pub fn Forecast.is_certain(self) -> Bool { @margin == 0 and @banks.is_empty() }
+
+// One night as it will really be. `roll` settles the track's error, whatever the margin is by then.
+pub data Weather { banks: List<Bank> = [], closed: List<Bank> = [], roll: Size = 0 }
+
+// How many kilometers north of the predicted track the shadow passes.
+pub fn Weather.error(self, margin: Margin) -> Int {
+  claim -margin <= result <= margin
+
+  @roll % (2 * margin + 1) - margin
+}
+
+pub data Sky { first_margin: Margin, nights: [Weather; 5] }
+
+pub const clear_sky = Sky { first_margin: 0, nights: [Weather {}; 5] }
+
+pub fn far_sky(number: Int) -> Sky {
+  var rng = random.stream(seed, number), sky = Sky { ..clear_sky, first_margin: widest_margin_km }
+  for edit night in sky.nights { night = random_weather(edit rng) }
+  sky
+}
+
+fn random_weather(edit rng: Rng) -> Weather {
+  // There are two banks, which don't overlap, and no cloud comes that wasn't forecast.
+  claim result.banks is [northern, southern] and northern.south > southern.north
+  claim every bank in result.closed { result.banks.has(bank) }
+
+  banks = random_banks(edit rng)
+  var closed = List<Bank>()
+  for bank in banks {
+    if rng.below(100) < bank.chance { closed.push(bank) }
+  }
+
+  Weather { banks, closed, roll: rng.below(1 << 30) }
+}
+
+// One bank is always over the track, so telescopes that are left in their huddle are at risk.
+fn random_banks(edit rng: Rng) -> List<Bank> {
+  loop {
+    over_track = random_bank(edit rng)
+    other = random_bank(edit rng)
+    if not over_track.covers(0) { continue }
+
+    // The gap keeps the two apart in the picture too.
+    if other.south > over_track.north + 2 { return [other, over_track] }
+    if other.north < over_track.south - 2 { return [over_track, other] }
+  }
+}
+
+fn random_bank(edit rng: Rng) -> Bank {
+  width = rng.between(8, 14)
+  south = rng.between(-cloudy_reach_km, cloudy_reach_km - width)
+  Bank { south, north: south + width, chance: 40 + 20 * rng.below(3) }
+}
