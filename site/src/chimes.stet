@@ -1,7 +1,7 @@
 // Each telescope has a note. It sounds when the star vanishes, and an octave up when it returns.
 import browser
 import storage
-import ./rules/occultation { Report }
+import ./rules/night { Sighting }
 
 // A pentatonic scale in hertz, falling from north to south, so that any two notes go together.
 const notes = [440.0, 392.0, 329.63, 293.66, 261.63, 220.0]
@@ -15,14 +15,15 @@ var audio: AudioContext? = none
 pub fn toggle() { @setting.set(not @is_on) }
 
 // Sounds whatever happened after `from_ms`, up to `to_ms`.
-pub fn sound(reports: [Report], from_ms: Int, to_ms: Int) {
+pub fn sound(sightings: [Sighting], from_ms: Int, to_ms: Int) {
   if not @is_on { return }
-  for pitch in pitches(reports, from_ms, to_ms) { ring(pitch) }
+  for pitch in pitches(sightings, from_ms, to_ms) { ring(pitch) }
 }
 
-fn pitches(reports: [Report], from_ms: Int, to_ms: Int) -> List<F64> {
+fn pitches(sightings: [Sighting], from_ms: Int, to_ms: Int) -> List<F64> {
   var found = List<F64>()
-  for i, report in reports {
+  for i, sighting in sightings {
+    :clear(report) = sighting else continue
     for blink in report.blinks {
       if from_ms < blink.vanished <= to_ms { found.push(notes[i]) }
       if from_ms < blink.returned <= to_ms { found.push(2.0 * notes[i]) }

@@ -101,5 +101,5 @@ fn play_unasked() {
 }
 
 pub fn play_latest_night() {
-  if @survey.nights.last() is some(night) { playback.play(night.reports) }
+  if @survey.nights.last() is some(night) { playback.play(night) }
 }

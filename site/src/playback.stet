@@ -1,7 +1,8 @@
 // Plays a pass. That only shows what the game has already recorded, so it's safe to stop at any
 // time.
 import ./chimes
-import ./rules/occultation { Report, recording_ms }
+import ./rules/night { Night }
+import ./rules/occultation { recording_ms }
 import ./timeline { Playhead }
 
 pub var playhead: Playhead? = none
@@ -11,7 +12,7 @@ pub live clock_ms = @playhead?.clock_ms() else recording_ms
 // This lasts a moment longer than the pass, since a person takes that long to see that it's over.
 pub live seems_to_play = play.running
 
-pub action play(reports: List<Report>) {
+pub action play(night: Night) {
   restart if running
 
   var head = Playhead {}
@@ -25,7 +26,7 @@ pub action play(reports: List<Report>) {
     head.elapsed_ms += min(now - last_frame, 100.0)
     last_frame = now
     @playhead = head
-    chimes.sound(reports, heard_until, head.clock_ms())
+    chimes.sound(night.sightings, heard_until, head.clock_ms())
   }
 
   @playhead = none

@@ -1,7 +1,7 @@
 // One night's reports, drawn as lines across the shadow, whose middle is at the origin.
 import browser
 import ../rules/occultation { Report, place_at }
-import ../rules/point { km }
+import ../rules/point { chart_radius, km }
 import ./brush { Pen, dot, faded, line }
 import ./layout { Layout }
 import ./telescopes { chart_reach }
@@ -14,10 +14,12 @@ pub table night_color(night: Int) -> Literal {
   else => "#3282dc"
 }
 
-// The line is thin where the star shone, and thick where it was gone.
+// The line is thin where the star shone, and thick where it was gone. A miss that's off the
+// chart has no line.
 pub fn paint_report(pen: Pen, layout: Layout, report: Report, color: Str, until_ms: Int) {
-  y = -layout.pixels(report.station * km)
-  reach = chart_reach(report.station)
+  if report.north_km.abs() * km >= chart_radius { return }
+  y = -layout.pixels(report.north_km * km)
+  reach = chart_reach(report.north_km)
   newest = max(place_at(until_ms), -reach)
   if newest >= reach { return }
   (east, west) = (layout.pixels(reach), layout.pixels(newest))

@@ -110,7 +110,7 @@ fn Scene.paint_night(self, pen: Pen, layout: Layout, night: Int) {
   x = if is_latest { @shadow_x(layout) } else { layout.chart_x() }
   until_ms = if is_latest { @clock_ms() } else { recording_ms }
   turned_about(pen, layout, x, @angle() - F64(@survey.angle_on(night)), () => {
-    for report in @survey.nights[night].reports {
+    for report in @survey.nights[night].reports() {
       paint_report(pen, layout, report, night_color(night), until_ms)
     }
   })
@@ -122,7 +122,9 @@ fn Scene.paint_telescopes(self, pen: Pen, layout: Layout) {
   is_aiming = @playhead is none and not @survey.is_complete()
   for i, station in @lineup.stations {
     is_held = is_aiming and @held_telescope == i
-    is_dark = @survey.nights.last() is some(night) and night.reports[i].is_dark_at(@clock_ms())
+    is_dark = @survey.nights.last() is some(night)
+      and night.sightings[i] is :clear(report)
+      and report.is_dark_at(@clock_ms())
     if is_aiming { paint_sight_line(pen, layout, station, is_held) }
     paint_telescope(pen, layout, i, station, is_held, not is_dark)
   }

@@ -7,6 +7,7 @@ import ./moon { Feature }
 import ./sketch { Sketch }
 import ./survey { Survey }
 import ./verdict { Verdict, judge }
+import ./weather { clear_sky }
 
 pub type Phase = placing | drawing | revealed
 
@@ -145,7 +146,7 @@ pub fn survey_of(number: MoonNumber, watched: [Lineup]) -> Survey {
   claim result.nights.size == watched.size and result.expedition == Expedition.to(number)
   claim every n, night in result.nights { night.lineup == watched[n] }
 
-  var survey = Survey(moon_numbered(number), Expedition.to(number))
+  var survey = Survey(moon_numbered(number), Expedition.to(number), clear_sky)
   for lineup in watched {
     if not survey.watch(lineup) { panic("these nights aren't from this moon's fieldwork") }
   }

@@ -14,8 +14,8 @@ pub data Blink { vanished: Int, returned: Int } where vanished <= returned
 // How many meters of shadow went by.
 pub fn Blink.length(self) -> Int { (@returned - @vanished) * shadow_speed }
 
-// `station` is in kilometers north of the predicted track. A report with no blinks is a miss.
-pub type Report { pub readonly station: Int, pub readonly blinks: List<Blink> }
+// The telescope was `north_km` north of the shadow's middle. A report with no blinks is a miss.
+pub type Report { pub readonly north_km: Int, pub readonly blinks: List<Blink> }
   // The star never vanishes again before it has returned.
   claim every i in 1..@blinks.size { @blinks[i - 1].returned <= @blinks[i].vanished }
 
@@ -39,34 +39,34 @@ pub proof fn times_map_back(x: Int) {
 }
 
 // When each edge of the shadow passes the station, earliest first.
-fn edge_times(shadow: Outline, station: Int) -> List<Int> {
-  shadow.crossings(station * km).map(time_of).sorted()
+fn edge_times(shadow: Outline, north_km: Int) -> List<Int> {
+  shadow.crossings(north_km * km).map(time_of).sorted()
 }
 
-pub fn observe(shadow: Outline, station: Int) -> Report {
+pub fn observe(shadow: Outline, north_km: Int) -> Report {
   // Each edge is in exactly one blink, and no blink has any other cause.
-  spec edges = edge_times(shadow, station)
+  spec edges = edge_times(shadow, north_km)
   claim 2 * result.blinks.size == edges.size
   claim every i, blink in result.blinks {
     blink.vanished == edges[2 * i] and blink.returned == edges[2 * i + 1]
   }
 
   // A miss is reported just when every body passes wholly to the north or wholly to the south.
-  claim result.is_miss() == every ring in shadow.rings { is_to_one_side(ring, station * km) }
-  claim result.station == station
+  claim result.is_miss() == every ring in shadow.rings { is_to_one_side(ring, north_km * km) }
+  claim result.north_km == north_km
 
   // At every millisecond of the recording, the star is dark just if the shadow is over the station.
   claim every ms in 0..=recording_ms {
-    result.is_dark_at(ms) == is_inside(shadow.crossings(station * km), place_at(ms))
+    result.is_dark_at(ms) == is_inside(shadow.crossings(north_km * km), place_at(ms))
   }
 
-  times = edge_times(shadow, station)
+  times = edge_times(shadow, north_km)
   var blinks = List<Blink>()
   for i in 0..times.size / 2 {
     blinks.push(Blink { vanished: times[2 * i], returned: times[2 * i + 1] })
   }
 
-  spec crossings = shadow.crossings(station * km)
+  spec crossings = shadow.crossings(north_km * km)
   prove every ms in 0..=recording_ms {
     is_in_blink(blinks, ms) == is_inside(crossings, place_at(ms))
   } by {
@@ -74,7 +74,7 @@ pub fn observe(shadow: Outline, station: Int) -> Report {
     passed_edges_are_east(crossings, crossings.map(time_of), ms, place_at(ms))
   }
 
-  Report { station, blinks }
+  Report { north_km, blinks }
 }
 
 spec fn is_in_blink(blinks: [Blink], ms: Int) -> Bool {

@@ -20,7 +20,7 @@ test "a companion that leads blinks first" {
 
 test "a telescope outside the shadow reports its miss" {
   report = observe(slotted_block(), 11)
-  expect report.is_miss() and report.station == 11
+  expect report.is_miss() and report.north_km == 11
 }
 
 test "a graze has a return too" {

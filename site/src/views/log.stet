@@ -25,7 +25,6 @@ pub view ObservingLog() {
 view Nights(count: Size) {
   var chosen: Int = count - 1
   live clock_ms = if @chosen == count - 1 { playback.clock_ms } else { recording_ms }
-  live reports = game.survey.nights.get(@chosen)?.reports else []
 
   <tabs.Tabs
     id="nights"
@@ -40,7 +39,11 @@ view Nights(count: Size) {
     }
   </tabs.Tabs>
   <tabs.Panel id="nights">
-    <Entries entries={List.filled_by(@reports.size, i => LogEntry.of(i, @reports[i], @clock_ms))}/>
+    if game.survey.nights.get(@chosen) is some(night) {
+      <Entries
+        entries={List.filled_by(night.sightings.size, i => LogEntry.of(i, night, @clock_ms))}
+      />
+    }
   </tabs.Panel>
 }
 
