@@ -34,7 +34,7 @@ test "a link opens its moon, and any other address opens the one that was last w
   tab = open_tab("/?moon=8")
   expect tab.texts(css("#kit")) == ["3 telescopes · 4 nights · turns 47° a night"]
   watch_nights(tab, 1)
-  for address in ["/", "/?moon=201", "/?moon=cheese"] {
+  for address in ["/", "/?moon=301", "/?moon=cheese"] {
     tab.visit(address)
     expect tab.texts(css("h2")) == ["Cobble Moon 8"] and tab.is_visible("Night 2 of 4")
   }
@@ -106,7 +106,7 @@ test "a save that can't be read starts a new game" {
 test "a page that can't be read doesn't cost the player their other moons" {
   tab = open_blank_tab()
   save = json.encode(Notebook(pages: [revealed(8, []), revealed(1, [])]))
-  tab.store(:local, "notebook", save.replace(`"number":8`, `"number":201`))
+  tab.store(:local, "notebook", save.replace(`"number":8`, `"number":301`))
   tab.visit("/?moon=2")
   watch_nights(tab, 1)
   tab.visit("/?moon=1")

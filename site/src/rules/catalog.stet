@@ -1,17 +1,32 @@
 // The generator. A moon's number decides everything about it, so two people can survey the same
 // one.
 import random { Rng }
+import ./expedition { Expedition }
 import ./moon { Feature, Landmark, Moon }
 import ./outline { Outline, Ring, ring_crossings }
 import ./point { Point, km }
+import ./reach { is_within_reach }
 import ./sculpting { dented, evenly_spaced, lumpy_oval, shifted, squeezed }
+import ./weather { Sky, clear_sky, random_sky }
 
 // There are few enough that the tests can look at every one.
-pub const moon_count = 200
+pub const moon_count = 300
 pub type MoonNumber = Int where 1 <= it <= moon_count
+
+pub table Section | first: MoonNumber | last: MoonNumber {
+  near            | 1                 | 200
+  far             | 201               | 300
+}
+
+pub fn Section.of(number: MoonNumber) -> Section {
+  if number < Section.far.first { :near } else { :far }
+}
+
+pub fn Section.size(self) -> Int { @last - @first + 1 }
 
 // With this seed, the first three moons introduce the features one at a time.
 const seed = 4
+const weather_seed = 5
 
 type Build = plain | notched | waisted
 data Draft { rings: List<Ring>, landmarks: List<Landmark> = [] }
@@ -31,6 +46,21 @@ pub fn moon_numbered(number: MoonNumber) -> Moon {
 
     if has_companion { draft.add_companion(edit rng) }
     if draft.finished(rng.below(360)) is some(moon) { return moon }
+  }
+}
+
+// `moon` is the one with this number. Weather that could hide one of its features is drawn again.
+pub fn sky_over(number: MoonNumber, moon: Moon) -> Sky {
+  claim if number <= 200 { result == clear_sky }
+  claim if number > 200 {
+    result.first_margin == 16 and is_within_reach(moon, Expedition.to(number), result)
+  }
+
+  if Section.of(number) == :near { return clear_sky }
+  var rng = random.stream(weather_seed, number)
+  loop {
+    sky = random_sky(edit rng)
+    if is_within_reach(moon, Expedition.to(number), sky) { return sky }
   }
 }
 

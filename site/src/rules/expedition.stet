@@ -16,10 +16,11 @@ pub data Expedition { telescopes: TelescopeCount, nights: NightCount, turn: Degr
 
 // The counts of telescopes and of nights. Later moons have to be made out from fewer lines.
 table kit(number: MoonNumber) -> (TelescopeCount, NightCount) {
-  1     => (6, 5)
-  2..=3 => (5, 4)
-  4..=7 => (4, 4)
-  else  => (3, 4)
+  1       => (6, 5)
+  2..=3   => (5, 4)
+  4..=7   => (4, 4)
+  8..=200 => (3, 4)
+  else    => (3, 5)
 }
 
 pub fn Expedition.to(number: MoonNumber) -> Expedition {
@@ -36,4 +37,5 @@ pub fn name_of(number: MoonNumber) -> Text {
 
 expect Expedition.to(1) == Expedition { telescopes: 6, nights: 5, turn: 38 }
 expect Expedition.to(8) == Expedition { telescopes: 3, nights: 4, turn: 47 }
+expect Expedition.to(201) == Expedition { telescopes: 3, nights: 5, turn: 40 }
 expect name_of(1) == "Pip" and name_of(21) == "Pip 2" and name_of(200) == "Yarrow 10"

@@ -1,13 +1,12 @@
 // All that the player has chosen for one moon. What the telescopes saw is worked out from it.
 import json { Json }
-import ./catalog { MoonNumber, moon_numbered }
+import ./catalog { MoonNumber, moon_numbered, sky_over }
 import ./expedition { Expedition }
 import ./lineup { Lineup }
 import ./moon { Feature }
 import ./sketch { Sketch }
 import ./survey { Survey }
 import ./verdict { Verdict, judge }
-import ./weather { clear_sky }
 
 pub type Phase = placing | drawing | revealed
 
@@ -146,7 +145,8 @@ pub fn survey_of(number: MoonNumber, watched: [Lineup]) -> Survey {
   claim result.nights.size == watched.size and result.expedition == Expedition.to(number)
   claim every n, night in result.nights { night.lineup == watched[n] }
 
-  var survey = Survey(moon_numbered(number), Expedition.to(number), clear_sky)
+  moon = moon_numbered(number)
+  var survey = Survey(moon, Expedition.to(number), sky_over(number, moon))
   for lineup in watched {
     if not survey.watch(lineup) { panic("these nights aren't from this moon's fieldwork") }
   }

@@ -1,6 +1,6 @@
 // What's saved in the browser: the fieldwork for every moon that has been begun.
 import json { Json, RawJson }
-import ./catalog { MoonNumber, moon_count }
+import ./catalog { MoonNumber, Section }
 import ./fieldwork { Fieldwork, Move, keeps_nights }
 
 // The page that was written most recently comes last. Those that this release can't read are set
@@ -74,20 +74,21 @@ pub fn Notebook.make(edit self, move: Move, seen: Fieldwork) -> Bool {
 
 pub fn Notebook.latest(self) -> MoonNumber { @pages.last()?.number else 1 }
 
-// The next moon that hasn't been revealed, going round from the end of the catalog to its start.
+// The next moon that hasn't been revealed, going round from the end of its section to the start.
 pub fn Notebook.next_after(self, number: MoonNumber) -> MoonNumber? {
-  for step in 0..moon_count {
-    next: MoonNumber = (number + step) % moon_count + 1
+  section = Section.of(number)
+  for step in 1..=section.size() {
+    next: MoonNumber = section.first + (number - section.first + step) % section.size()
     if @page(next).phase() != :revealed { return next }
   }
 
   none
 }
 
-// The moons that have a page, and the first three that don't, in order.
-pub fn Notebook.contents(self) -> List<MoonNumber> {
+// A section's moons that have a page, and the first three that don't, in order.
+pub fn Notebook.contents(self, section: Section) -> List<MoonNumber> {
   var numbers = List<MoonNumber>(), unseen = 0
-  for number in 1..=moon_count {
+  for number in section.first..=section.last {
     has_page = @has_page(number)
     if not has_page { unseen += 1 }
     if has_page or unseen <= 3 { numbers.push(number) }

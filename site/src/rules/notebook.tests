@@ -14,7 +14,12 @@ fn finished(number: MoonNumber) -> Fieldwork {
 test "the next moon skips those that are done, and goes round" {
   notebook = Notebook { pages: [finished(200), finished(1), finished(3)] }
   expect notebook.next_after(2) == 4 and notebook.next_after(199) == 2
-  expect Notebook { pages: List.filled_by(moon_count, i => finished(i + 1)) }.next_after(1) is none
+  expect Notebook { pages: List.filled_by(200, i => finished(i + 1)) }.next_after(1) is none
+}
+
+test "the next far moon is another far one" {
+  notebook = Notebook { pages: [finished(300), finished(201), finished(251)] }
+  expect notebook.next_after(250) == 252 and notebook.next_after(299) == 202
 }
 
 test "a notebook reads back as it was saved" {

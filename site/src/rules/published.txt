@@ -198,3 +198,103 @@
 198 | Burdock 10 | 3 telescopes, 4 nights, 44° | waist | 6dd8070f61f3cb5e
 199 | Clinker 10 | 3 telescopes, 4 nights, 48° | notch and companion | 5609c7a02d824714
 200 | Yarrow 10 | 3 telescopes, 4 nights, 45° | notch | 2cdec7568a25c247
+201 | Pip 11 | 3 telescopes, 5 nights, 40° | notch | 50314cbd8d58215a | 7867e21a3861c17c
+202 | Bramble 11 | 3 telescopes, 5 nights, 37° | waist and companion | bc4f23f5159e9f43 | abc7efb25e2bec06
+203 | Tuppence 11 | 3 telescopes, 5 nights, 34° | companion | 8c06e03ba7f4b1b3 | 1e00f69083a03dae
+204 | Wick 11 | 3 telescopes, 5 nights, 38° | plain | c8c0bd7a11689706 | 7df801d5c0fd0c12
+205 | Marrow 11 | 3 telescopes, 5 nights, 35° | notch and companion | ff7a98a3f8dcc242 | c57b082c5d67c956
+206 | Quince 11 | 3 telescopes, 5 nights, 39° | waist and companion | 6d94c9ff0c4e1a8f | 431f34fa6e93d004
+207 | Dimity 11 | 3 telescopes, 5 nights, 36° | plain | 54390988ebee0353 | fc6417540189be99
+208 | Cobble 11 | 3 telescopes, 5 nights, 40° | companion | ddeb562b98c9dd58 | ba0a2ba3a037e344
+209 | Sorrel 11 | 3 telescopes, 5 nights, 37° | waist and companion | 77124e407cf3171d | 3c5d27ee1b3fc1a4
+210 | Thimble 11 | 3 telescopes, 5 nights, 34° | notch and companion | b99633b7c599e19e | 687b9cec0cea89e9
+211 | Juniper 11 | 3 telescopes, 5 nights, 38° | waist and companion | 3ee32c333e7a4e83 | 765eadbfd21ad593
+212 | Nubbin 11 | 3 telescopes, 5 nights, 35° | plain | aaf021f770d36623 | 607d52f42254ea2f
+213 | Ember 11 | 3 telescopes, 5 nights, 39° | waist | bbb6e1b9966ee440 | 73c451223c818446
+214 | Tansy 11 | 3 telescopes, 5 nights, 36° | notch | 01d909650ec46427 | 2310da5a7717b5ed
+215 | Grommet 11 | 3 telescopes, 5 nights, 40° | waist | b9171379b8a819a0 | ed9bb5f678241082
+216 | Medlar 11 | 3 telescopes, 5 nights, 37° | plain | 522dc9d549657bc6 | e02742f72777bcad
+217 | Fathom 11 | 3 telescopes, 5 nights, 34° | waist | 695af74d8886575c | fb106234506572d0
+218 | Burdock 11 | 3 telescopes, 5 nights, 38° | waist and companion | 4f068aa4970e3071 | 83bed9b38f8f2cf7
+219 | Clinker 11 | 3 telescopes, 5 nights, 35° | waist and companion | 51cbeff4fd5a8bbb | 102449c2d96b11e3
+220 | Yarrow 11 | 3 telescopes, 5 nights, 39° | plain | 505de2375572a9f9 | adef550b4f1dc664
+221 | Pip 12 | 3 telescopes, 5 nights, 36° | notch and companion | c9cbf2517acb6f3e | 717f5958d443f1ea
+222 | Bramble 12 | 3 telescopes, 5 nights, 40° | waist | 15f831d8fc602865 | 3646574a8dec05fa
+223 | Tuppence 12 | 3 telescopes, 5 nights, 37° | notch | a7f2da5a3bc8ee1e | 6aaf5259a2ce4aae
+224 | Wick 12 | 3 telescopes, 5 nights, 34° | notch | 6c9e3dcf6ea99354 | 92e82b76d928b601
+225 | Marrow 12 | 3 telescopes, 5 nights, 38° | plain | 757ddb780394fb33 | f062f047565ee6f8
+226 | Quince 12 | 3 telescopes, 5 nights, 35° | notch | b6f844e446c493a6 | dd781dcd2e805e77
+227 | Dimity 12 | 3 telescopes, 5 nights, 39° | waist | 036865883683aaa9 | 124cd0150adf23fe
+228 | Cobble 12 | 3 telescopes, 5 nights, 36° | notch | 09117a6655bd2fff | 734cd3797649a7fb
+229 | Sorrel 12 | 3 telescopes, 5 nights, 40° | waist | c0e2c2ddad9d2ab3 | cf20940d28ab7d6a
+230 | Thimble 12 | 3 telescopes, 5 nights, 37° | waist and companion | b8c9b895dc2c0883 | 1ab30eefcd34d033
+231 | Juniper 12 | 3 telescopes, 5 nights, 34° | waist | c6c823d258f2cd5d | 9422f21db0e7a452
+232 | Nubbin 12 | 3 telescopes, 5 nights, 38° | waist and companion | b8a69a21c18ec7df | 3f74eebed8c40863
+233 | Ember 12 | 3 telescopes, 5 nights, 35° | notch | 1d0023e9d83ddf9f | 606ba0f5042cc6af
+234 | Tansy 12 | 3 telescopes, 5 nights, 39° | notch and companion | 680dc52e0c7f11fc | 91c8deb3d420ce07
+235 | Grommet 12 | 3 telescopes, 5 nights, 36° | notch and companion | f516b125e2fb55aa | 9fb16a6dd90ed37c
+236 | Medlar 12 | 3 telescopes, 5 nights, 40° | notch | 197e63a1226c0293 | 3798fad2c3053d6b
+237 | Fathom 12 | 3 telescopes, 5 nights, 37° | notch | 24ac1e210ebdad75 | 6c54e301674cc51b
+238 | Burdock 12 | 3 telescopes, 5 nights, 34° | waist and companion | 540e538b7fe652ed | f2ce30b94034aaa8
+239 | Clinker 12 | 3 telescopes, 5 nights, 38° | waist and companion | 116145f087e842cc | 19f930994a570145
+240 | Yarrow 12 | 3 telescopes, 5 nights, 35° | notch and companion | 84f6474ce109fb8a | 3cb3783eabe08747
+241 | Pip 13 | 3 telescopes, 5 nights, 39° | notch and companion | 540cbfa9dfdd9675 | eaccabcfc4a2ed20
+242 | Bramble 13 | 3 telescopes, 5 nights, 36° | waist | eef426ca033a37bf | 35f08b0a5c72388c
+243 | Tuppence 13 | 3 telescopes, 5 nights, 40° | notch and companion | 5345951c65a62545 | ea2af11f75443b51
+244 | Wick 13 | 3 telescopes, 5 nights, 37° | notch and companion | 8e1f05e3c3434757 | 86b86fbbcb19bdc6
+245 | Marrow 13 | 3 telescopes, 5 nights, 34° | companion | c0f4b2e8eee5d648 | 57ef5b796c858d19
+246 | Quince 13 | 3 telescopes, 5 nights, 38° | waist | 6bbe1f5d99277817 | 593e12890ab535c7
+247 | Dimity 13 | 3 telescopes, 5 nights, 35° | notch | 55f6cec5c99f939d | 96cdbe9c979843bc
+248 | Cobble 13 | 3 telescopes, 5 nights, 39° | companion | 157a418d4e10eb76 | 8a4593806362b4d5
+249 | Sorrel 13 | 3 telescopes, 5 nights, 36° | notch | 8bc42824df96523d | eafbaa162a6a9217
+250 | Thimble 13 | 3 telescopes, 5 nights, 40° | notch and companion | 4370c7f947449345 | 507c2376f6c50c8e
+251 | Juniper 13 | 3 telescopes, 5 nights, 37° | notch | fa0a4b824683cfee | a8310f0d8d2ae0dc
+252 | Nubbin 13 | 3 telescopes, 5 nights, 34° | waist and companion | 4559d8228025e103 | 575286b79d801635
+253 | Ember 13 | 3 telescopes, 5 nights, 38° | waist | 5873811f62d6bd5c | 8bef1fad20c41721
+254 | Tansy 13 | 3 telescopes, 5 nights, 35° | companion | 60f8aaaf18abe832 | 4d65949754ed572f
+255 | Grommet 13 | 3 telescopes, 5 nights, 39° | notch | fa0d0a2156c0ab68 | d927897a6563b8ce
+256 | Medlar 13 | 3 telescopes, 5 nights, 36° | waist and companion | 6782a2b3e17b54c4 | 18b85c9a09a9820f
+257 | Fathom 13 | 3 telescopes, 5 nights, 40° | notch and companion | f5cfe71290e0aea2 | f32d4bbafdf2ade8
+258 | Burdock 13 | 3 telescopes, 5 nights, 37° | waist and companion | 4351f0f554803641 | c63afdbbed3b37e1
+259 | Clinker 13 | 3 telescopes, 5 nights, 34° | notch and companion | b8c8d3120c9671a5 | c7c4f22f04de9bf9
+260 | Yarrow 13 | 3 telescopes, 5 nights, 38° | waist and companion | 9561a9b92868483c | 18fdc62d397ee65b
+261 | Pip 14 | 3 telescopes, 5 nights, 35° | plain | 1749b495d104091b | 00eb993d78d938cb
+262 | Bramble 14 | 3 telescopes, 5 nights, 39° | waist and companion | b3809450f41a20e8 | 6cfbe2c8cdeb78c1
+263 | Tuppence 14 | 3 telescopes, 5 nights, 36° | waist | eb34adce05bedea9 | 9c15556e3b9c6ca2
+264 | Wick 14 | 3 telescopes, 5 nights, 40° | waist | 5ad58ff6bf2695d0 | 07190d3ab50ec114
+265 | Marrow 14 | 3 telescopes, 5 nights, 37° | waist | 9fb2db76785d4dcb | ccc2f1f3bdfbbd01
+266 | Quince 14 | 3 telescopes, 5 nights, 34° | notch | a5866ddaa63d2e65 | 405679a7b16d7653
+267 | Dimity 14 | 3 telescopes, 5 nights, 38° | waist and companion | 337f8f1ce211f691 | e5464000467a1450
+268 | Cobble 14 | 3 telescopes, 5 nights, 35° | waist | 634b8bf48ffc86ac | fc1ba3c3e3eb9f89
+269 | Sorrel 14 | 3 telescopes, 5 nights, 39° | waist | 7b5cef02bde3d8f3 | 999201aec2c276ea
+270 | Thimble 14 | 3 telescopes, 5 nights, 36° | notch and companion | 041776e8bc7037b5 | 4424a9ca519f161c
+271 | Juniper 14 | 3 telescopes, 5 nights, 40° | notch | 0c0f1acb9a035c24 | cc7bb574960f81dd
+272 | Nubbin 14 | 3 telescopes, 5 nights, 37° | waist and companion | 29f91944a4863782 | 7c01e94c09f0d94c
+273 | Ember 14 | 3 telescopes, 5 nights, 34° | waist and companion | a36aed0735a5c16c | d833cb1e6cf2b810
+274 | Tansy 14 | 3 telescopes, 5 nights, 38° | plain | 24e0e50b8992518f | aa8082db49e7319b
+275 | Grommet 14 | 3 telescopes, 5 nights, 35° | waist and companion | 05818864029f4f57 | 4ac5eded6a023d57
+276 | Medlar 14 | 3 telescopes, 5 nights, 39° | waist | f5438541bed6f74a | ea1039fb1c6f3772
+277 | Fathom 14 | 3 telescopes, 5 nights, 36° | plain | 720f9033e7597c84 | 064139c73d904302
+278 | Burdock 14 | 3 telescopes, 5 nights, 40° | notch | e9cec6d4ffcd379a | b3b4a96f692ba0f2
+279 | Clinker 14 | 3 telescopes, 5 nights, 37° | waist | 83c9b1fb1db0c7bc | 00e33af568583a58
+280 | Yarrow 14 | 3 telescopes, 5 nights, 34° | waist and companion | 0a66086875c05d48 | bfd6478c93ffe4f7
+281 | Pip 15 | 3 telescopes, 5 nights, 38° | companion | e8f2a1d03247fc7c | 6b4552e6db473b58
+282 | Bramble 15 | 3 telescopes, 5 nights, 35° | notch and companion | 7bcdd7ea5fa52dac | 36352811ca349a68
+283 | Tuppence 15 | 3 telescopes, 5 nights, 39° | waist | 65f94daea0baf4a4 | 3bfbe660b2d9b264
+284 | Wick 15 | 3 telescopes, 5 nights, 36° | waist and companion | 4de4f67db0c1c787 | 9610f6b17cd44e7b
+285 | Marrow 15 | 3 telescopes, 5 nights, 40° | notch | e216873ddbecf75d | 871ceb1a97aa9f47
+286 | Quince 15 | 3 telescopes, 5 nights, 37° | waist | 796111f736050be4 | 05f006e554d8d1df
+287 | Dimity 15 | 3 telescopes, 5 nights, 34° | notch | 80bfba3e179c5796 | 0d7088e09a4b5283
+288 | Cobble 15 | 3 telescopes, 5 nights, 38° | waist | fec20a3ea9c388dc | 3394617ade140f22
+289 | Sorrel 15 | 3 telescopes, 5 nights, 35° | notch and companion | 409b4b8749676d49 | 878c3a055543f64e
+290 | Thimble 15 | 3 telescopes, 5 nights, 39° | waist | b45ebf2e2db130e5 | 7be2d5983353f98b
+291 | Juniper 15 | 3 telescopes, 5 nights, 36° | waist | af577a7b0aae7d70 | 353fb7ff8182fdfa
+292 | Nubbin 15 | 3 telescopes, 5 nights, 40° | waist and companion | 6316ebfcd78a16ef | 7c4ab5534f12d481
+293 | Ember 15 | 3 telescopes, 5 nights, 37° | plain | f720147cd2516daa | 68ea08fa1adbd938
+294 | Tansy 15 | 3 telescopes, 5 nights, 34° | notch and companion | 9660c8391dc365c0 | 5e231cc7cb6c4492
+295 | Grommet 15 | 3 telescopes, 5 nights, 38° | plain | c5f4f366744d4d52 | fc14f590359d20ab
+296 | Medlar 15 | 3 telescopes, 5 nights, 35° | notch and companion | f0dcc08791b052cd | f4287c3551b9ac3f
+297 | Fathom 15 | 3 telescopes, 5 nights, 39° | waist and companion | e21a44d77b15bcc9 | 234474cd93e36bd3
+298 | Burdock 15 | 3 telescopes, 5 nights, 36° | waist and companion | a23209d3eaa7f94d | cda53c839311bd9f
+299 | Clinker 15 | 3 telescopes, 5 nights, 40° | companion | c7d220715982e6f3 | 4aeea16f48b52512
+300 | Yarrow 15 | 3 telescopes, 5 nights, 37° | companion | d8dc6c80a8e29f41 | 2ac0e606a9e5b890

@@ -1,4 +1,4 @@
-import ./catalog { MoonNumber, moon_numbered }
+import ./catalog { MoonNumber, moon_numbered, sky_over }
 import ./lineup { Station }
 import ./occultation { Blink }
 import ./shapes { at_km }
@@ -35,7 +35,8 @@ test "every blink of every night ends on the hidden outline" (
   stations: [Station; 5],
 ) {
   expedition = Expedition.to(number)
-  var survey = Survey(moon_numbered(number), expedition, clear_sky)
+  moon = moon_numbered(number)
+  var survey = Survey(moon, expedition, sky_over(number, moon))
   for i in 0..expedition.nights {
     telescope = i % expedition.telescopes
     expect survey.watch(Lineup(expedition.telescopes).moved(telescope, stations[i]))

@@ -4,9 +4,6 @@ import ./lineup { Station }
 
 pub const widest_margin_km = 16
 
-// The moons' own seed is another, so the weather says nothing about their shapes.
-const seed = 5
-
 // A bank reaches no further than this from the track, since few telescopes stand beyond it.
 const cloudy_reach_km = 30
 
@@ -39,8 +36,8 @@ pub data Sky { first_margin: Margin, nights: [Weather; 5] }
 
 pub const clear_sky = Sky { first_margin: 0, nights: [Weather {}; 5] }
 
-pub fn far_sky(number: Int) -> Sky {
-  var rng = random.stream(seed, number), sky = Sky { ..clear_sky, first_margin: widest_margin_km }
+pub fn random_sky(edit rng: Rng) -> Sky {
+  var sky = Sky { ..clear_sky, first_margin: widest_margin_km }
   for edit night in sky.nights { night = random_weather(edit rng) }
   sky
 }
@@ -59,16 +56,17 @@ fn random_weather(edit rng: Rng) -> Weather {
   Weather { banks, closed, roll: rng.below(1 << 30) }
 }
 
-// One bank is always over the track, so telescopes that are left in their huddle are at risk.
+// One bank always comes within 2 km of the track, so telescopes that are left in their huddle are
+// at risk. It isn't always over the track, or a waist could seldom be aimed at.
 fn random_banks(edit rng: Rng) -> List<Bank> {
   loop {
-    over_track = random_bank(edit rng)
+    near = random_bank(edit rng)
     other = random_bank(edit rng)
-    if not over_track.covers(0) { continue }
+    if near.south > 2 or near.north < -2 { continue }
 
     // The gap keeps the two apart in the picture too.
-    if other.south > over_track.north + 2 { return [other, over_track] }
-    if other.north < over_track.south - 2 { return [over_track, other] }
+    if other.south > near.north + 2 { return [other, near] }
+    if other.north < near.south - 2 { return [near, other] }
   }
 }
 

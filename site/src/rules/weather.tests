@@ -1,6 +1,11 @@
+import ./catalog { moon_numbered, sky_over }
+
 fn far_nights() -> List<Weather> {
   var nights = List<Weather>()
-  for number in 201..=300 { nights.extend(far_sky(number).nights) }
+  for number in 201..=300 {
+    nights.extend(sky_over(number, moon_numbered(number)).nights)
+  }
+
   nights
 }
 
@@ -16,26 +21,28 @@ test "each night has two banks, and no station is under both" {
   }
 }
 
+fn count_like(banks: [Bank], chance: Int, is_over_track: Bool) -> Int {
+  banks.count(bank => bank.chance == chance and bank.covers(0) == is_over_track)
+}
+
 test "each chance comes true to within 10 points, over the track and away from it" {
-  (chance, place) = (each(40, 60, 80), each("over the track", "away from it", "anywhere"))
-  var forecast = 0, closed = 0
-  for night in far_nights() {
-    for bank in night.banks {
-      if bank.chance != chance { continue }
-      if place != "anywhere" and bank.covers(0) != (place == "over the track") { continue }
-      forecast += 1
-      if night.closed.has(bank) { closed += 1 }
+  nights = far_nights()
+  for chance in [40, 60, 80] {
+    for is_over_track in [true, false] {
+      forecast = nights.sum(night => count_like(night.banks, chance, is_over_track))
+      closed = nights.sum(night => count_like(night.closed, chance, is_over_track))
+      expect forecast > 100 and (100 * closed - chance * forecast).abs() <= 10 * forecast
     }
   }
-
-  expect forecast > 100 and (100 * closed - chance * forecast).abs() <= 10 * forecast
 }
 
 test "the shadow passes at every whole kilometer that a margin allows, and favors neither side" {
-  margin = each(16, 8, 4, 2, 1)
-  errors = far_nights().map(night => night.error(margin))
-  for error in -margin..=margin { expect errors.has(error) }
-  expect errors.sum().abs() < errors.size * margin / 10
+  nights = far_nights()
+  for margin in [16, 8, 4, 2, 1] {
+    errors = nights.map(night => night.error(margin))
+    for error in -margin..=margin { expect errors.has(error) }
+    expect errors.sum().abs() < errors.size * margin / 10
+  }
 }
 
 test "a clear sky has an exact track and no cloud" {

@@ -1,20 +1,22 @@
 // The moons that have been begun, and a few that haven't. Only a revealed one shows its shape.
 import widgets/dialog
 import ../game
-import ../rules/catalog { moon_count }
+import ../rules/catalog { Section }
 import ../rules/expedition { name_of }
 import ../rules/fieldwork { Fieldwork, survey_of }
 import ./dialog_heading { DialogHeading }
 import ./result { Stars }
 
 pub view Atlas(on.close) {
-  live charted = game.notebook.pages.count(page => page.phase() == :revealed)
+  live charted = game.notebook.pages.count(
+    page => Section.of(page.number) == :near and page.phase() == :revealed
+  )
   live set_aside = game.notebook.set_aside.size
 
   <dialog.Dialog aria-label="Atlas" class="broad" on.close={on.close()}>
     <DialogHeading title="Your atlas" on.close={on.close()}/>
     <p class="muted">
-      "{@charted} of {moon_count} moons charted. Later ones allow fewer telescopes."
+      "{@charted} of {Section.near.size()} moons charted. Later ones allow fewer telescopes."
     </p>
     if @set_aside > 0 {
       <p class="muted">
@@ -22,7 +24,7 @@ pub view Atlas(on.close) {
       </p>
     }
     <ul class="atlas">
-      for number in game.notebook.contents() {
+      for number in game.notebook.contents(:near) {
         <li>
           <a
             href="?moon={number}"
