@@ -9,6 +9,7 @@ import ./rules/fieldwork { Fieldwork, Move, survey_of }
 import ./rules/moon { Feature }
 import ./rules/notebook { Notebook }
 import ./rules/sketch { Sketch }
+import ./rules/weather { Forecast }
 
 live saved = storage.slot("notebook", Notebook(), from_text: Notebook.from_save)
 pub live notebook = @saved.value
@@ -24,6 +25,13 @@ pub live phase = @work.phase()
 live watched = @work.watched
 pub live survey = survey_of(@number, @watched)
 pub live verdict = @work.verdict()
+
+// The forecast that's on show, if there's any doubt. A pass keeps its own until it has played,
+// since the next night's margin would tell whether there's a blink to come.
+pub live forecast = if_doubtful(
+  if playback.is_playing { @survey.nights.last()?.forecast } else { @survey.forecast() }
+)
+
 pub live can_place = @phase == :placing and not playback.is_playing
 pub live can_draw = @phase == :drawing and not playback.is_playing
 
@@ -46,6 +54,10 @@ task warn_of_unreadable_save {
     kind: :warning,
     duration: 0s,
   )
+}
+
+fn if_doubtful(forecast: Forecast?) -> Forecast? {
+  if (try forecast).is_certain() { none } else { forecast }
 }
 
 fn number_in(text: Str) -> MoonNumber? { MoonNumber.of(try text.to_int()) }

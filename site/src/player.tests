@@ -31,6 +31,15 @@ pub fn color_of(tab: BrowserTab, place: Point) -> (Int, Int, Int) {
   chart_color(tab, F64(place.x) / 1000.0, F64(place.y) / 1000.0)
 }
 
+pub fn sampled(tab: BrowserTab) -> List<(Int, Int, Int)> {
+  var colors = List<(Int, Int, Int)>()
+  for y in 20..600 by 70 {
+    for x in 20..840 by 70 { colors.push(color_at(tab, F64(x), F64(y))) }
+  }
+
+  colors
+}
+
 pub fn shows_star(tab: BrowserTab, station: Int) -> Bool {
   color_at(tab, road_x + 24.5, pixel_y(F64(station) + 1.2)) == (255, 243, 201)
 }

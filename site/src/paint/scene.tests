@@ -1,8 +1,8 @@
 // These read the canvas back on moon 4, which has a notch and a companion, and turns 45° a night.
 import test_tabs { BrowserTab, wait }
 import ../player {
-  color_at, color_of, open_saved, paper, pixel_y, point_on_chart, revealed, road_x, shows_star,
-  stage, surveyed,
+  color_at, color_of, open_saved, paper, pixel_y, point_on_chart, revealed, road_x, sampled,
+  shows_star, stage, surveyed,
 }
 import ../rules/shapes { at_km }
 
@@ -71,15 +71,6 @@ test "a later pass has its own blinks, and leaves the earlier lines where they w
   // At this time on the first night, the companion was over A.
   expect shows_star(tab, 24) and not shows_star(tab, 8)
   expect color_of(tab, on_line(0, -4, -20 * km, tonight: 1)) == night_colors[0]
-}
-
-fn sampled(tab: BrowserTab) -> List<(Int, Int, Int)> {
-  var colors = List<(Int, Int, Int)>()
-  for y in 20..600 by 70 {
-    for x in 20..840 by 70 { colors.push(color_at(tab, F64(x), F64(y))) }
-  }
-
-  colors
 }
 
 test "two moons that every telescope has missed look the same, even during a pass" {

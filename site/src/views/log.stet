@@ -6,6 +6,7 @@ import ../log_entry { LogEntry }
 import ../paint/chords { night_color }
 import ../playback
 import ../rules/occultation { recording_ms }
+import ./forecast { Outcome }
 
 pub view ObservingLog() {
   live count = game.survey.nights.size
@@ -43,6 +44,7 @@ view Nights(count: Size) {
       <Entries
         entries={List.filled_by(night.sightings.size, i => LogEntry.of(i, night, @clock_ms))}
       />
+      if @clock_ms == recording_ms and not night.forecast.is_certain() { <Outcome night={night}/> }
     }
   </tabs.Panel>
 }

@@ -5,6 +5,7 @@ import ../playback
 import ../rules/expedition { name_of }
 import ../rules/lineup { closest_spacing_km }
 import ../rules/occultation { shadow_speed }
+import ./forecast { ForecastList }
 
 pub view Observing() {
   live night = game.survey.nights.size + (if playback.is_playing { 0 } else { 1 })
@@ -33,6 +34,7 @@ pub view Observing() {
       " at the gaps. A companion could be hiding near the rim."
     }
   </p>
+  if game.forecast is some(forecast) { <ForecastList forecast={forecast}/> }
 
   // One button does both jobs, so that it keeps the focus. A double click counts as one press.
   <button
