@@ -216,3 +216,24 @@ test "a save from the first release still has its blinks, and is judged against 
     "D 38 km S missed",
   ]
 }
+
+// The release before the far moons wrote this, and gave it 93% and two stars.
+const save_before_far_moons: Str = embed "save_before_far_moons.json"
+
+test "a save from before the far moons has the same verdict, which now offers them (case 8)" {
+  tab = open_blank_tab()
+  tab.store(:local, "notebook", save_before_far_moons)
+  tab.visit("/")
+  expect tab.texts(css("h2")) == ["Cobble 10 Moon 188"]
+    and tab.texts(css("#match")) == ["93% match"]
+  expect tab.is_visible(role(:img, "2 of 3 stars")) and tab.is_visible("Notch: You found it.")
+  expect tab.texts(css("tbody tr")) == [
+    "A 12 km N 1.356 – 2.717 27.2",
+    "B on track 1.254 – 2.850 31.9",
+    "C 12 km S 1.321 – 2.470 23.0",
+  ]
+
+  expect tab.count(css(".forecast, .outcome")) == 0
+  tab.click("Try the far moons")
+  expect tab.texts(css("h2")) == ["Pip 11 Moon 201"] and tab.count(css(".forecast")) == 1
+}

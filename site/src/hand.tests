@@ -37,7 +37,7 @@ test "a second finger is ignored, and an interrupted drag changes nothing" {
 test "going back in the middle of a drag, to a moon with fewer telescopes, drops the drag" {
   tab = open_tab("/?moon=8")
   tab.click("Atlas")
-  tab.click(css(".atlas a", showing: "Pip"))
+  tab.click(css(`.atlas a[href$="=1"]`))
   carry(tab, -10, -30)
   tab.back()
   tab.pointer_up()

@@ -85,6 +85,14 @@ pub fn Notebook.next_after(self, number: MoonNumber) -> MoonNumber? {
   none
 }
 
+// A verdict offers the far moons from moon 8 on, since the near ones have nothing new after that.
+pub fn Notebook.far_moon_offered(self, number: MoonNumber) -> MoonNumber? {
+  claim (result is not none) == (8 <= number <= 200)
+
+  if number < 8 or Section.of(number) == :far { return none }
+  @next_after(Section.far.last) else Section.far.first
+}
+
 // A section's moons that have a page, and the first three that don't, in order.
 pub fn Notebook.contents(self, section: Section) -> List<MoonNumber> {
   var numbers = List<MoonNumber>(), unseen = 0

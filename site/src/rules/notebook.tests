@@ -22,6 +22,12 @@ test "the next far moon is another far one" {
   expect notebook.next_after(250) == 252 and notebook.next_after(299) == 202
 }
 
+test "the far moon that's offered is the first that isn't done, or the first of all" {
+  expect Notebook {}.far_moon_offered(8) == 201
+  expect Notebook { pages: [finished(201), Fieldwork(202)] }.far_moon_offered(200) == 202
+  expect Notebook { pages: List.filled_by(100, i => finished(201 + i)) }.far_moon_offered(8) == 201
+}
+
 test "a notebook reads back as it was saved" {
   notebook = Notebook { pages: [finished(8), Fieldwork(2)] }
   expect json.try_decode<Notebook>(json.encode(notebook)) == notebook

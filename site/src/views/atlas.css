@@ -25,3 +25,7 @@ small { color: var(--muted-foreground); }
 
 svg, .unknown { width: 6rem; height: 6rem; border-radius: 50%; background: #070b1a; fill: #cfc4b2; }
 .unknown { color: #566490; font: 2.4rem / 6rem var(--font-heading); text-align: center; }
+
+.far { display: grid; gap: 0.6rem; padding-top: 1rem; border-top: 1px solid var(--border); }
+.far > * { margin: 0; }
+h3 { font: 1.25rem var(--font-heading); }

@@ -8,35 +8,46 @@ import ./dialog_heading { DialogHeading }
 import ./result { Stars }
 
 pub view Atlas(on.close) {
-  live charted = game.notebook.pages.count(
-    page => Section.of(page.number) == :near and page.phase() == :revealed
-  )
   live set_aside = game.notebook.set_aside.size
 
   <dialog.Dialog aria-label="Atlas" class="broad" on.close={on.close()}>
     <DialogHeading title="Your atlas" on.close={on.close()}/>
-    <p class="muted">
-      "{@charted} of {Section.near.size()} moons charted. Later ones allow fewer telescopes."
-    </p>
+    <p class="muted">"{progress(:near)} moons charted. Later ones allow fewer telescopes."</p>
     if @set_aside > 0 {
       <p class="muted">
         "Your work on {@set_aside.with_noun("moon", "moons")} couldn't be read, and has been set aside."
       </p>
     }
-    <ul class="atlas">
-      for number in game.notebook.contents(:near) {
-        <li>
-          <a
-            href="?moon={number}"
-            aria-current={if number == game.number { "page" }}
-            on.click={on.close()}
-          >
-            <Plate work={game.notebook.page(number)}/>
-          </a>
-        </li>
-      }
-    </ul>
+    <Plates section={:near} on.choose={on.close()}/>
+    <section class="far" aria-label="Far moons">
+      <h3>"Far moons"</h3>
+      <p class="muted">
+        "{progress(:far)} far moons charted. Their tracks are in doubt, and their nights are cloudy."
+      </p>
+      <Plates section={:far} on.choose={on.close()}/>
+    </section>
   </dialog.Dialog>
+}
+
+fn progress(section: Section) -> Text {
+  pages = game.notebook.pages.filter(page => Section.of(page.number) == section)
+  "{pages.count(page => page.phase() == :revealed)} of {section.size()}"
+}
+
+view Plates(section: Section, on.choose) {
+  <ul class="atlas">
+    for number in game.notebook.contents(section) {
+      <li>
+        <a
+          href="?moon={number}"
+          aria-current={if number == game.number { "page" }}
+          on.click={on.choose()}
+        >
+          <Plate work={game.notebook.page(number)}/>
+        </a>
+      </li>
+    }
+  </ul>
 }
 
 view Plate(work: Fieldwork) {

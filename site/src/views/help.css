@@ -4,3 +4,5 @@ b { color: var(--foreground); }
 
 .features { display: flex; justify-content: space-evenly; color: var(--primary); }
 .features div { display: grid; justify-items: center; }
+
+h3 { font: 1.25rem var(--font-heading); }

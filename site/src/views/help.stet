@@ -1,9 +1,11 @@
 import widgets/dialog
 import widgets/shortcuts
 import ../keys
+import ../rules/catalog { Section }
 import ../rules/lineup { closest_spacing_km }
 import ../rules/moon { Feature }
 import ../rules/occultation { shadow_speed }
+import ../rules/weather { widest_margin_km }
 import ./dialog_heading { DialogHeading }
 import ./feature_icon { FeatureIcon, feature_hint }
 
@@ -42,6 +44,25 @@ pub view Help(on.close) {
       "Every feature is wider than {closest_spacing_km} km, which is the closest that telescopes "
       "can stand. Shallow dents don't count, and some moons have no feature at all."
     </p>
+    <h3>"Far moons"</h3>
+    <p>
+      "Moons {Section.far.first} to {Section.far.last} are harder to catch. You can begin them from "
+      "the atlas at any time."
+    </p>
+    <ul>
+      <li>
+        <b>"The track is in doubt. "</b>
+        "The shadow may pass north or south of the predicted track, by up to the night's margin. "
+        "That starts at {widest_margin_km} km, and halves after each night with a blink. Your lines "
+        "are charted where they really crossed the moon."
+      </li>
+      <li>
+        <b>"Cloud is forecast. "</b>
+        "Each night, two banks lie across the road, and each has a chance of closing for the whole "
+        "pass. A telescope under a closed bank, even at its very end, is clouded out. That's neither "
+        "a blink nor a miss, and the night is still spent."
+      </li>
+    </ul>
     <details>
       <summary>"Keyboard"</summary>
       <p>"Tab picks a telescope, and the arrows move it. These keys work while you draw."</p>

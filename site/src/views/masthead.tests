@@ -14,8 +14,10 @@ test "the atlas shows the shapes of revealed moons alone, and opens any moon in 
   watch_nights(tab, 2)
   tab.click("Atlas")
   expect tab.is_visible("1 of 200 moons charted. Later ones allow fewer telescopes.")
-  expect tab.texts(css(".atlas b")) == ["Pip", "Bramble", "Tuppence", "Wick", "Cobble"]
-  expect tab.texts(css(".atlas small")) == ["33% ★★★", "Unseen", "Unseen", "Unseen", "2 nights in"]
+  expect tab.texts(css(".atlas b"))
+    == ["Pip", "Bramble", "Tuppence", "Wick", "Cobble", "Pip 11", "Bramble 11", "Tuppence 11"]
+  expect tab.texts(css(".atlas small"))
+    == ["33% ★★★", "Unseen", "Unseen", "Unseen", "2 nights in", "Unseen", "Unseen", "Unseen"]
   expect tab.is_visible(role(:img, "1 of 3 stars")) and tab.count(css(".atlas polygon")) == 1
 
   tab.click(css(".atlas a", showing: "Wick"))
@@ -32,11 +34,30 @@ test "the atlas shows each body of a moon as it lay on the last night, with nort
   }
 }
 
+test "a new player can begin a far moon from the atlas, or from a link (case 7)" {
+  tab = open_tab("/")
+  tab.click("Atlas")
+  tab.click(css(".far a", showing: "Pip 11"))
+  watch_nights(tab, 1)
+  expect tab.texts(css("h2")) == ["Pip 11 Moon 201"] and tab.is_visible("Night 2 of 5")
+  tab.visit("/?moon=300")
+  expect tab.texts(css("h2")) == ["Yarrow 15 Moon 300"]
+}
+
+test "the far moons are listed and counted in their own section" {
+  tab = open_saved(revealed(250, []))
+  tab.click("Atlas")
+  expect tab.texts(css(".far b")) == ["Pip 11", "Bramble 11", "Tuppence 11", "Thimble 13"]
+  expect tab.has_text(css(".far"), "1 of 100 far moons charted.")
+    and tab.count(css(".atlas b")) == 7
+  expect tab.is_visible("0 of 200 moons charted. Later ones allow fewer telescopes.")
+}
+
 test "leaving a moon during its pass stops the pass" {
   tab = open_tab("/")
   tab.click("Watch the pass")
   tab.click("Atlas")
-  tab.click(css(".atlas a", showing: "Bramble"))
+  tab.click(css(`.atlas a[href$="=2"]`))
   expect tab.is_visible("Night 1 of 4") and tab.is_visible("Watch the pass")
 }
 
@@ -52,6 +73,7 @@ test "the help opens, and Escape closes it" {
   tab = open_tab("/")
   tab.click("Help")
   expect tab.has_text(role(:dialog), "one second of darkness is 20 km of moon")
+  expect tab.has_text(role(:dialog), "starts at 16 km, and halves after each night with a blink")
   tab.press("escape")
   expect tab.count(role(:dialog)) == 0
 }

@@ -46,6 +46,12 @@ pub view Result(verdict: Verdict) {
       </button>
     }
   </div>
+  if game.notebook.far_moon_offered(game.number) is some(far) {
+    <button on.click={router.push("?moon={far}")}>
+      <Icon name={icons.cloud_moon}/>"Try the far moons"
+    </button>
+    <p class="fine-print">"Their tracks are in doubt, and their nights are cloudy."</p>
+  }
 }
 
 view CallRow(call: Call) {

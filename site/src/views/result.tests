@@ -2,7 +2,8 @@ import test_tabs { css, open_tab, role }
 import ../rules/catalog { moon_numbered }
 import ../rules/point { Point }
 import ../player {
-  chart_color, click_chart, drag_on_chart, paper, reveal_moon, trace_first_moon, watch_nights,
+  chart_color, click_chart, drag_on_chart, open_saved, paper, reveal_moon, revealed,
+  trace_first_moon, watch_nights,
 }
 
 with test_tabs
@@ -75,4 +76,10 @@ test "an answer can't be improved once the moon has been seen" {
   tab.click("Replay")
   tab.click("Skip ahead")
   expect tab.texts(css("#match")) == score and score.size == 1
+}
+
+test "a verdict offers the far moons from moon 8 to moon 200" {
+  number = each(7, 8, 200, 201)
+  tab = open_saved(revealed(number, []))
+  expect tab.is_visible("Next moon") and tab.is_visible("Try the far moons") == (number is 8 | 200)
 }
