@@ -47,6 +47,8 @@ h2 { font-size: 1.5rem; }
 
 .masthead nav { display: flex; align-items: center; gap: 0.15rem; }
 
+.page > .alert { margin: 0 0 0.75rem; }
+
 .workspace {
   display: grid;
   grid-template-columns: minmax(0, 1fr) 23rem;

@@ -20,6 +20,7 @@ pub var history = undo.History<Sketch>.new()
 var after_own_move: Fieldwork? = none
 
 pub live number = number_in(router.query("moon") else "") else @resumed_number
+pub live is_link_broken = router.query("moon") is some(text) and number_in(text) is none
 pub live work = @notebook.page(@number)
 pub live phase = @work.phase()
 live watched = @work.watched

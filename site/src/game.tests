@@ -40,6 +40,20 @@ test "a link opens its moon, and any other address opens the one that was last w
   }
 }
 
+test "a link to a moon that doesn't exist says so, until another is opened (case 7)" {
+  notice = "There's no such moon. They're numbered 1 to 300, and this is moon"
+  tab = open_tab("/?moon={each("301", "0", "abc")}")
+  expect tab.texts(css("h2")) == ["Pip Moon 1"] and tab.is_visible("{notice} 1.")
+  tab.click("Atlas")
+  tab.click(css(".far a", showing: "Pip 11"))
+  expect not tab.has_text(css("body"), notice)
+  tab.type("Telescope A", "30")
+  tab.visit("/?moon=301")
+  expect tab.is_visible("{notice} 201.")
+  tab.visit("/")
+  expect not tab.has_text(css("body"), notice)
+}
+
 test "two tabs keep each other's work" {
   (first, second) = (open_tab("/"), open_tab("/?moon=2"))
   for tab in [first, second, first] { watch_nights(tab, 1) }
