@@ -80,11 +80,27 @@ pub fn label(
   size: F64 = 12.0,
   align: CanvasTextAlign = :center,
 ) {
-  pen.font = "500 {size}px system-ui, sans-serif"
+  set_font(pen, size)
   pen.text_align = align
   pen.fill_style = color
   pen.fill_text(text, x, y)
 }
+
+// A label that ends at `east`, on a patch that hides whatever would run through it. It's squeezed
+// if it would begin off the canvas.
+pub fn patched_label(pen: Pen, text: Str, east: F64, y: F64, color: Str, size: F64) {
+  set_font(pen, size)
+  width = min(pen.measure_text(text).width, east - 2.0)
+  pen.begin_path()
+  pen.round_rect(east - width - 3.0, y - 0.6 * size, width + 6.0, 1.15 * size, 3.0)
+  pen.fill_style = "#1b2f49"
+  pen.fill()
+  pen.text_align = :right
+  pen.fill_style = color
+  pen.fill_text(text, east, y, width)
+}
+
+fn set_font(pen: Pen, size: F64) { pen.font = "500 {size}px system-ui, sans-serif" }
 
 pub fn trace_path(pen: Pen, layout: Layout, corners: [Point]) {
   pen.begin_path()

@@ -72,8 +72,27 @@ pub fn paint_fittings(pen: Pen, layout: Layout) {
   pen.fill_style = brass
   pen.fill()
 
-  if layout.is_small() { return }
-  for distance in 10..40 by 10 {
-    label(pen, "{distance} km", layout.pixels(distance * km), 0.0, "#857a5c", size: 10.0)
+  for (text, x, y) in ring_labels(layout) { label(pen, text, x, y, "#857a5c", size: 10.0) }
+}
+
+// They're a little south of the middle, clear of the dots from a telescope that's on the track.
+fn ring_labels(layout: Layout) -> List<(Text, F64, F64)> {
+  if layout.is_small() { return [] }
+  [10, 20, 30].map(
+    distance => ("{distance} km", layout.pixels(distance * km), layout.pixels(2 * km))
+  )
+}
+
+// Paints with a gap at each ring's label, since a telescope's line can fall anywhere.
+pub fn sparing_labels(pen: Pen, layout: Layout, paint: fn()) {
+  pen.save()
+  pen.begin_path()
+  pen.rect(0.0, 0.0, layout.width, layout.height)
+  for (_, x, y) in ring_labels(layout) {
+    pen.rect(layout.chart_x() + x - 18.0, layout.station_y(0) + y - 6.5, 36.0, 12.0)
   }
+
+  pen.clip(:evenodd)
+  paint()
+  pen.restore()
 }

@@ -16,7 +16,7 @@ pub table night_color(night: Int) -> Literal {
 
 // The line is thin where the star shone, and thick where it was gone. A miss that's off the
 // chart has no line.
-pub fn paint_report(pen: Pen, layout: Layout, report: Report, color: Str, until_ms: Int) {
+pub fn paint_line(pen: Pen, layout: Layout, report: Report, color: Str, until_ms: Int) {
   if report.north_km.abs() * km >= chart_radius { return }
   y = -layout.pixels(report.north_km * km)
   reach = chart_reach(report.north_km)
@@ -25,10 +25,26 @@ pub fn paint_report(pen: Pen, layout: Layout, report: Report, color: Str, until_
   (east, west) = (layout.pixels(reach), layout.pixels(newest))
   faded(pen, 0.5, () => line(pen, (east, y), (west, y), color, 1.0))
 
+  for (from, to) in dark_spans(layout, report, until_ms) {
+    line(pen, (from, y), (to, y), color, max(2.0, layout.pixels(550)))
+  }
+}
+
+pub fn paint_dots(pen: Pen, layout: Layout, report: Report, color: Str, until_ms: Int) {
+  y = -layout.pixels(report.north_km * km)
+  for (from, to) in dark_spans(layout, report, until_ms) {
+    for x in [from, to] { dot(pen, x, y, max(2.6, layout.pixels(650)), color) }
+  }
+}
+
+// Where each blink so far begins and ends, in pixels east of the shadow's middle.
+fn dark_spans(layout: Layout, report: Report, until_ms: Int) -> List<(F64, F64)> {
+  var spans = List<(F64, F64)>()
   for blink in report.blinks {
     if blink.vanished > until_ms { break }
     ends = [blink.vanished, min(blink.returned, until_ms)].map(ms => layout.pixels(place_at(ms)))
-    line(pen, (ends[0], y), (ends[1], y), color, max(2.0, layout.pixels(550)))
-    for x in ends { dot(pen, x, y, max(2.6, layout.pixels(650)), color) }
+    spans.push((ends[0], ends[1]))
   }
+
+  spans
 }

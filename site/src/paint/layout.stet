@@ -13,14 +13,18 @@ pub fn Layout.pixels(self, meters: Int) -> F64 { F64(meters) * @height / F64(2 *
 
 pub fn Layout.chart_x(self) -> F64 { @width - @height / 2.0 }
 
-pub fn Layout.road_x(self) -> F64 { (@width - @height) * 0.68 }
+// Where the ground is narrow, the road keeps close to the chart, to leave room for the labels.
+pub fn Layout.road_x(self) -> F64 {
+  ground = @width - @height
+  max(ground * 0.68, min(ground - @pixels(3 * km), 100.0))
+}
 
 pub fn Layout.station_y(self, station: Int) -> F64 { @height / 2.0 - @pixels(station * km) }
 
 // How far right of the chart's middle a point is, and how far down.
 pub fn Layout.offset_of(self, point: Point) -> (F64, F64) { (@pixels(point.x), -@pixels(point.y)) }
 
-// A phone has no room for the longer labels.
+// A phone has no room for the less needed labels.
 pub fn Layout.is_small(self) -> Bool { @width < 620.0 }
 
 // The place under a pixel, measured from the middle of the chart, with north at the top.

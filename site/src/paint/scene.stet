@@ -9,8 +9,8 @@ import ../rules/sketch { Sketch }
 import ../rules/survey { Survey }
 import ../timeline { Playhead }
 import ./brush { Pen, faded, glow }
-import ./chart { paint_chart, paint_fittings, paint_invitation, turned_about }
-import ./chords { night_color, paint_report }
+import ./chart { paint_chart, paint_fittings, paint_invitation, sparing_labels, turned_about }
+import ./chords { night_color, paint_dots, paint_line }
 import ./layout { Layout }
 import ./landmarks { paint_landmarks }
 import ./portrait { paint_rock, paint_silhouette, paint_sky }
@@ -109,10 +109,17 @@ fn Scene.paint_night(self, pen: Pen, layout: Layout, night: Int) {
   is_latest = night == @survey.nights.size - 1
   x = if is_latest { @shadow_x(layout) } else { layout.chart_x() }
   until_ms = if is_latest { @clock_ms() } else { recording_ms }
-  turned_about(pen, layout, x, @angle() - F64(@survey.angle_on(night)), () => {
-    for report in @survey.nights[night].reports() {
-      paint_report(pen, layout, report, night_color(night), until_ms)
-    }
+  degrees = @angle() - F64(@survey.angle_on(night))
+  (reports, color) = (@survey.nights[night].reports(), night_color(night))
+  sparing_labels(pen, layout, () => {
+    turned_about(pen, layout, x, degrees, () => {
+      for report in reports { paint_line(pen, layout, report, color, until_ms) }
+    })
+  })
+
+  // A measured edge matters more than a label does.
+  turned_about(pen, layout, x, degrees, () => {
+    for report in reports { paint_dots(pen, layout, report, color, until_ms) }
   })
 }
 
@@ -125,7 +132,10 @@ fn Scene.paint_telescopes(self, pen: Pen, layout: Layout) {
     is_dark = @survey.nights.last() is some(night)
       and night.sightings[i] is :clear(report)
       and report.is_dark_at(@clock_ms())
-    if is_aiming { paint_sight_line(pen, layout, station, is_held) }
+    if is_aiming {
+      sparing_labels(pen, layout, () => paint_sight_line(pen, layout, station, is_held))
+    }
+
     paint_telescope(pen, layout, i, station, is_held, not is_dark)
   }
 }

@@ -1,8 +1,8 @@
 // These read the canvas back on moon 4, which has a notch and a companion, and turns 45° a night.
 import test_tabs { BrowserTab, wait }
 import ../player {
-  color_at, color_of, open_saved, paper, pixel_y, point_on_chart, revealed, road_x, sampled,
-  shows_star, stage, surveyed,
+  color_at, color_of, open_saved, paper, pixel_x, pixel_y, point_on_chart, revealed, road_x,
+  sampled, shows_star, stage, surveyed,
 }
 import ../rules/shapes { at_km }
 
@@ -135,6 +135,43 @@ test "the reveal shows both bodies, under the drawing and every measured edge" {
   for (night, station, west, east) in blinks {
     for place in [west, east] {
       expect color_of(tab, on_line(night, station, place)) == paper
+    }
+  }
+}
+
+// The colors along a row of pixels.
+fn row(tab: BrowserTab, west: F64, east: F64, y: F64) -> List<(Int, Int, Int)> {
+  List.filled_by(
+    (east - west).to_int_clamped(0, 99) / 2,
+    i => color_at(tab, west + 2.0 * F64(i), y),
+  )
+}
+
+test "no telescope's line, aimed or recorded, runs through a ring's label" {
+  set_time_limit(120s)
+  nights = each(3, 4)
+  through = open_saved(surveyed(8, [-2, -34, -38], nights))
+  clear = open_saved(surveyed(29, [-30, -34, -38], nights))
+  (x, y) = (pixel_x(10.0), pixel_y(-2.0))
+  expect row(through, x - 14.0, x + 14.0, y) == row(clear, x - 14.0, x + 14.0, y)
+  expect row(through, x + 22.0, x + 38.0, y) != row(clear, x + 22.0, x + 38.0, y)
+}
+
+test "the track's arrows don't show through the label of a telescope that's on it" {
+  tab = open_saved(surveyed(8, [], 0))
+  for x in 80..140 by 6 { expect tab.color_at(stage(), F64(x), pixel_y(0.0)).a == 255 }
+  expect tab.color_at(stage(), 40.0, pixel_y(0.0)).a == 0
+}
+
+test "a phone has a label as long as a distance beside a resting telescope" {
+  tab = open_saved(surveyed(8, [30], 1))
+  tab.resize(320, 700)
+  wait(100ms)
+
+  // The stage is 241 pixels high, so 30 km north is 40 from the top. Only lettering is this pale.
+  for west in [4.0, 18.0, 32.0] {
+    expect any y in 38..=41 {
+      row(tab, west, west + 12.0, F64(y)).any(color => color.2 > 150)
     }
   }
 }

@@ -2,7 +2,7 @@
 import browser
 import ../rules/point { chart_radius, km }
 import ../words { station_text, telescope_letter }
-import ./brush { Pen, brass, glow, label, line, mist, starlight }
+import ./brush { Pen, brass, glow, line, mist, patched_label, starlight }
 import ./layout { Layout }
 
 // Shows where a telescope's line will fall on the chart.
@@ -33,17 +33,10 @@ pub fn paint_telescope(
     glow(pen, x, y, 4.0 * unit, "232 192 113", 0.5, solid_to: 0.4)
   }
 
-  letter = telescope_letter(telescope)
-  name = if layout.is_small() { letter } else { "{station_text(station)}  ·  {letter}" }
-  label(
-    pen,
-    name,
-    x - 3.5 * unit,
-    y,
-    if is_held { starlight } else { mist },
-    size: 11.5,
-    align: :right,
-  )
+  // The lettering is never taller than the closest spacing, so neighbors' labels don't overlap.
+  name = name_text(layout, telescope, station)
+  east = x - (if layout.is_small() { 3.2 } else { 3.5 }) * unit
+  patched_label(pen, name, east, y, if is_held { starlight } else { mist }, min(11.5, 3.5 * unit))
 
   // The rest is drawn in kilometers, so that neighbors never overlap at any size.
   pen.save()
@@ -53,6 +46,13 @@ pub fn paint_telescope(
   if sees_star { paint_star(pen, 3.7, -1.2) }
   pen.restore()
 }
+
+fn name_text(layout: Layout, telescope: Int, station: Int) -> Text {
+  (letter, place) = (telescope_letter(telescope), station_text(station))
+  if layout.is_small() { "{letter} {place}" } else { "{place}  ·  {letter}" }
+}
+
+expect name_text(Layout { width: 300.0, height: 240.0 }, 2, -12) == "C 12 km S"
 
 fn paint_instrument(pen: Pen, tube_color: Str) {
   for foot in [-1.0, 0.0, 1.0] { line(pen, (0.0, 0.0), (foot, 1.8), brass, 0.22) }

@@ -21,5 +21,5 @@ canvas {
 .placing, .drawing { touch-action: none; }
 
 @media (max-width: 640px) {
-  .stage { aspect-ratio: 6 / 5; }
+  .stage { aspect-ratio: 5 / 4; }
 }
