@@ -14,7 +14,9 @@ pub fn Playhead.clock_ms(self) -> Int {
   min(@elapsed_ms.to_int_clamped() - approach_ms, recording_ms)
 }
 
-// These two go from 0 to 1.
+// These go from 0 to 1.
+pub fn Playhead.approached(self) -> F64 { @share(0, approach_ms) }
+
 pub fn Playhead.glided(self) -> F64 {
   1.0 - (1.0 - @share(approach_ms + recording_ms, glide_ms)).powi(2)
 }

@@ -7,15 +7,17 @@ import ../rules/occultation { place_at, recording_ms }
 import ../rules/point { Point, km }
 import ../rules/sketch { Sketch }
 import ../rules/survey { Survey }
+import ../rules/weather { Bank, Forecast }
 import ../timeline { Playhead }
 import ./brush { Pen, faded, glow }
 import ./chart { paint_chart, paint_fittings, paint_invitation, sparing_labels, turned_about }
 import ./chords { night_color, paint_dots, paint_line }
 import ./layout { Layout }
 import ./landmarks { paint_landmarks }
+import ./outlook { forecast_thickness, paint_bank, paint_chance, paint_margin, paint_margin_label }
 import ./portrait { paint_rock, paint_silhouette, paint_sky }
 import ./sketching { paint_pencil, paint_sketch, paint_tracing }
-import ./telescopes { paint_sight_line, paint_telescope }
+import ./telescopes { Starlight, paint_sight_line, paint_telescope }
 
 // While there's a playhead, the survey's latest night is being played.
 pub data Scene {
@@ -23,6 +25,7 @@ pub data Scene {
   survey: Survey,
   is_revealed: Bool,
   playhead: Playhead?,
+  forecast: Forecast?,
   lineup: Lineup,
   held_telescope: Size?,
   sketch: Sketch,
@@ -31,6 +34,7 @@ pub data Scene {
 
 pub fn Scene.paint(self, pen: Pen, layout: Layout) {
   if not @is_revealed { @paint_shadow(pen, layout) }
+  @paint_outlook(pen, layout)
   turned_about(pen, layout, layout.chart_x(), @angle(), () => paint_chart(pen, layout))
   turned_about(pen, layout, layout.chart_x(), 0.0, () => {
     paint_fittings(pen, layout)
@@ -45,6 +49,9 @@ pub fn Scene.paint(self, pen: Pen, layout: Layout) {
   @paint_drawing(pen, layout)
   @paint_captions(pen, layout)
   @paint_telescopes(pen, layout)
+  if @playhead is none and @forecast is some(forecast) {
+    for bank in forecast.banks { paint_chance(pen, layout, bank) }
+  }
 }
 
 // This goes from 0 to 1 at the end of the reveal, as the shadow becomes the moon itself.
@@ -79,6 +86,24 @@ fn Scene.paint_shadow(self, pen: Pen, layout: Layout) {
     alpha,
     solid_to: 0.4,
   )
+}
+
+// It fades as a pass ends, to make way for the next night's.
+fn Scene.paint_outlook(self, pen: Pen, layout: Layout) {
+  forecast = @forecast else return
+  faded(pen, 1.0 - (@playhead?.settled() else 0.0), () => {
+    paint_margin(pen, layout, forecast.margin)
+    for bank in forecast.banks { paint_bank(pen, layout, bank, @thickness_of(bank)) }
+    paint_margin_label(pen, layout, forecast.margin)
+  })
+}
+
+// A bank closes or clears while the shadow approaches, so it's settled before the clocks start.
+fn Scene.thickness_of(self, bank: Bank) -> F64 {
+  from = forecast_thickness(bank)
+  head = @playhead else return from
+  to = if @survey.nights.last() is some(night) and night.closed.has(bank) { 1.0 } else { 0.0 }
+  from + (to - from) * head.approached()
 }
 
 fn Scene.paint_moon(self, pen: Pen, layout: Layout) {
@@ -129,13 +154,19 @@ fn Scene.paint_telescopes(self, pen: Pen, layout: Layout) {
   is_aiming = @playhead is none and not @survey.is_complete()
   for i, station in @lineup.stations {
     is_held = is_aiming and @held_telescope == i
-    is_dark = @survey.nights.last() is some(night)
-      and night.sightings[i] is :clear(report)
-      and report.is_dark_at(@clock_ms())
     if is_aiming {
       sparing_labels(pen, layout, () => paint_sight_line(pen, layout, station, is_held))
     }
 
-    paint_telescope(pen, layout, i, station, is_held, not is_dark)
+    paint_telescope(pen, layout, i, station, is_held, @starlight_at(i))
+  }
+}
+
+fn Scene.starlight_at(self, telescope: Size) -> Starlight {
+  if @playhead is none { return :shining }
+  night = @survey.nights.last() else return :shining
+  match night.sightings[telescope] {
+    :clouded_out => :clouded
+    :clear(report) => if report.is_dark_at(@clock_ms()) { :blocked } else { :shining }
   }
 }

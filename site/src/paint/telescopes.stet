@@ -2,10 +2,13 @@
 import browser
 import ../rules/point { chart_radius, km }
 import ../words { station_text, telescope_letter }
-import ./brush { Pen, brass, glow, line, mist, patched_label, starlight }
+import ./brush { Pen, brass, dot, glow, line, mist, patched_label, starlight }
 import ./layout { Layout }
 
-// Shows where a telescope's line will fall on the chart.
+// A star that's behind cloud mustn't look like one that's behind the moon.
+pub type Starlight = shining | blocked | clouded
+
+// Shows where a telescope's line will fall on the chart, if the shadow keeps to its track.
 pub fn paint_sight_line(pen: Pen, layout: Layout, station: Int, is_held: Bool) {
   y = layout.station_y(station)
   reach = layout.pixels(chart_reach(station))
@@ -26,7 +29,7 @@ pub fn paint_telescope(
   telescope: Int,
   station: Int,
   is_held: Bool,
-  sees_star: Bool,
+  light: Starlight,
 ) {
   (x, y, unit) = (layout.road_x(), layout.station_y(station), layout.pixels(km))
   if is_held {
@@ -42,8 +45,9 @@ pub fn paint_telescope(
   pen.save()
   pen.translate(x, y)
   pen.scale(unit, unit)
-  paint_instrument(pen, if sees_star { "#f4f1e8" } else { "#66728f" })
-  if sees_star { paint_star(pen, 3.7, -1.2) }
+  paint_instrument(pen, if light == :blocked { "#66728f" } else { "#f4f1e8" })
+  if light == :shining { paint_star(pen, 3.7, -1.2) }
+  if light == :clouded { paint_puff(pen, 3.7, -1.2) }
   pen.restore()
 }
 
@@ -72,4 +76,10 @@ fn paint_star(pen: Pen, x: F64, y: F64) {
 
   pen.fill_style = starlight
   pen.fill()
+}
+
+fn paint_puff(pen: Pen, x: F64, y: F64) {
+  for (east, south, radius) in [(-0.9, 0.35, 0.65), (0.0, 0.0, 1.0), (0.95, 0.3, 0.7)] {
+    dot(pen, x + east, y + south, radius, "#3d4a68")
+  }
 }

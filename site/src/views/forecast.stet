@@ -5,7 +5,7 @@ import ../words { bank_text, passing_text }
 
 pub view ForecastList(forecast: Forecast) {
   <ul class="forecast" aria-label="Forecast">
-    <li><b>"Track"</b> " within {forecast.margin} km, north or south"</li>
+    <li><b>"Margin"</b> " {forecast.margin} km north or south of the track"</li>
     for i, bank in forecast.banks key i {
       <li><b>"Cloud"</b> " {bank_text(bank)}, {bank.chance}% chance"</li>
     }

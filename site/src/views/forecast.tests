@@ -18,7 +18,7 @@ test "the forecast comes before the pass, and the log says what came of it" {
   tab = open_saved(surveyed(250, stations, 0))
   expect tab.texts(css("#kit")) == ["3 telescopes · 5 nights · turns 40° a night"]
   expect forecast(tab) == [
-    "Track within 16 km, north or south",
+    "Margin 16 km north or south of the track",
     "Cloud 13 km N to 21 km N, 40% chance",
     "Cloud 2 km N to 10 km S, 40% chance",
   ]
@@ -33,7 +33,7 @@ test "the forecast comes before the pass, and the log says what came of it" {
     "The cloud from 2 km N to 10 km S closed.",
   ]
 
-  expect forecast(tab)[0] == "Track within 8 km, north or south"
+  expect forecast(tab)[0] == "Margin 8 km north or south of the track"
   watch_nights(tab, 1)
   expect outcome(tab)[0] == "The shadow passed 6 km south of the predicted track."
   watch_nights(tab, 3)
@@ -47,7 +47,8 @@ test "a night that's all clouded out is spent, and the margin stays (case 5)" {
   watch_nights(tab, 1)
   expect tab.texts(css("tbody tr"))
     == ["A 2 km N Clouded out", "B 2 km S Clouded out", "C 6 km S Clouded out"]
-  expect tab.is_visible("Night 2 of 5") and forecast(tab)[0] == "Track within 16 km, north or south"
+  expect tab.is_visible("Night 2 of 5")
+    and forecast(tab)[0] == "Margin 16 km north or south of the track"
 }
 
 test "a pass keeps its own forecast, and the log says where the shadow passed once it has" {

@@ -12,5 +12,9 @@ pub view Legend() {
       <li><i class="space"></i>"Star seen: empty space"</li>
     }
     <li><i class="edge"></i>"Measured edge"</li>
+    if game.forecast is not none {
+      <li><i class="margin"></i>"Track's margin"</li>
+      <li><i class="cloud"></i>"Cloud bank"</li>
+    }
   </ul>
 }

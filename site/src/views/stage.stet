@@ -15,6 +15,7 @@ live scene = Scene {
   survey: game.survey,
   is_revealed: game.phase == :revealed,
   playhead: playback.playhead,
+  forecast: game.forecast,
   lineup: hand.lineup,
   held_telescope: hand.held_telescope,
   sketch: hand.sketch,

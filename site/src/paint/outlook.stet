@@ -1,0 +1,66 @@
+// A far moon's doubtful track and its cloud, on the ground.
+import browser
+import ../rules/point { km }
+import ../rules/weather { Bank, Margin }
+import ./brush { Pen, brass, faded, glow, label, line, patched_label, stroke }
+import ./layout { Layout }
+
+const cloud_rgb = "205 216 236"
+
+// The middle of the shadow will pass somewhere in this band, which runs on under the chart.
+pub fn paint_margin(pen: Pen, layout: Layout, margin: Margin) {
+  (top, bottom) = (layout.station_y(margin), layout.station_y(-margin))
+  pen.fill_style = "rgb(217 180 106 / 0.16)"
+  pen.fill_rect(0.0, top, layout.chart_x(), bottom - top)
+  for y in [top, bottom] { line(pen, (0.0, y), (layout.chart_x(), y), brass, 1.0) }
+}
+
+// A phone's telescopes have labels that reach the western edge, so there it goes in the corner.
+pub fn paint_margin_label(pen: Pen, layout: Layout, margin: Margin) {
+  text = "±{margin} km"
+  if layout.is_small() {
+    label(pen, "Track {text}", 8.0, layout.height - 8.0, brass, size: 10.0, align: :left)
+    return
+  }
+
+  pen.save()
+  pen.translate(11.0, layout.station_y(0) + 70.0)
+  pen.rotate((-90.0).to_radians())
+  patched_label(pen, text, 94.0, 0.0, brass, 11.5)
+  pen.restore()
+}
+
+// `thickness` is 1 for a bank that has closed, and 0 for one that has cleared.
+pub fn paint_bank(pen: Pen, layout: Layout, bank: Bank, thickness: F64) {
+  // It reaches half a kilometer further, so that a telescope at either end is plainly under it.
+  unit = layout.pixels(km)
+  (top, height) =
+    (layout.station_y(bank.north) - unit / 2.0, F64(bank.north - bank.south + 1) * unit)
+  (west, width) = (layout.road_x() - 21.0 * unit, 37.0 * unit)
+  pen.save()
+  pen.begin_path()
+  pen.round_rect(west, top, width, height, 4.0 * unit)
+  stroke(pen, "rgb({cloud_rgb} / 0.7)", 1.0, dash: 2.0)
+  pen.clip()
+  pen.fill_style = "rgb({cloud_rgb} / {0.6 * thickness * thickness})"
+  pen.fill()
+  faded(pen, thickness, () => {
+    for puff in 0..14 {
+      (along, down) = (F64(puff) / 13.0, F64((puff * 3 + bank.south).floor_mod(7)) / 6.0)
+      radius = (3.5 + F64(puff % 3)) * unit
+      glow(pen, west + along * width, top + down * height, radius, cloud_rgb, 0.55, solid_to: 0.3)
+    }
+  })
+
+  pen.restore()
+}
+
+// A likelier bank looks thicker, but never as thick as one that has closed.
+pub fn forecast_thickness(bank: Bank) -> F64 { F64(bank.chance) / 160.0 }
+
+pub fn paint_chance(pen: Pen, layout: Layout, bank: Bank) {
+  size = min(11.5, layout.pixels(3500))
+  y = (layout.station_y(bank.north) + layout.station_y(bank.south)) / 2.0
+  east = layout.road_x() + layout.pixels(6 * km) + 2.4 * size
+  patched_label(pen, "{bank.chance}%", east, y, "rgb({cloud_rgb})", size)
+}
