@@ -15,7 +15,7 @@ pub live seems_to_play = play.running
 pub action play(night: Night) {
   restart if running
 
-  var head = Playhead {}
+  var head = Playhead { is_off_track: night.error != 0 }
   @playhead = head
   var last_frame = await Window.next_frame()
   while not head.is_over() {

@@ -6,10 +6,10 @@ import ./layout { Layout, rim_radius }
 
 const ruling = "rgb(90 80 50 / 0.13)"
 
-// Paints with the origin at `x` on the predicted track, turned counterclockwise by `degrees`.
-pub fn turned_about(pen: Pen, layout: Layout, x: F64, degrees: F64, paint: fn()) {
+// Paints with the origin at this pixel, turned counterclockwise by `degrees`.
+pub fn turned_about(pen: Pen, pixel: (F64, F64), degrees: F64, paint: fn()) {
   pen.save()
-  pen.translate(x, layout.station_y(0))
+  pen.translate(pixel.0, pixel.1)
   pen.rotate(-degrees.to_radians())
   paint()
   pen.restore()

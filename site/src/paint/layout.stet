@@ -13,6 +13,8 @@ pub fn Layout.pixels(self, meters: Int) -> F64 { F64(meters) * @height / F64(2 *
 
 pub fn Layout.chart_x(self) -> F64 { @width - @height / 2.0 }
 
+pub fn Layout.chart_middle(self) -> (F64, F64) { (@chart_x(), @station_y(0)) }
+
 // Where the ground is narrow, the road keeps close to the chart, to leave room for the labels.
 pub fn Layout.road_x(self) -> F64 {
   ground = @width - @height

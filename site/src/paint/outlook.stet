@@ -2,9 +2,10 @@
 import browser
 import ../rules/point { km }
 import ../rules/weather { Bank, Margin }
-import ./brush { Pen, brass, faded, glow, label, line, patched_label, stroke }
+import ./brush { Pen, brass, circle, faded, glow, label, line, patched_label, stroke }
 import ./layout { Layout }
 
+const dark_brass = "#8a6a24"
 const cloud_rgb = "205 216 236"
 
 // The middle of the shadow will pass somewhere in this band, which runs on under the chart.
@@ -28,6 +29,19 @@ pub fn paint_margin_label(pen: Pen, layout: Layout, margin: Margin) {
   pen.rotate((-90.0).to_radians())
   patched_label(pen, text, 94.0, 0.0, brass, 11.5)
   pen.restore()
+}
+
+// Marks the middle of a shadow that was off its track, and ties it to the middle of the chart.
+pub fn paint_homing(pen: Pen, layout: Layout, middle: (F64, F64)) {
+  (x, y) = layout.chart_middle()
+  line(pen, middle, (x, y), dark_brass, 1.5, dash: 3.0)
+
+  // It's a cross, since a dot would pass for a measured edge.
+  arm = layout.pixels(1500)
+  line(pen, (middle.0 - arm, middle.1), (middle.0 + arm, middle.1), dark_brass, 2.0)
+  line(pen, (middle.0, middle.1 - arm), (middle.0, middle.1 + arm), dark_brass, 2.0)
+  circle(pen, x, y, arm)
+  stroke(pen, dark_brass, 1.5)
 }
 
 // `thickness` is 1 for a bank that has closed, and 0 for one that has cleared.

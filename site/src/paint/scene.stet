@@ -14,7 +14,9 @@ import ./chart { paint_chart, paint_fittings, paint_invitation, sparing_labels, 
 import ./chords { night_color, paint_dots, paint_line }
 import ./layout { Layout }
 import ./landmarks { paint_landmarks }
-import ./outlook { forecast_thickness, paint_bank, paint_chance, paint_margin, paint_margin_label }
+import ./outlook {
+  forecast_thickness, paint_bank, paint_chance, paint_homing, paint_margin, paint_margin_label,
+}
 import ./portrait { paint_rock, paint_silhouette, paint_sky }
 import ./sketching { paint_pencil, paint_sketch, paint_tracing }
 import ./telescopes { Starlight, paint_sight_line, paint_telescope }
@@ -35,8 +37,8 @@ pub data Scene {
 pub fn Scene.paint(self, pen: Pen, layout: Layout) {
   if not @is_revealed { @paint_shadow(pen, layout) }
   @paint_outlook(pen, layout)
-  turned_about(pen, layout, layout.chart_x(), @angle(), () => paint_chart(pen, layout))
-  turned_about(pen, layout, layout.chart_x(), 0.0, () => {
+  turned_about(pen, layout.chart_middle(), @angle(), () => paint_chart(pen, layout))
+  turned_about(pen, layout.chart_middle(), 0.0, () => {
     paint_fittings(pen, layout)
     faded(pen, @sunlight(), () => paint_sky(pen, layout))
   })
@@ -46,6 +48,7 @@ pub fn Scene.paint(self, pen: Pen, layout: Layout) {
     for night in 0..@survey.nights.size { @paint_night(pen, layout, night) }
   })
 
+  @paint_shift(pen, layout)
   @paint_drawing(pen, layout)
   @paint_captions(pen, layout)
   @paint_telescopes(pen, layout)
@@ -66,26 +69,22 @@ fn Scene.angle(self) -> F64 {
   from + (to - from) * head.settled()
 }
 
-// Where the middle of the shadow is. It comes to rest on the chart.
-fn Scene.shadow_x(self, layout: Layout) -> F64 {
-  head = @playhead else return layout.chart_x()
-  x = layout.road_x() - layout.pixels(place_at(head.clock_ms()))
-  x + (layout.chart_x() - x) * head.glided()
+// The shadow keeps to its true track, so its lines are level with their telescopes. Then it shifts,
+// and comes to rest in the middle of the chart.
+fn Scene.shadow_middle(self, layout: Layout) -> (F64, F64) {
+  head = @playhead else return layout.chart_middle()
+  night = @survey.nights.last() else return layout.chart_middle()
+  (x, y) =
+    (layout.road_x() - layout.pixels(place_at(head.clock_ms())), layout.station_y(night.error))
+  (x + (layout.chart_x() - x) * head.glided(), y + (layout.station_y(0) - y) * head.shifted())
 }
 
 // The shadow is only a blur, the same for every moon, since its true shape is the secret.
 fn Scene.paint_shadow(self, pen: Pen, layout: Layout) {
   head = @playhead else return
   alpha = 0.85 * min(head.elapsed_ms / 400.0, 1.0 - head.glided())
-  glow(
-    pen,
-    @shadow_x(layout),
-    layout.station_y(0),
-    layout.pixels(36 * km),
-    "2 4 12",
-    alpha,
-    solid_to: 0.4,
-  )
+  (x, y) = @shadow_middle(layout)
+  glow(pen, x, y, layout.pixels(36 * km), "2 4 12", alpha, solid_to: 0.4)
 }
 
 // It fades as a pass ends, to make way for the next night's.
@@ -108,22 +107,32 @@ fn Scene.thickness_of(self, bank: Bank) -> F64 {
 
 fn Scene.paint_moon(self, pen: Pen, layout: Layout) {
   outline = @survey.moon.outline.turned(@survey.present_angle())
-  turned_about(pen, layout, @shadow_x(layout), 0.0, () => {
+  turned_about(pen, @shadow_middle(layout), 0.0, () => {
     paint_silhouette(pen, layout, outline)
     faded(pen, @sunlight(), () => paint_rock(pen, layout, outline, @number))
   })
 }
 
+fn Scene.paint_shift(self, pen: Pen, layout: Layout) {
+  head = @playhead else return
+  if not head.is_off_track { return }
+  faded(
+    pen,
+    head.glided() - head.settled(),
+    () => paint_homing(pen, layout, @shadow_middle(layout)),
+  )
+}
+
 fn Scene.paint_captions(self, pen: Pen, layout: Layout) {
   degrees = @survey.present_angle()
-  turned_about(pen, layout, layout.chart_x(), 0.0, () => {
+  turned_about(pen, layout.chart_middle(), 0.0, () => {
     if @survey.nights.is_empty() { paint_invitation(pen, layout, name_of(@number)) }
     faded(pen, @sunlight(), () => paint_landmarks(pen, layout, @survey.moon, degrees))
   })
 }
 
 fn Scene.paint_drawing(self, pen: Pen, layout: Layout) {
-  turned_about(pen, layout, layout.chart_x(), @angle(), () => {
+  turned_about(pen, layout.chart_middle(), @angle(), () => {
     faded(pen, 1.0 - @sunlight(), () => paint_sketch(pen, layout, @sketch))
     faded(pen, @sunlight(), () => paint_tracing(pen, layout, @sketch, @survey.edge_points()))
     if @pencil_tip is some(tip) { paint_pencil(pen, layout, @sketch, tip) }
@@ -132,18 +141,18 @@ fn Scene.paint_drawing(self, pen: Pen, layout: Layout) {
 
 fn Scene.paint_night(self, pen: Pen, layout: Layout, night: Int) {
   is_latest = night == @survey.nights.size - 1
-  x = if is_latest { @shadow_x(layout) } else { layout.chart_x() }
+  middle = if is_latest { @shadow_middle(layout) } else { layout.chart_middle() }
   until_ms = if is_latest { @clock_ms() } else { recording_ms }
   degrees = @angle() - F64(@survey.angle_on(night))
   (reports, color) = (@survey.nights[night].reports(), night_color(night))
   sparing_labels(pen, layout, () => {
-    turned_about(pen, layout, x, degrees, () => {
+    turned_about(pen, middle, degrees, () => {
       for report in reports { paint_line(pen, layout, report, color, until_ms) }
     })
   })
 
   // A measured edge matters more than a label does.
-  turned_about(pen, layout, x, degrees, () => {
+  turned_about(pen, middle, degrees, () => {
     for report in reports { paint_dots(pen, layout, report, color, until_ms) }
   })
 }

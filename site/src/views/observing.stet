@@ -4,11 +4,22 @@ import ../game
 import ../playback
 import ../rules/expedition { name_of }
 import ../rules/lineup { closest_spacing_km }
-import ../rules/occultation { shadow_speed }
+import ../rules/occultation { recording_ms, shadow_speed }
+import ../words { distance_text, passing_text }
 import ./forecast { ForecastList }
 
 pub view Observing() {
   live night = game.survey.nights.size + (if playback.is_playing { 0 } else { 1 })
+
+  // How far the lines of the pass that's playing have to shift, once there are any.
+  live shift = if playback.is_playing
+      and playback.clock_ms == recording_ms
+      and game.survey.nights.last() is some(latest)
+      and not latest.reports().is_empty() {
+    -latest.error
+  } else {
+    0
+  }
 
   // The pass may end in the middle of a press, which mustn't then spend the next night.
   var began_as_skip = false
@@ -20,7 +31,11 @@ pub view Observing() {
 
   <h3 aria-live="polite">"Night {@night} of {game.survey.expedition.nights}"</h3>
   <p class="advice">
-    if playback.is_playing {
+    if @shift != 0 {
+      "{passing_text(-@shift)} "
+      <strong>"Tonight's lines shift {distance_text(@shift)},"</strong>
+      " to where they really crossed the moon."
+    } else if playback.is_playing {
       "The shadow sweeps over the road at {shadow_speed} km a second. "
       <strong>"Watch the stars go out."</strong>
       " The longer a telescope is in the dark, the longer its line across the moon."
