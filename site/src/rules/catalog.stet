@@ -7,7 +7,7 @@ import ./outline { Outline, Ring, ring_crossings }
 import ./point { Point, km }
 import ./reach { is_within_reach }
 import ./sculpting { dented, evenly_spaced, lumpy_oval, shifted, squeezed }
-import ./weather { Sky, clear_sky, random_sky }
+import ./weather { Sky, clear_sky, is_well_forecast, random_sky }
 
 // There are few enough that the tests can look at every one.
 pub const moon_count = 300
@@ -53,7 +53,9 @@ pub fn moon_numbered(number: MoonNumber) -> Moon {
 pub fn sky_over(number: MoonNumber, moon: Moon) -> Sky {
   claim if number <= 200 { result == clear_sky }
   claim if number > 200 {
-    result.first_margin == 16 and is_within_reach(moon, Expedition.to(number), result)
+    result.first_margin == 16
+      and is_within_reach(moon, Expedition.to(number), result)
+      and every night in result.nights { is_well_forecast(night) }
   }
 
   if Section.of(number) == :near { return clear_sky }

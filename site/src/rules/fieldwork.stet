@@ -4,6 +4,7 @@ import ./catalog { MoonNumber, moon_numbered, sky_over }
 import ./expedition { Expedition }
 import ./lineup { Lineup }
 import ./moon { Feature }
+import ./night { is_faithful }
 import ./sketch { Sketch }
 import ./survey { Survey }
 import ./verdict { Verdict, judge }
@@ -144,6 +145,21 @@ pub fn survey_of(number: MoonNumber, watched: [Lineup]) -> Survey {
   claim identical(result.moon, moon_numbered(number))
   claim result.nights.size == watched.size and result.expedition == Expedition.to(number)
   claim every n, night in result.nights { night.lineup == watched[n] }
+
+  // Each night has this moon's own weather, so the same play always gives the same reports.
+  spec sky = sky_over(number, moon_numbered(number))
+  claim every n, night in result.nights {
+    is_faithful(night, result.moon.outline.turned(n * result.expedition.turn), sky.nights[n])
+  }
+
+  claim if result.nights is [first, ..] {
+    first.forecast.margin == if number > 200 { 16 } else { 0 }
+  }
+
+  // Moons 1 to 200 have exact tracks and clear skies.
+  claim if number <= 200 {
+    every night in result.nights { night.error == 0 and not night.sightings.has(:clouded_out) }
+  }
 
   moon = moon_numbered(number)
   var survey = Survey(moon, Expedition.to(number), sky_over(number, moon))

@@ -46,8 +46,31 @@ pub fn Night.watched(shadow: Outline, weather: Weather, margin: Margin, lineup: 
   Night { lineup, forecast, closed: weather.closed, error, sightings }
 }
 
+// Whatever the moon's shape and wherever its shadow passes, a telescope under a closed bank is told
+// the same.
+pub proof fn cloud_shows_nothing(
+  one: Outline,
+  other: Outline,
+  weather: Weather,
+  lineup: Lineup,
+  margin: Margin,
+  roll: Size,
+) {
+  claim every i, station in lineup.stations {
+    if weather.closed.any(bank => bank.covers(station)) {
+      Night.watched(one, weather, margin, lineup).sightings[i]
+        == Night.watched(other, Weather { ..weather, roll }, margin, lineup).sightings[i]
+    }
+  }
+}
+
 // All of the night's evidence, which is all that goes on the chart.
 pub fn Night.reports(self) -> List<Report> {
+  claim every report in result { @sightings.has(:clear(report)) }
+  claim every sighting in @sightings {
+    if sighting is :clear(report) { result.has(report) }
+  }
+
   @sightings.filter_map(sighting => if sighting is :clear(report) { some(report) } else { none })
 }
 

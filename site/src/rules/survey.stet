@@ -49,6 +49,15 @@ pub fn Survey.forecast(self) -> Forecast? {
   Forecast { margin: @margin(), banks: @sky.nights[@nights.size].banks }
 }
 
+// Two surveys with the same past and the same banks get the same forecast, whatever their moons,
+// their errors and which banks will close.
+pub proof fn forecast_gives_nothing_away(one: Survey, other: Survey) {
+  require one.expedition == other.expedition and one.nights == other.nights
+  require one.sky.first_margin == other.sky.first_margin
+  require every n in 0..5 { one.sky.nights[n].banks == other.sky.nights[n].banks }
+  claim one.forecast() == other.forecast()
+}
+
 fn Survey.margin(self) -> Margin { @nights.last()?.next_margin() else @sky.first_margin }
 
 // Observes the next pass. Returns false if there's none left, or if the lineup is the wrong size.

@@ -36,16 +36,23 @@ pub data Sky { first_margin: Margin, nights: [Weather; 5] }
 
 pub const clear_sky = Sky { first_margin: 0, nights: [Weather {}; 5] }
 
+// There are two banks, which don't overlap, and no cloud comes that wasn't forecast.
+pub spec fn is_well_forecast(night: Weather) -> Bool {
+  night.banks is [northern, southern]
+    and northern.south > southern.north
+    and every bank in night.closed { night.banks.has(bank) }
+}
+
 pub fn random_sky(edit rng: Rng) -> Sky {
+  claim result.first_margin == 16 and every night in result.nights { is_well_forecast(night) }
+
   var sky = Sky { ..clear_sky, first_margin: widest_margin_km }
   for edit night in sky.nights { night = random_weather(edit rng) }
   sky
 }
 
 fn random_weather(edit rng: Rng) -> Weather {
-  // There are two banks, which don't overlap, and no cloud comes that wasn't forecast.
-  claim result.banks is [northern, southern] and northern.south > southern.north
-  claim every bank in result.closed { result.banks.has(bank) }
+  claim is_well_forecast(result)
 
   banks = random_banks(edit rng)
   var closed = List<Bank>()
