@@ -9,8 +9,8 @@ stet prove site/src/rules/fieldwork.stet
 Every survey is of the first moon
 rules/fieldwork.stet
 stet prove site/src/rules/fieldwork.stet
-- Survey(moon_numbered(number)
-+ Survey(moon_numbered(1)
+-   moon = moon_numbered(number)
++   moon = moon_numbered(1)
 
 Drawing takes back the nights
 rules/fieldwork.stet
@@ -51,7 +51,7 @@ stet prove site/src/rules/lineup.stet
 A moon can be started again
 rules/notebook.stet
 stet prove site/src/rules/notebook.stet
-- // The moons that have a page, and the first three that don't, in order.
+- // A section's moons that have a page, and the first three that don't, in order.
 + pub fn Notebook.start_again(edit self) { @pages.clear() }
 
 Waists are squeezed a little differently
@@ -99,8 +99,8 @@ stet test site/src/app.tests
 Tonight's lines don't travel with the shadow
 paint/scene.stet
 stet test site/src/app.tests
-- x = if is_latest { @shadow_x(layout) } else { layout.chart_x() }
-+ x = layout.chart_x()
+- middle = if is_latest { @shadow_middle(layout) } else { layout.chart_middle() }
++ middle = layout.chart_middle()
 
 The light curve is upside down
 views/log.stet
@@ -141,8 +141,8 @@ stet test site/src/paint/scene.tests
 A return has no dot
 paint/chords.stet
 stet test site/src/paint/scene.tests
-- for x in ends {
-+ for x in ends[..1] {
+- for x in [from, to] {
++ for x in [from, to][..1] {
 
 Earlier nights aren't drawn
 paint/scene.stet
@@ -195,8 +195,8 @@ stet test site/src/paint/scene.tests
 The stars blink as on the first night
 paint/scene.stet
 stet test site/src/paint/scene.tests
-- @survey.nights.last() is some(night)
-+ @survey.nights.first() is some(night)
+- @survey.nights.last() else return :shining
++ @survey.nights.first() else return :shining
 
 The aiming lines are mirrored
 paint/scene.stet
@@ -245,3 +245,69 @@ paint/scene.stet
 stet test site/src/paint/scene.tests
 - alpha = 0.85 *
 + alpha = 0.0 *
+
+A far moon's lines are shifted the wrong way
+rules/night.stet
+stet prove site/src/rules/night.stet
+- { :clear(observe(shadow, station - error)) }
++ { :clear(observe(shadow, station + error)) }
+
+A far moon's margin halves after a miss
+rules/night.stet
+stet prove site/src/rules/night.stet
+- and not report.is_miss()
++ and report.north_km < 99
+
+A far moon's forecast lists only the banks that will close
+rules/survey.stet
+stet prove site/src/rules/survey.stet
+- @sky.nights[@nights.size].banks }
++ @sky.nights[@nights.size].closed }
+
+A far moon's banks close a little more often
+rules/weather.stet
+stet test site/src/rules/published.tests
+- rng.below(100) < bank.chance
++ rng.below(100) <= bank.chance
+
+A far moon's weather may hide a feature
+rules/reach.stet
+stet test site/src/rules/reach.tests
+- if night >= kit.nights { return false }
++ if night >= kit.nights { return true }
+
+A far moon's pass shows the next night's margin
+game.stet
+stet test site/src/views/forecast.tests
+- if playback.is_playing { @survey.nights.last()?.forecast }
++ if @phase == :revealed { @survey.nights.last()?.forecast }
+
+A far moon's margin is painted half as wide
+paint/outlook.stet
+stet test site/src/paint/outlook.tests
+- layout.station_y(-margin)
++ layout.station_y(-margin / 2)
+
+A far moon's open banks are painted as closed
+paint/scene.stet
+stet test site/src/paint/outlook.tests
+- night.closed.has(bank)
++ night.forecast.banks.has(bank)
+
+A far moon's cloud looks like a blink
+paint/scene.stet
+stet test site/src/paint/outlook.tests
+- :clouded_out => :clouded
++ :clouded_out => :blocked
+
+A far moon's lines never shift
+paint/scene.stet
+stet test site/src/paint/outlook.tests
+- layout.station_y(night.error)
++ layout.station_y(0 * night.error)
+
+A line runs through a ring's label
+paint/chart.stet
+stet test site/src/paint/scene.tests
+- pen.clip(:evenodd)
++ pen.clip()

@@ -81,8 +81,9 @@ test "a line grows east from its telescope, and shows nothing that's still to co
   tab.click("Watch the pass")
   wait(3s)
 
-  // This telescope has been dark for about 1.3 s, which is 26 km, or 170 pixels.
-  is_inked = [-25.0, 40.0, 150.0, 200.0].map(
+  // This telescope has been dark for about 1.3 s, which is 26 km, or 170 pixels. Its label hides
+  // what's over 20 pixels west of the road.
+  is_inked = [-17.0, 40.0, 150.0, 200.0].map(
     east => color_at(tab, road_x + east, pixel_y(-10.0)) == first_night
   )
   expect is_inked == [false, true, true, false]

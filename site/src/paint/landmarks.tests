@@ -6,7 +6,7 @@ test "a tag names its feature, and gives the width of the circle that fits there
 }
 
 // A 320-pixel window has a stage that's 301 wide, or 286 beside a scroll bar. It's 5 by 4 in a
-// window of up to 640 pixels, and 7 by 5 in a wider one.
+// window of up to 639 pixels, and 7 by 5 in a wider one.
 test "the longest tag stays off the sky, at any width" {
   for width in 286..=1600 {
     for shape in [0.8, 5.0 / 7.0] {

@@ -31,3 +31,9 @@ test "each goal earns one star" {
   expect [87, 88, 94, 95].map(percent => stars_for(percent, false)) == [0, 1, 1, 2]
   expect [87, 88, 94, 95].map(percent => stars_for(percent, true)) == [1, 2, 2, 3]
 }
+
+test "a stroke leaves a hole where it overlaps itself" {
+  // It goes round the whole block, and then round 100 square kilometers of its rock again.
+  stroke = box_km(-10, -10, 20, 10) + box_km(-10, -10, 0, 0)
+  expect match_percent(slotted_block(), [stroke]) == 73
+}

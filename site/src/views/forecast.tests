@@ -84,3 +84,12 @@ test "a near moon has no forecast, and its log says nothing of the track" {
   tab = open_saved(surveyed(200, stations, 1))
   expect tab.count(css("tbody tr")) == 3 and forecast(tab).is_empty() and outcome(tab).is_empty()
 }
+
+test "a far moon fits the narrowest phone, and clicking about on it breaks nothing" {
+  set_time_limit(120s)
+  tab = open_saved(surveyed(250, stations, 4))
+  tab.resize(320, 700)
+  tab.set_frame_rate(10)
+  expect forecast(tab).size == 3 and not tab.overflows_horizontally(css("html"))
+  tab.run_random_steps(25)
+}

@@ -20,6 +20,6 @@ canvas {
 /* At other times, a finger on the stage scrolls the page. */
 .placing, .drawing { touch-action: none; }
 
-@media (max-width: 640px) {
+@media (max-width: 639px) {
   .stage { aspect-ratio: 5 / 4; }
 }
