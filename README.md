@@ -17,7 +17,7 @@ The page is written in Stet, whose pages are experimental. It has only been trie
     stet run --watch          # serves it locally
     stet test --scripts       # the page tests need Chromium
     stet prove
-    slow/plant_mistakes.py    # checks that the checks notice mistakes, in about 8 minutes
+    slow/plant_mistakes.py    # checks that the checks notice mistakes, in about 14 minutes
     stet release              # writes the site to site/dist
 
 ## Far moons
@@ -46,21 +46,45 @@ what the page passes to the rules, and what it draws, are only tested.
 
 **Every blink comes from the same hidden outline.** It's proved that a survey is of the moon with its
 number, and that each report is an observation of that one outline, turned by the known angle, from
-where the telescope stood. It's also proved that a turn moves every corner by that angle, and that
-each time in a report is that of an edge which crosses the telescope's line, rounded to the
-millisecond. The arithmetic of a turn, and turning the lines back onto the chart, are only tested.
+where the telescope stood less the night's error. It's also proved that a turn moves every corner by
+that angle, and that each time in a report is that of an edge which crosses the telescope's line,
+rounded to the millisecond. The arithmetic of a turn, and turning the lines back onto the chart, are
+only tested.
 
 **A moon never changes once it's published,** since a save or a link keeps only its number. That's
-tested on all 200, natively and as JavaScript, against site/src/rules/published.txt. It has each
-moon's name, telescopes, nights, turn and features, and a fingerprint of every corner.
+tested on all 300, natively and as JavaScript, against site/src/rules/published.txt. It has each
+moon's name, telescopes, nights, turn and features, and a fingerprint of every corner. A far moon
+has a second fingerprint, of its banks, which of them close, and its errors at every margin.
 
 **Disappearances and returns pair up exactly.** It's proved that a line crosses an outline an even
 number of times, that each crossing is in just one blink, and that the star never vanishes again
 before it has returned. It's also proved that at each millisecond of the recording, the star is dark
 just if the shadow covers the telescope.
 
-**A miss is recorded.** It's proved that every telescope reports every night, and that it reports a
-miss just when each body passes wholly to one side of it.
+**A miss is recorded.** It's proved that every telescope that isn't clouded out reports every night,
+and that it reports a miss just when each body passes wholly to one side of it.
+
+**Cloud is never mistaken for evidence.** It's proved that a telescope is clouded out just when it's
+under a closed bank, ends included, and that it then has no report, whatever the moon and the track.
+That the log, the chimes and the chart get nothing else from it is only tested.
+
+**The forecast is true, and gives nothing away.** It's proved that each night of a far moon has two
+banks that don't overlap, and that no other cloud comes. It's proved that the margin starts at 16 km,
+that it halves just after a night with a blink, and that the shadow passes within it. It's also
+proved that a forecast is the same whatever the error and whichever banks will close. Those are
+private to the survey until the night is watched, and what the page shows is only tested.
+
+**The far moons are fair.** It's proved that a night's cloud is that moon's own for that night, and
+that its error follows from that and the margin. It's also proved that moons 1 to 200 have no error
+and no cloud. A far moon's weather is drawn again until, whatever the margins, each feature's mark
+can be crossed on some night from outside both banks. That's checked each time that it's made, and
+the check itself is only tested. So are these, on all 100:
+
+- Under each of the 16 runs of margins, a telescope outside both banks can get a blink over each
+  waist or companion, and one that ends on each notch's wall.
+- Each chance comes true to within 10 points.
+- Joining the dots in order without moving a telescope reaches 88% on a third at most. It does on
+  20, and on 93 for a player who spreads out and keeps clear of the banks.
 
 **Every feature is wider than the closest telescope spacing.** It's proved that neighboring
 telescopes are at least 4 km apart. The rest is checked each time that a moon is made, and it's
@@ -76,7 +100,7 @@ proved that no moon exists without passing:
   of its mouth.
 
 The distances between corners are proved. Measuring the circles, finding the hollows and telling
-whether a mark is in its place are only tested. So are these, on all 200 moons: that the generator
+whether a mark is in its place are only tested. So are these, on all 300 moons: that the generator
 finishes, that a separate way of finding hollows agrees, that each notch is over 4 km wide between
 its own walls, and that no feature can slip between telescopes 4 km apart.
 
@@ -101,9 +125,9 @@ The drawing tools, the log and the browser's storage are only tested, which incl
 If two tabs save within a few milliseconds, the browser may keep only one of the two moves.
 
 **The pictures** are tested by reading back sample pixels, including that two moons look the same
-until a telescope or the reveal tells them apart. slow/mistakes.txt has 41 mistakes, 28 of them in
-the pictures, and a test or a proof catches each. No test reads the lettering on the canvas, the
-countryside or the craters. The chimes' notes are tested, but not how they sound.
+until a telescope or the reveal tells them apart. slow/mistakes.txt has 52 mistakes, 33 of them in
+the pictures, and a test or a proof catches each. No test reads what the lettering on the canvas
+says, or looks at the countryside or the craters. The chimes' notes are tested, but not how they sound.
 
 ## What the brief left open
 
@@ -120,6 +144,10 @@ countryside or the craters. The chimes' notes are tested, but not how they sound
 - A stroke closes itself if it ends within 5 km of its start, and has been twice as far away. The
   drawing keys do nothing until it ends.
 - Someone who asks for less motion gets each result at once, though Replay still plays.
+- One of a night's banks always comes within 2 km of the predicted track, and neither reaches more
+  than 30 km from it. The log says which of them closed.
+- "Next moon" stays among the first 200, or among the far moons. A verdict offers the first far moon
+  that hasn't been revealed.
 - A link to a moon that doesn't exist opens the one that was last worked on, or moon 1, and says so.
 - Until the reveal, the shadow is a blur that's the same for every moon. The craters are only for show.
 
