@@ -20,6 +20,29 @@ The page is written in Stet, whose pages are experimental. It has only been trie
     slow/plant_mistakes.py    # checks that the checks notice mistakes, in about 14 minutes
     stet release              # writes the site to site/dist
 
+## A question for the owner
+
+**Should Undo reach back past a pass?** The ticket has it take back "the last thing that the player
+did", but a night can't be taken back, and nor can the reveal, or a player could look for free. That
+rule wins, so watching a pass or revealing the moon ends the steps, and both buttons are disabled
+until the next move. Undo could skip the pass and go on to the earlier nights' telescope moves, but
+that wouldn't put the work "just as it was before".
+
+## Undo
+
+Undo takes back the last step on this moon, and puts the work just as it was. Redo goes forward
+again, until there's a new step. Their buttons and keys work while stationing and while drawing,
+and what they leave is saved like any other work.
+
+- **A step** is a drag or a tap of a telescope, with all that it pushed, or an arrow key's move of
+  one. A held key makes a step each time that it repeats. So is each point, stroke, closed loop or
+  Clear, and each tick or untick. A press that changes nothing isn't a step, and leaves Redo alone.
+- **Neither does anything** while a telescope is being dragged or a pass is playing.
+- **The latest 1,000 steps last** until a pass is watched, the moon is revealed, the page is
+  reloaded, another moon is opened or another tab changes this one.
+- **These must always hold.** Undo followed by Redo leaves the moon's work exactly as it was, and
+  neither ever changes another moon's work.
+
 ## Far moons
 
 Moons 201 to 300 have 3 telescopes and 5 nights, and the same features, drawing and stars as the
@@ -120,7 +143,6 @@ The drawing tools, the log and the browser's storage are only tested, which incl
 
 - A tab that has missed another's work on its moon drops the move, catches up and says so.
 - A saved page that can't be read is set aside, and the atlas says so. The others are read as usual.
-- Undo lasts until the page is reloaded, another moon is opened or another tab changes this one.
 
 If two tabs save within a few milliseconds, the browser may keep only one of the two moves.
 
@@ -146,6 +168,8 @@ says, or looks at the countryside or the craters. The chimes' notes are tested, 
 - Someone who asks for less motion gets each result at once, though Replay still plays.
 - One of a night's banks always comes within 2 km of the predicted track, and neither reaches more
   than 30 km from it. The log says which of them closed.
+- A bank's percentage never lies on the chart's paper or on a telescope's distance, and a telescope
+  stands out against a closed bank.
 - "Next moon" stays among the first 200, or among the far moons. A verdict offers the first far moon
   that hasn't been revealed.
 - A link to a moon that doesn't exist opens the one that was last worked on, or moon 1, and says so.
