@@ -17,6 +17,7 @@ pub type Move =
   | redraw(Sketch)
   | call(feature: Feature, is_there: Bool)
   | hand_in
+  | restore(Fieldwork)
 
 // `watched` has the lineup of each night so far, and `lineup` is where the telescopes are now.
 pub type Fieldwork {
@@ -116,6 +117,18 @@ pub fn Fieldwork.hand_in(edit self) {
   if @can_hand_in() { @is_handed_in = true }
 }
 
+// Undo and Redo stay on one moon, and cross neither a night nor the reveal.
+pub fn Fieldwork.can_restore(self, other: Fieldwork) -> Bool {
+  other.number == @number
+    and other.watched == @watched
+    and other.is_handed_in == @is_handed_in
+    and @phase() != :revealed
+}
+
+pub fn Fieldwork.restore(edit self, other: Fieldwork) {
+  if @can_restore(other) { self = other }
+}
+
 pub fn Fieldwork.after(self, move: Move) -> Fieldwork {
   var work = copy self
   match move {
@@ -124,6 +137,7 @@ pub fn Fieldwork.after(self, move: Move) -> Fieldwork {
     :redraw(sketch) => work.redraw(sketch)
     :call(feature, is_there) => work.call(feature, is_there)
     :hand_in => work.hand_in()
+    :restore(other) => work.restore(other)
   }
 
   work
