@@ -1,7 +1,6 @@
 // The state of play. The address says which moon is open, and the saved notebook has the rest.
 import router
 import storage
-import extra/undo
 import widgets/toasts
 import ./playback
 import ./rules/catalog { MoonNumber }
@@ -9,6 +8,7 @@ import ./rules/fieldwork { Fieldwork, Move, survey_of }
 import ./rules/moon { Feature }
 import ./rules/notebook { Notebook }
 import ./rules/sketch { Sketch }
+import ./rules/steps { Steps }
 import ./rules/weather { Forecast }
 
 live saved = storage.slot("notebook", Notebook(), from_text: Notebook.from_save)
@@ -16,7 +16,7 @@ pub live notebook = @saved.value
 
 // This is settled when the page opens, so that another tab can't change which moon this one shows.
 var resumed_number = @saved.value.latest()
-pub var history = undo.History<Sketch>.new()
+pub var steps = Steps()
 var after_own_move: Fieldwork? = none
 
 pub live number = number_in(router.query("moon") else "") else @resumed_number
@@ -36,14 +36,14 @@ pub live forecast = if_doubtful(
 pub live can_place = @phase == :placing and not playback.is_playing
 pub live can_draw = @phase == :drawing and not playback.is_playing
 
-// The undo history and the playback are about the work as this tab last left it. So they go when
+// The steps and the playback are about the work as this tab last left it. So they go when
 // another moon is opened, or another tab changes this one.
 task forget_recent {
   restart on @work
 
   if @after_own_move == @work { return }
   @after_own_move = none
-  @history.clear()
+  @steps = Steps()
   playback.skip()
 }
 
@@ -72,7 +72,16 @@ fn make(move: Move) -> ignorable Bool {
   }
 
   @after_own_move = @work
+  if move is not :restore(_) { @steps.record(seen, @work) }
   true
+}
+
+pub fn undo() {
+  if @steps.undo(@work) is some(move) { make(move) }
+}
+
+pub fn redo() {
+  if @steps.redo(@work) is some(move) { make(move) }
 }
 
 pub fn move_telescope(telescope: Size, station: Int) { make(:move_telescope(telescope, station)) }
@@ -82,25 +91,13 @@ pub fn watch() {
 }
 
 pub fn redraw(sketch: Sketch) {
-  if not @can_draw or sketch == @work.sketch { return }
-  @history.record(@work.sketch)
-  make(:redraw(sketch))
+  if @can_draw and sketch != @work.sketch { make(:redraw(sketch)) }
 }
 
 pub fn close_loop() {
   var sketch = copy @work.sketch
   sketch.close()
   redraw(sketch)
-}
-
-pub fn undo_drawing() {
-  var sketch = copy @work.sketch
-  if @history.undo(edit sketch) { make(:redraw(sketch)) }
-}
-
-pub fn redo_drawing() {
-  var sketch = copy @work.sketch
-  if @history.redo(edit sketch) { make(:redraw(sketch)) }
 }
 
 pub fn call(feature: Feature, is_there: Bool) { make(:call(feature, is_there)) }

@@ -26,7 +26,7 @@ pub fn press(event: KeyEvent) {
     :nudge(east, north) => hand.nudge(east, north)
     :place => hand.click()
     :close => game.close_loop()
-    :undo => game.undo_drawing()
-    :redo => game.redo_drawing()
+    :undo => game.undo()
+    :redo => game.redo()
   }
 }

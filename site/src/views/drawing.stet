@@ -41,10 +41,10 @@ view Tools() {
     <button class="small" disabled={not game.work.sketch.can_close()} on.click={game.close_loop()}>
       "Close loop"
     </button>
-    <button class="small" disabled={not game.history.can_undo()} on.click={game.undo_drawing()}>
+    <button class="small" disabled={not game.steps.can_undo()} on.click={game.undo()}>
       <Icon name={icons.undo_2}/>"Undo"
     </button>
-    <button class="small" disabled={not game.history.can_redo()} on.click={game.redo_drawing()}>
+    <button class="small" disabled={not game.steps.can_redo()} on.click={game.redo()}>
       <Icon name={icons.redo_2}/>"Redo"
     </button>
     <button

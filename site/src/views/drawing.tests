@@ -2,7 +2,7 @@ import test_tabs { BrowserTab, css, open_tab }
 import ../keys
 import ../player {
   chart_color, click_chart, drag_on_chart, open_saved, paper, pixel_x, pixel_y, point_on_chart,
-  sketched, stage, watch_nights,
+  reveal_moon, sketched, stage, watch_nights,
 }
 
 with test_tabs
@@ -50,6 +50,51 @@ test "clearing can be undone" {
   expect not is_shaded(tab, 1.0, 6.0)
   tab.click("Undo")
   expect is_shaded(tab, 1.0, 6.0)
+}
+
+test "a tick is a step between the points, and Redo brings them all back (case 6)" {
+  tab = ready_to_draw()
+  var saves = List<Text?>()
+  for corner in square {
+    if corner == square[3] {
+      tab.click("Notch")
+      saves.push(tab.stored(:local, "notebook"))
+    }
+
+    click_chart(tab, [corner])
+    saves.push(tab.stored(:local, "notebook"))
+  }
+
+  tab.click("Undo")
+  expect tab.is_checked("Notch") and is_shaded(tab, 6.0, -1.0) and not is_shaded(tab, -3.0, 6.0)
+  tab.click("Undo")
+  expect not tab.is_checked("Notch") and is_shaded(tab, 6.0, -1.0)
+  tab.click("Undo")
+  expect not is_shaded(tab, 6.0, -1.0) and tab.stored(:local, "notebook") == saves[1]
+  for save in saves[2..] {
+    tab.click("Redo")
+    expect tab.stored(:local, "notebook") == save
+  }
+
+  expect tab.is_checked("Notch") and is_shaded(tab, -3.0, 6.0) and tab.is_disabled("Redo")
+}
+
+test "an untick can be undone by the key, while its box has the focus" {
+  tab = ready_to_draw()
+  for feature in ["Notch", "Companion", "Notch"] { tab.click(feature) }
+  tab.press_in("Notch", "ctrl+z")
+  expect tab.is_checked("Notch") and tab.is_checked("Companion")
+}
+
+test "no key takes back the reveal, or changes the answer after it" {
+  tab = open_saved(sketched(1, []))
+  for control in ["Notch", "Waist", "Undo"] { tab.click(control) }
+  reveal_moon(tab)
+  save = tab.stored(:local, "notebook")
+  for key in ["ctrl+z", "ctrl+shift+z"] {
+    tab.press(key)
+    expect tab.stored(:local, "notebook") == save and tab.is_visible("Notch: You found it.")
+  }
 }
 
 test "an interrupted stroke, or a click beside the chart, leaves no mark" {
