@@ -84,6 +84,15 @@ h2 { font-size: 1.5rem; }
 .panel strong { color: var(--foreground); font-weight: 500; }
 .panel > :is(button, .button) { min-height: 2.6rem; }
 
+.tools { display: flex; flex-wrap: wrap; gap: 0.4rem; }
+.tools button { flex: auto; }
+
+/* Undo and Redo share the night's heading, well away from the button that spends a night. */
+.night { display: flex; flex-wrap: wrap; align-items: center; justify-content: space-between; gap: 0.6rem 0.4rem; }
+.night h3 { margin: 0; }
+.night .tools { margin-block: -0.3rem; }
+.night button { padding-inline: 0.5rem; }
+
 /* The button below stays in one place as the advice changes. */
 .advice { min-height: 4lh; }
 

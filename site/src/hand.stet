@@ -18,6 +18,7 @@ var focused_telescope: Size? = none
 var position: Point? = none
 
 pub live is_down = @gesture is not none
+pub live is_carrying = @gesture is some(:carrying(_, _))
 
 pub live lineup = if @gesture is some(:carrying(telescope, station)) {
   game.work.lineup.moved(telescope, station)

@@ -75,8 +75,8 @@ test "no press that was meant for Skip ahead spends a night, and the next press 
       tab.key_repeat("space")
       tab.key_up("space")
     }
-    :click => tab.click(css(".panel button"))
-    :tap => tab.tap(css(".panel button"))
+    :click => tab.click(css(".panel > button"))
+    :tap => tab.tap(css(".panel > button"))
     :enter => tab.press("enter")
   }
 

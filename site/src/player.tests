@@ -45,7 +45,8 @@ pub fn shows_star(tab: BrowserTab, station: Int) -> Bool {
 }
 
 pub fn stations(tab: BrowserTab) -> Text {
-  ["A", "B", "C", "D", "E", "F"].map(letter => tab.value("Telescope {letter}")).join(" ")
+  letters = ["A", "B", "C", "D", "E", "F"][..tab.count(css(".stage input"))]
+  letters.map(letter => tab.value("Telescope {letter}")).join(" ")
 }
 
 // Drags from one station to another, and doesn't let go.

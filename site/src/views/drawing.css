@@ -1,6 +1,3 @@
-.tools { display: flex; flex-wrap: wrap; gap: 0.4rem; }
-.tools button { flex: auto; }
-
 fieldset { display: grid; grid-template-columns: repeat(3, 1fr); gap: 0.4rem; padding: 0; border: 0; }
 legend { margin-bottom: 0.4rem; padding: 0; }
 

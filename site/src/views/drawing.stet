@@ -4,6 +4,7 @@ import ../game
 import ../rules/moon { Feature }
 import ../rules/sketch { Sketch }
 import ./feature_icon { FeatureIcon, feature_hint }
+import ./undo_buttons { UndoButtons }
 
 pub view Drawing() {
   <h3>"Draw the outline"</h3>
@@ -41,12 +42,7 @@ view Tools() {
     <button class="small" disabled={not game.work.sketch.can_close()} on.click={game.close_loop()}>
       "Close loop"
     </button>
-    <button class="small" disabled={not game.steps.can_undo()} on.click={game.undo()}>
-      <Icon name={icons.undo_2}/>"Undo"
-    </button>
-    <button class="small" disabled={not game.steps.can_redo()} on.click={game.redo()}>
-      <Icon name={icons.redo_2}/>"Redo"
-    </button>
+    <UndoButtons/>
     <button
       class="small"
       disabled={game.work.sketch == Sketch {}}

@@ -44,6 +44,11 @@ pub view Help(on.close) {
       "Every feature is wider than {closest_spacing_km} km, which is the closest that telescopes "
       "can stand. Shallow dents don't count, and some moons have no feature at all."
     </p>
+    <p>
+      <b>"Undo and Redo "</b>
+      "work while you station your telescopes, and while you draw or tick a feature. They can't "
+      "take back a pass or the reveal, or anything before it."
+    </p>
     <h3>"Far moons"</h3>
     <p>
       "Moons {Section.far.first} to {Section.far.last} are harder to catch. You can begin them from "
@@ -65,8 +70,13 @@ pub view Help(on.close) {
     </ul>
     <details>
       <summary>"Keyboard"</summary>
-      <p>"Tab picks a telescope, and the arrows move it. These keys work while you draw."</p>
-      <shortcuts.Sheet commands={keys.commands}/>
+      <p>
+        "Tab picks a telescope, and the arrows move it. Undo and Redo work while you station the "
+        "telescopes, even when one has the focus, and while you draw."
+      </p>
+      <shortcuts.Sheet commands={keys.undo_commands}/>
+      <p>"These keys work while you draw."</p>
+      <shortcuts.Sheet commands={keys.pencil_commands}/>
     </details>
   </dialog.Dialog>
 }

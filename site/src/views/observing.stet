@@ -7,6 +7,7 @@ import ../rules/lineup { closest_spacing_km }
 import ../rules/occultation { recording_ms, shadow_speed }
 import ../words { distance_text, passing_text }
 import ./forecast { ForecastList }
+import ./undo_buttons { UndoButtons }
 
 pub view Observing() {
   live night = game.survey.nights.size + (if playback.is_playing { 0 } else { 1 })
@@ -29,7 +30,10 @@ pub view Observing() {
     @began_as_skip = false
   }
 
-  <h3 aria-live="polite">"Night {@night} of {game.survey.expedition.nights}"</h3>
+  <div class="night">
+    <h3 aria-live="polite">"Night {@night} of {game.survey.expedition.nights}"</h3>
+    <div class="tools"><UndoButtons/></div>
+  </div>
   <p class="advice">
     if @shift != 0 {
       "{passing_text(-@shift)} "

@@ -1,0 +1,181 @@
+// Undo and Redo while stationing. The drawing's steps are in drawing.tests.
+import json
+import test_tabs { BrowserTab, css, open_tab, wait }
+import ../player { carry, open_saved, pixel_y, road_x, stage, stations, surveyed, watch_nights }
+import ../rules/notebook { Notebook }
+
+with test_tabs
+
+fn drag(tab: BrowserTab, from: Int, to: Int) {
+  carry(tab, from, to)
+  tab.pointer_up()
+}
+
+fn enabled(tab: BrowserTab) -> List<Text> { tab.texts(css(".tools button:enabled")) }
+
+test "a drag is one step, with every telescope that it pushed (case 1)" {
+  tab = open_tab("/?moon=8")
+  expect stations(tab) == "4 0 -4" and tab.is_disabled("Undo") and tab.is_disabled("Redo")
+  drag(tab, 4, -10)
+  expect stations(tab) == "-10 -14 -18" and enabled(tab) == ["Undo"]
+  tab.click("Undo")
+  expect stations(tab) == "4 0 -4" and enabled(tab) == ["Redo"]
+  tab.click("Redo")
+  expect stations(tab) == "-10 -14 -18" and enabled(tab) == ["Undo"]
+}
+
+test "Undo goes back a drag at a time, and a new drag ends Redo (case 2)" {
+  tab = open_tab("/?moon=8")
+  for (from, to) in [(4, 20), (-4, -15), (0, 18)] { drag(tab, from, to) }
+  expect stations(tab) == "22 18 -15"
+  for expected in ["20 0 -15", "20 0 -4"] {
+    tab.click("Undo")
+    expect stations(tab) == expected
+  }
+
+  drag(tab, 0, 7)
+  expect stations(tab) == "20 7 -4" and tab.is_disabled("Redo")
+  tab.click("Undo")
+  expect stations(tab) == "20 0 -4"
+}
+
+test "each press of an arrow is a step, and the keys leave the focus on the telescope (case 3)" {
+  tab = open_tab("/")
+  for _ in 0..2 { tab.press_in("Telescope C", "up") }
+  expect stations(tab) == "12 8 4 -2 -6 -10"
+  tab.press("ctrl+z")
+  expect stations(tab) == "11 7 3 -2 -6 -10" and tab.is_focused("Telescope C")
+  tab.press("ctrl+shift+z")
+  expect stations(tab) == "12 8 4 -2 -6 -10" and tab.is_focused("Telescope C")
+}
+
+test "pressing a telescope where it stands isn't a step (case 4)" {
+  tab = open_tab("/?moon=8")
+  drag(tab, 4, 20)
+  drag(tab, 20, 20)
+  tab.click("Undo")
+  expect stations(tab) == "4 0 -4" and enabled(tab) == ["Redo"]
+  drag(tab, 4, 4)
+  expect enabled(tab) == ["Redo"]
+}
+
+test "an arrow that can't move its telescope isn't a step" {
+  tab = open_tab("/?moon=8")
+  drag(tab, 0, 38)
+  for telescope in ["Telescope A", "Telescope B"] { tab.press_in(telescope, "up") }
+  expect stations(tab) == "38 34 -4"
+  tab.press("ctrl+z")
+  expect stations(tab) == "4 0 -4" and enabled(tab) == ["Redo"]
+}
+
+test "a far moon's pass is watched from where Undo left the telescopes (case 5)" {
+  tab = open_saved(surveyed(250, [14, 3, -12], 2))
+  drag(tab, 3, 11)
+  expect stations(tab) == "15 11 -12"
+  tab.click("Undo")
+  expect stations(tab) == "14 3 -12" and tab.is_visible("Night 3 of 5")
+  watch_nights(tab, 1)
+  expect tab.texts(css("tbody tr"))
+    == ["A 14 km N 1.476 – 2.622 22.9", "B 3 km N Clouded out", "C 12 km S 1.708 – 2.828 22.4"]
+}
+
+test "what Undo leaves is saved, and the steps aren't (case 7)" {
+  tab = open_tab("/?moon=8")
+  drag(tab, 4, 20)
+  drag(tab, 20, 30)
+  tab.click("Undo")
+  tab.reload()
+  expect stations(tab) == "20 0 -4" and tab.is_disabled("Undo") and tab.is_disabled("Redo")
+}
+
+// Leaves A at 20 km N on moon 8, with a step to undo and one to redo.
+fn between_steps() -> BrowserTab {
+  tab = open_tab("/?moon=8")
+  for station in [20, 30] { tab.type("Telescope A", "{station}") }
+  tab.click("Undo")
+  expect enabled(tab) == ["Undo", "Redo"]
+  tab
+}
+
+fn expect_nothing_to_do(tab: BrowserTab) {
+  save = tab.stored(:local, "notebook")
+  expect enabled(tab).is_empty()
+  for key in ["ctrl+z", "ctrl+shift+z"] {
+    tab.press(key)
+    expect tab.stored(:local, "notebook") == save
+  }
+}
+
+test "a stray tap can be undone, and the keys work after its button is disabled" {
+  tab = open_tab("/?moon=8")
+  tab.finger_down(stage(), 500.0, pixel_y(25.0))
+  tab.finger_up()
+  tab.click("Undo")
+  expect stations(tab) == "4 0 -4"
+  tab.press("ctrl+shift+z")
+  expect stations(tab) == "25 0 -4"
+}
+
+test "neither does anything during a drag, which goes on" {
+  tab = between_steps()
+  tab.finger_down(stage(), road_x, pixel_y(-20.0))
+  expect_nothing_to_do(tab)
+  tab.finger_up()
+  expect stations(tab) == "20 0 -20" and enabled(tab) == ["Undo"]
+}
+
+test "neither does anything during a pass, or takes back its night afterward" {
+  tab = between_steps()
+  tab.click("Watch the pass")
+  expect_nothing_to_do(tab)
+  tab.click("Skip ahead")
+  expect_nothing_to_do(tab)
+  drag(tab, 20, 10)
+  tab.click("Undo")
+  expect stations(tab) == "20 0 -4" and tab.is_visible("Night 2 of 4") and enabled(tab) == ["Redo"]
+}
+
+test "the steps end when another moon is opened, and don't return with Back" {
+  tab = between_steps()
+  tab.click("Atlas")
+  tab.click(css(`.atlas a[href$="=2"]`))
+  expect_nothing_to_do(tab)
+  tab.back()
+  expect_nothing_to_do(tab)
+  expect stations(tab) == "20 0 -4"
+}
+
+test "the steps end when another tab moves a telescope on this moon" {
+  tab = between_steps()
+  open_tab("/?moon=8").type("Telescope C", "-30")
+  wait(100ms)
+  expect_nothing_to_do(tab)
+  expect stations(tab) == "20 0 -30"
+}
+
+test "two tabs undo and redo on their own moons, and leave each other's alone" {
+  (first, second) = (between_steps(), open_tab("/?moon=9"))
+  second.type("Telescope C", "-30")
+  for (tab, button) in [(first, "Undo"), (second, "Undo"), (first, "Redo"), (second, "Redo")] {
+    tab.click(button)
+  }
+
+  for tab in [first, second] { tab.reload() }
+  expect stations(first) == "20 0 -4" and stations(second) == "4 0 -30"
+}
+
+test "a tab that slept through another's night only catches up" {
+  tab = between_steps()
+  save = json.encode(Notebook(pages: [surveyed(8, [10], 1)]))
+  tab.store(:local, "notebook", save, is_heard: false)
+  tab.click(each("Undo", "Redo"))
+  expect tab.stored(:local, "notebook") == save and tab.is_visible("Night 2 of 4")
+  expect_nothing_to_do(tab)
+}
+
+test "the drawing's keys don't move a telescope" {
+  tab = open_tab("/?moon=8")
+  tab.point_at(stage(), road_x, pixel_y(20.0))
+  for key in ["up", "p", "c"] { tab.press(key) }
+  expect stations(tab) == "4 0 -4"
+}
