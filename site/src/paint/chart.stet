@@ -5,6 +5,7 @@ import ./brush { Pen, brass, circle, dot, glow, ink, label, line, paper, stroke 
 import ./layout { Layout, rim_radius }
 
 const ruling = "rgb(90 80 50 / 0.13)"
+const dial_face = "#10172c"
 
 // Paints with the origin at this pixel, turned counterclockwise by `degrees`.
 pub fn turned_about(pen: Pen, pixel: (F64, F64), degrees: F64, paint: fn()) {
@@ -29,7 +30,7 @@ pub fn paint_chart(pen: Pen, layout: Layout) {
 }
 
 fn paint_dial(pen: Pen, layout: Layout) {
-  dot(pen, 0.0, 0.0, layout.pixels(rim_radius), "#10172c")
+  dot(pen, 0.0, 0.0, layout.pixels(rim_radius), dial_face)
   stroke(pen, brass, 1.5)
   inner = layout.pixels(chart_radius)
   for degrees in 0..360 by 5 {
@@ -45,6 +46,21 @@ fn paint_dial(pen: Pen, layout: Layout) {
 
     pen.restore()
   }
+}
+
+// Writes a few letters along the dial's western side, level with `y`, in place of the ticks there.
+pub fn label_dial(pen: Pen, layout: Layout, text: Str, y: F64, color: Str, size: F64) {
+  (inner, outer) = (layout.pixels(chart_radius), layout.pixels(rim_radius))
+  radius = (inner + outer) / 2.0
+  from_top = ((layout.station_y(0) - y) / radius).acos()
+  turned_about(pen, layout.chart_middle(), from_top.to_degrees(), () => {
+    (top, reach) = ((-90.0).to_radians(), 1.35 * size / radius)
+    pen.begin_path()
+    pen.arc(0.0, 0.0, radius, top - reach, top + reach)
+    pen.line_cap = :butt
+    stroke(pen, dial_face, outer - inner - 1.0)
+    label(pen, text, 0.0, -radius, color, size: size)
+  })
 }
 
 // Fills the chart until it has something on it.

@@ -3,7 +3,8 @@ import browser
 import ../rules/point { km }
 import ../rules/weather { Bank, Margin }
 import ./brush { Pen, brass, circle, faded, glow, label, line, patched_label, stroke }
-import ./layout { Layout }
+import ./chart { label_dial }
+import ./layout { Layout, rim_radius }
 
 const dark_brass = "#8a6a24"
 const cloud_rgb = "205 216 236"
@@ -72,9 +73,15 @@ pub fn paint_bank(pen: Pen, layout: Layout, bank: Bank, thickness: F64) {
 // A likelier bank looks thicker, but never as thick as one that has closed.
 pub fn forecast_thickness(bank: Bank) -> F64 { F64(bank.chance) / 160.0 }
 
+// It goes between the road and the chart. A phone has no room there, so then it goes on the dial.
 pub fn paint_chance(pen: Pen, layout: Layout, bank: Bank) {
   size = min(11.5, layout.pixels(3500))
   y = (layout.station_y(bank.north) + layout.station_y(bank.south)) / 2.0
   east = layout.road_x() + layout.pixels(6 * km) + 2.4 * size
-  patched_label(pen, "{bank.chance}%", east, y, "rgb({cloud_rgb})", size)
+  (text, color) = ("{bank.chance}%", "rgb({cloud_rgb})")
+  if east < layout.chart_x() - layout.pixels(rim_radius) {
+    patched_label(pen, text, east, y, color, size)
+  } else {
+    label_dial(pen, layout, text, y, color, size)
+  }
 }

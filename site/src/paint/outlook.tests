@@ -133,3 +133,52 @@ test "a replay has the last night's cloud and reports" {
   wait(4s)
   expect tab.texts(css("tbody tr")) == rows
 }
+
+// In a window that's 320 pixels wide, the chart's middle is at (180.5, 120.3), and a kilometer is
+// 2.674 pixels. This is the color at a distance from that middle, on its western side.
+fn phone_color(tab: BrowserTab, out_km: F64, north_km: F64) -> (Int, Int, Int) {
+  west_km = (out_km * out_km - north_km * north_km).sqrt()
+  color_at(tab, 180.5 - 2.674 * west_km, 120.3 - 2.674 * north_km)
+}
+
+// Nothing else on the dial is pale and blue.
+fn has_lettering(tab: BrowserTab, north_km: F64) -> Bool {
+  any step in -6..=6 {
+    (red, _, blue) = phone_color(tab, 41.75, north_km + F64(step) / 2.0)
+    blue > 130 and blue > red
+  }
+}
+
+// The banks' middles are 8.5 km N and 13 km S. The first night is clouded out, and leaves no lines.
+test "a phone's percentages cover neither the paper nor a telescope's distance (case 8)" {
+  set_time_limit(120s)
+  tabs = [202, 8].map(number => {
+    work = surveyed(number, [25, 21, 17], 1).after(:move_telescope(2, -13))
+    tab = open_saved(work.after(:move_telescope(1, 8)))
+    tab.resize(320, 700)
+    tab
+  })
+
+  wait(100ms)
+  (far, clear) = (tabs[0], tabs[1])
+  expect [18.0, 8.5, -3.0, -13.0, -22.0].map(north => has_lettering(far, north))
+    == [false, true, false, true, false]
+
+  // The rows that are left out have the telescopes' dashed lines.
+  for north in [12.0, 11.0, 10.0, 9.0, 7.0, 5.0, -9.0, -11.0, -12.0, -14.0, -15.0, -17.0] {
+    for out in [39.5, 37.0, 34.0] { expect phone_color(far, out, north) == paper }
+  }
+
+  // A moon that has no cloud has the same distances.
+  for y in [97.0, 99.0, 153.0, 155.0] {
+    for x in 6..42 by 3 {
+      expect color_at(far, F64(x), y) == color_at(clear, F64(x), y)
+    }
+  }
+}
+
+test "a wide stage has its percentages on the ground, beside the road" {
+  tab = open_saved(surveyed(202, [38, 34, 30], 1))
+  for north in [8.5, -13.0] { expect opacity(tab, road_x + 55.0, north) == 255 }
+  expect opacity(tab, road_x + 55.0, 3.0) < 255
+}
