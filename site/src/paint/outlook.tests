@@ -60,6 +60,17 @@ test "a clouded-out telescope looks the same before the shadow, in it and after 
   }
 }
 
+test "a telescope has a dark edge against a closed bank" {
+  tab = open_saved(surveyed(250, [38, 34, -4], 0))
+  tab.set_frame_rate(10)
+  tab.click("Watch the pass")
+  wait(600ms)
+
+  // This goes down from the cloud, across the edge, and into the tube.
+  reds = [16.0, 10.0, 4.0].map(up => color_at(tab, road_x + 11.0, pixel_y(-4.0) - up).0)
+  expect reds[0] > 150 and reds[1] < 60 and reds[2] == 244
+}
+
 // Each blink's night, how far north of the shadow's middle it was, and its western and eastern ends
 // in meters. They were worked out from the moon's corners, apart from the page.
 const blinks = [

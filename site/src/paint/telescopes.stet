@@ -5,6 +5,8 @@ import ../words { station_text, telescope_letter }
 import ./brush { Pen, brass, dot, glow, line, mist, patched_label, starlight }
 import ./layout { Layout }
 
+const edge_color = "#1b2f49"
+
 // A star that's behind cloud mustn't look like one that's behind the moon.
 pub type Starlight = shining | blocked | clouded
 
@@ -45,7 +47,11 @@ pub fn paint_telescope(
   pen.save()
   pen.translate(x, y)
   pen.scale(unit, unit)
-  paint_instrument(pen, if light == :blocked { "#66728f" } else { "#f4f1e8" })
+  paint_instrument(
+    pen,
+    if light == :blocked { "#66728f" } else { "#f4f1e8" },
+    max(0.25, 1.0 / unit),
+  )
   if light == :shining { paint_star(pen, 3.7, -1.2) }
   if light == :clouded { paint_puff(pen, 3.7, -1.2) }
   pen.restore()
@@ -58,13 +64,30 @@ fn name_text(layout: Layout, telescope: Int, station: Int) -> Text {
 
 expect name_text(Layout { width: 300.0, height: 240.0 }, 2, -12) == "C 12 km S"
 
-fn paint_instrument(pen: Pen, tube_color: Str) {
-  for foot in [-1.0, 0.0, 1.0] { line(pen, (0.0, 0.0), (foot, 1.8), brass, 0.22) }
-  pen.line_cap = :butt
-  line(pen, (-2.0, 0.35), (-1.0, 0.05), brass, 0.4)
-  line(pen, (-1.3, 0.14), (1.4, -0.67), tube_color, 0.9)
-  line(pen, (1.2, -0.61), (1.9, -0.82), tube_color, 1.25)
+// The dark edge is lost on the ground, but makes a telescope stand out against cloud.
+fn paint_instrument(pen: Pen, tube_color: Str, edge: F64) {
+  paint_parts(pen, edge_color, edge_color, edge)
+  paint_parts(pen, brass, tube_color, 0.0)
 }
+
+// Each part is made larger by `spread` on every side.
+fn paint_parts(pen: Pen, mount_color: Str, tube_color: Str, spread: F64) {
+  pen.line_cap = :round
+  for foot in [-1.0, 0.0, 1.0] {
+    line(pen, (0.0, 0.0), (foot, 1.8), mount_color, 0.22 + 2.0 * spread)
+  }
+
+  pen.line_cap = :butt
+  for (west, east, color, width) in [
+    (-2.0, -1.0, mount_color, 0.4),
+    (-1.3, 1.4, tube_color, 0.9),
+    (1.2, 1.9, tube_color, 1.25),
+  ] {
+    line(pen, along_tube(west - spread), along_tube(east + spread), color, width + 2.0 * spread)
+  }
+}
+
+fn along_tube(x: F64) -> (F64, F64) { (x, -0.25 - 0.3 * x) }
 
 fn paint_star(pen: Pen, x: F64, y: F64) {
   glow(pen, x, y, 1.9, "255 236 170", 0.55)
