@@ -126,6 +126,11 @@ pub fn Fieldwork.can_restore(self, other: Fieldwork) -> Bool {
 }
 
 pub fn Fieldwork.restore(edit self, other: Fieldwork) {
+  claim identical(self, if old @can_restore(other) { other } else { old self })
+
+  // It never spends or returns a night, and never shows or hides the moon.
+  claim @watched == old @watched and @phase() == old @phase()
+
   if @can_restore(other) { self = other }
 }
 

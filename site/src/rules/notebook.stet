@@ -64,6 +64,7 @@ pub fn Notebook.make(edit self, move: Move, seen: Fieldwork) -> Bool {
 
   // Working on one moon never costs the player what they did on another.
   claim every page in old @pages { page.number == seen.number or @pages.has(page) }
+  claim every number: MoonNumber { number == seen.number or @page(number) == old @page(number) }
   claim identical(@set_aside, old @set_aside)
 
   if @page(seen.number) != seen { return false }
