@@ -35,8 +35,8 @@ again, until there's a new step. Their buttons and keys work while stationing an
 and what they leave is saved like any other work.
 
 - **A step** is a drag or a tap of a telescope, with all that it pushed, or an arrow key's move of
-  one. A held key makes a step each time that it repeats. So is each point, stroke, closed loop or
-  Clear, and each tick or untick. A press that changes nothing isn't a step, and leaves Redo alone.
+  one. So is each point, stroke, closed loop or Clear, and each tick or untick. A held arrow makes a
+  step each time that it repeats. A press that changes nothing isn't a step, and leaves Redo alone.
 - **Neither does anything** while a telescope is being dragged or a pass is playing.
 - **The latest 1,000 steps last** until a pass is watched, the moon is revealed, the page is
   reloaded, another moon is opened or another tab changes this one.
@@ -133,9 +133,17 @@ and that a call is right just when it agrees with the moon's marks. Turning the 
 and working out the match and the stars, are only tested.
 
 **Nothing is taken back.** It's proved that no move changes the moon's number or a night that has been
-watched, that each move changes only its own part of the work, and that none changes anything after
-the reveal. It's also proved that the notebook, once it has been read, never loses a night or alters
-a revealed moon.
+watched, and that none changes anything after the reveal. That includes Undo and Redo, which can't
+spend a night or reveal the moon either. Each other move changes only its own part of the work. It's
+also proved that the notebook, once it has been read, never loses a night or alters a revealed moon.
+
+**Undo and Redo are exact.** It's proved that Undo, straight after a change to the telescopes, the
+drawing or the ticks, puts the work just as it was, and that Undo followed by Redo leaves it exactly
+as it was. It's also proved that a move that changes nothing isn't a step, that any other ends Redo,
+and that there's nothing to undo after a pass or the reveal. Both go through the notebook like any
+other move, so they keep every other moon's work. Going back several steps is only tested, against a
+plain list of versions. So are the buttons, the keys, which presses make one move, and the ending of
+the steps by a reload, another moon or another tab.
 
 **One moon's work doesn't overwrite another's, and nor does one tab's.** It's proved that the notebook
 takes a move just when its page is the one that the move was chosen on, and keeps the other pages.
@@ -147,7 +155,7 @@ The drawing tools, the log and the browser's storage are only tested, which incl
 If two tabs save within a few milliseconds, the browser may keep only one of the two moves.
 
 **The pictures** are tested by reading back sample pixels, including that two moons look the same
-until a telescope or the reveal tells them apart. slow/mistakes.txt has 52 mistakes, 33 of them in
+until a telescope or the reveal tells them apart. slow/mistakes.txt has 59 mistakes, 35 of them in
 the pictures, and a test or a proof catches each. No test reads what the lettering on the canvas
 says, or looks at the countryside or the craters. The chimes' notes are tested, but not how they sound.
 
@@ -168,8 +176,9 @@ says, or looks at the countryside or the craters. The chimes' notes are tested, 
 - Someone who asks for less motion gets each result at once, though Replay still plays.
 - One of a night's banks always comes within 2 km of the predicted track, and neither reaches more
   than 30 km from it. The log says which of them closed.
-- A bank's percentage never lies on the chart's paper or on a telescope's distance, and a telescope
-  stands out against a closed bank.
+- A bank's percentage goes beside the road. Where there's no room, as on a phone, it runs along the
+  dial, level with its bank, so it never lies on the chart's paper or on a telescope's distance.
+- Every telescope has a dark edge, so that it stands out against a closed bank.
 - "Next moon" stays among the first 200, or among the far moons. A verdict offers the first far moon
   that hasn't been revealed.
 - A link to a moon that doesn't exist opens the one that was last worked on, or moon 1, and says so.

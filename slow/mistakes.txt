@@ -311,3 +311,45 @@ paint/chart.stet
 stet test site/src/paint/scene.tests
 - pen.clip(:evenodd)
 + pen.clip()
+
+Undo can take back a night
+rules/fieldwork.stet
+stet prove site/src/rules/fieldwork.stet
+- and other.watched == @watched
++ and other.watched.size <= @watched.size
+
+Undo's steps outlast a pass
+rules/steps.stet
+stet prove site/src/rules/steps.stet
+- else { @history.clear() }
++ else { @history.record(after) }
+
+Undo is itself a step
+game.stet
+stet test site/src/views/undo_buttons.tests
+- if move is not :restore(_)
++ if move is not :hand_in
+
+Undo's buttons work during a drag
+hand.stet
+stet test site/src/views/undo_buttons.tests
+- is_carrying = @gesture is some(:carrying(_, _))
++ is_carrying = @gesture is some(:sketching(_))
+
+Undo's keys bring the pencil's with them while stationing
+keys.stet
+stet test site/src/views/undo_buttons.tests
+- if game.can_draw { commands }
++ if game.can_place { commands }
+
+A phone's percentages lie on the chart
+paint/outlook.stet
+stet test site/src/paint/outlook.tests
+- if east < layout.chart_x() - layout.pixels(rim_radius) {
++ if east < layout.chart_x() + layout.pixels(rim_radius) {
+
+A telescope has no edge against the cloud
+paint/telescopes.stet
+stet test site/src/paint/outlook.tests
+- paint_parts(pen, edge_color, edge_color, edge)
++ paint_parts(pen, edge_color, edge_color, 0.0 * edge)
