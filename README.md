@@ -64,15 +64,15 @@ to 200 offers them. Moons 1 to 200 have exact tracks and clear skies.
 
 ## The rules that it keeps
 
-The proofs cover calls that return. They don't rule out a panic, and they stop at site/src/rules:
-what the page passes to the rules, and what it draws, are only tested.
+The proofs cover the rules in site/src/rules, and don't rule out a panic or a call that never ends.
+Three things are only tested, for every rule below: turning a press into a move, what the page shows
+and plays, and saving the work and reading it back.
 
-**Every blink comes from the same hidden outline.** It's proved that a survey is of the moon with its
-number, and that each report is an observation of that one outline, turned by the known angle, from
-where the telescope stood less the night's error. It's also proved that a turn moves every corner by
-that angle, and that each time in a report is that of an edge which crosses the telescope's line,
-rounded to the millisecond. The arithmetic of a turn, and turning the lines back onto the chart, are
-only tested.
+**Every blink comes from the same hidden outline.** It's proved that every report on a moon comes
+from that moon's one outline, turned by the known angle, and seen from where the telescope stood,
+allowing for the track's error. Each time in a report is proved to be when an edge of that outline
+passed, to the millisecond. The arithmetic of a turn, and placing the lines on the chart, are only
+tested.
 
 **A moon never changes once it's published,** since a save or a link keeps only its number. That's
 tested on all 300, natively and as JavaScript, against site/src/rules/published.txt. It has each
@@ -82,77 +82,79 @@ has a second fingerprint, of its banks, which of them close, and its errors at e
 **Disappearances and returns pair up exactly.** It's proved that a line crosses an outline an even
 number of times, that each crossing is in just one blink, and that the star never vanishes again
 before it has returned. It's also proved that at each millisecond of the recording, the star is dark
-just if the shadow covers the telescope.
+if the shadow covers the telescope, and not otherwise.
 
-**A miss is recorded.** It's proved that every telescope that isn't clouded out reports every night,
-and that it reports a miss just when each body passes wholly to one side of it.
+**A miss is recorded.** It's proved that every telescope that isn't clouded out reports every night.
+It reports a miss if each body passes wholly to its north or its south, and not otherwise.
 
-**Cloud is never mistaken for evidence.** It's proved that a telescope is clouded out just when it's
-under a closed bank, ends included, and that it then has no report, whatever the moon and the track.
-That the log, the chimes and the chart get nothing else from it is only tested.
+**Cloud is never mistaken for evidence.** It's proved that a telescope is clouded out if it's under
+a closed bank, ends included, and not otherwise. It then has no report, whatever the moon and the
+track.
 
-**The forecast is true, and gives nothing away.** It's proved that each night of a far moon has two
-banks that don't overlap, and that no other cloud comes. It's proved that the margin starts at 16 km,
-that it halves just after a night with a blink, and that the shadow passes within it. It's also
-proved that a forecast is the same whatever the error and whichever banks will close. Those are
-private to the survey until the night is watched, and what the page shows is only tested.
+**The forecast is true, and gives nothing away.** It's proved that each night of a far moon has the
+two banks that were forecast, that they don't overlap, and that no other cloud comes. It's proved
+that the margin starts at 16 km, that it halves after each night with a blink and no other, and that
+the shadow passes within it. It's also proved that the forecast is worked out without looking at the
+night's error or at which banks will close. The odds are only tested: over the 100 far moons, each
+percentage comes true to within 10 points, and the error favors neither side.
 
-**The far moons are fair.** It's proved that a night's cloud is that moon's own for that night, and
-that its error follows from that and the margin. It's also proved that moons 1 to 200 have no error
-and no cloud. A far moon's weather is drawn again until, whatever the margins, each feature's mark
-can be crossed on some night from outside both banks. That's checked each time that it's made, and
-the check itself is only tested. So are these, on all 100:
+**The far moons are fair.** It's proved that a night's cloud depends only on the moon and the night,
+and the track's error only on those and the margin. Moons 1 to 200 are proved to have neither. A far
+moon's weather is checked each time that it's made, and replaced if it could hide a feature. That
+check is only tested. So are these, on all 100:
 
-- Under each of the 16 runs of margins, a telescope outside both banks can get a blink over each
-  waist or companion, and one that ends on each notch's wall.
-- Each chance comes true to within 10 points.
+- However the margin shrinks, there's a night when a telescope outside both banks can get a blink
+  over each waist or companion, and one that ends on each notch's wall.
 - Joining the dots in order without moving a telescope reaches 88% on a third at most. It does on
   20, and on 93 for a player who spreads out and keeps clear of the banks.
 
 **Every feature is wider than the closest telescope spacing.** It's proved that neighboring
-telescopes are at least 4 km apart. The rest is checked each time that a moon is made, and it's
-proved that no moon exists without passing:
+telescopes are at least 4 km apart, and that no moon is made without passing these checks. A mark is
+the spot that the reveal rings.
 
 - A circle over 4 km wide fits in each body, and at each feature's mark.
-- No corner is within 4 km of a corner of the other body, or of one that's eight or more edges away
-  on its own. An edge is at most 1 km, so a bump or a nick may be narrower if it's under about
-  2 km long, or 3 km if it tapers.
+- The outline's corners are at most 1 km from one to the next.
+- Corners are over 4 km apart if they're on different bodies, or eight or more edges apart on the
+  same one. So a bump or a nick may be narrower if it's under about 2 km long, or 3 km if it tapers.
 - A second body is marked as a companion, a single hollow over 4 km deep as a notch, and two on
   opposite sides as a waist. There's no other body, deep hollow or mark.
 - A companion's mark is inside it, a waist's is at its neck, and a notch's is in it or within 3 km
   of its mouth.
 
-The distances between corners are proved. Measuring the circles, finding the hollows and telling
-whether a mark is in its place are only tested. So are these, on all 300 moons: that the generator
-finishes, that a separate way of finding hollows agrees, that each notch is over 4 km wide between
-its own walls, and that no feature can slip between telescopes 4 km apart.
+The 4 km between corners and the count of bodies are proved. That the other checks measure what they
+should is only tested. So are these, on all 300 moons: that the generator finishes, that a separate
+way of finding hollows agrees, that each notch is over 4 km wide between its own walls, and that no
+feature can slip between telescopes 4 km apart.
 
-**The verdict is about the moon that was surveyed.** It's proved that there's a verdict just when the
-moon has been revealed, that it judges the saved drawing and calls against the moon with that number,
-and that a call is right just when it agrees with the moon's marks. Turning the drawing into loops,
-and working out the match and the stars, are only tested.
+**The verdict is about the moon that was surveyed.** It's proved that a verdict comes with the reveal
+and no sooner, and that it judges the player's drawing and ticks against that same moon. Each
+feature is proved to count as right if the player and the moon's marks agree, and not otherwise.
+Turning the drawing into loops, and working out the match and the stars, are only tested.
 
-**Nothing is taken back.** It's proved that no move changes the moon's number or a night that has been
-watched, and that none changes anything after the reveal. That includes Undo and Redo, which can't
-spend a night or reveal the moon either. Each other move changes only its own part of the work. It's
-also proved that the notebook, once it has been read, never loses a night or alters a revealed moon.
+**Nothing is taken back.** It's proved that no move changes which moon this is or a night that has
+been watched, and that none changes anything after the reveal. That includes Undo and Redo, which
+can't spend a night or reveal the moon either. Moving a telescope, watching, drawing, ticking and
+revealing are each proved to change only their own part of the work. That a move does just one of
+those, and the right one, is only tested.
 
 **Undo and Redo are exact.** It's proved that Undo, straight after a change to the telescopes, the
 drawing or the ticks, puts the work just as it was, and that Undo followed by Redo leaves it exactly
-as it was. It's also proved that a move that changes nothing isn't a step, that any other ends Redo,
-and that there's nothing to undo after a pass or the reveal. Both go through the notebook like any
-other move, so they keep every other moon's work. Going back several steps is only tested, against a
-plain list of versions. So are the buttons, the keys, which presses make one move, and the ending of
-the steps by a reload, another moon or another tab.
+as it was. It's also proved that a move that changes nothing isn't a step, that a new step ends Redo,
+and that there's nothing to undo after a pass or the reveal. Going back several steps is only
+tested. So is ending the steps by a reload, another moon or another tab.
 
-**One moon's work doesn't overwrite another's, and nor does one tab's.** It's proved that the notebook
-takes a move just when its page is the one that the move was chosen on, and keeps the other pages.
-The drawing tools, the log and the browser's storage are only tested, which includes these:
+**One moon's work doesn't overwrite another's, and nor does one tab's.** It's proved that no move,
+Undo and Redo included, changes another moon's work. It's also proved that a move is taken if the
+moon's work is still what the player was looking at, and not otherwise. These are only tested:
 
 - A tab that has missed another's work on its moon drops the move, catches up and says so.
-- A saved page that can't be read is set aside, and the atlas says so. The others are read as usual.
+- A moon's saved work that can't be read is set aside, and the atlas says so. The other moons are
+  read as usual.
 
-If two tabs save within a few milliseconds, the browser may keep only one of the two moves.
+Saving can still lose work. If the browser's storage is full, the page says so, and a reload drops
+what wasn't saved, even a night. If two tabs save at almost the same moment, one move may be lost
+with no notice, even on another moon. That means within a few milliseconds in a new game, or about a
+tenth of a second once most moons are finished.
 
 **The pictures** are tested by reading back sample pixels, including that two moons look the same
 until a telescope or the reveal tells them apart. slow/mistakes.txt has 59 mistakes, 35 of them in
