@@ -56,3 +56,53 @@ README.md allows each of these, but they could hurt a player.
 
 I didn't try another browser, a real phone, a screen reader or the sound. The owner has already
 accepted shallow notches, narrow tips and losing a minute to a crash, so those aren't listed.
+
+## 2027-01-08, at 7cad7b0
+
+I played the released site in Chromium, and looked where the review above didn't. I found one small
+bug. The code hasn't changed since that review, so its two bugs are still open.
+
+### Bug
+
+**A double click in the atlas changes the work on the moon that it opens.**
+
+- Input: at 1280 by 800, open `?moon=2`, and drag A to 20 km N and E to 20 km S. Open `?moon=1`,
+  click Atlas, and double-click the middle of Bramble's plate.
+- Right answer: moon 2 opens as it was left, with B at 4 km N, as it does after one click. The player
+  pressed a plate, and never the picture. The buttons that lie under the atlas do ignore that press.
+- What it did: it moved B to 10 km N, and saved that. Undo takes it back, if the player notices
+  before the next pass.
+- On a moon that's being drawn, it adds a point. That took an outline of moon 2 that was left open
+  from 99% to 96%. On moon 3's empty chart, the next stroke round the body then closed at the stray
+  point and lost the rest, so it got 8% in place of 93%. Both show on the chart before the reveal.
+- It happens with the presses 0.05 to 0.3 s apart, and by a double tap at 360, 390 and 768 px. A
+  double click on the Close button of Help or the atlas also moves a telescope, at 1920 by 1080.
+
+### For the owner to decide
+
+- **Should a pass bring the picture into view?** On a phone on its side (844 by 390), scroll just far
+  enough to reach "Watch the pass" on moon 201, and tap it. The panel says "Watch the stars go out",
+  but none of the picture is on the screen, and that night has no Replay. On moon 8, 16% of it is. The
+  reveal is out of sight too, and only 15% in sight on a short upright screen (375 by 553).
+- **Should a double click close a loop just once?** Its second click starts a new line at that dot,
+  so a companion that's drawn next is joined to the body. That cost up to a point on moons 3, 4 and 7.
+
+### What held
+
+- The canvas: on all 300 moons, 6,762 painted dots lie within 21 m of the painted moon's edge, and the
+  reveal's tags name the published features. Tracing the true outline got 99% on each of 30 moons.
+- On 50 far moons at 11 sizes from 320 px up, no bank's percentage lies on the paper or on other
+  lettering. At 280 px, a few labels overlap.
+- The chimes, as the notes that were started: one for each edge in the log on three moons, and none
+  under cloud, with the sound off or after a skip.
+- Of 1,010 arrow presses, exactly the latest 1,000 can be undone, and then redone. Undo's keys work
+  with Caps Lock, and with Russian and German layouts. The arrows scroll Help, and P and C don't draw
+  behind it.
+- A double press on "Reveal the moon", its "Skip ahead", "Next moon" or "Try the far moons" changes
+  nothing more, at five sizes. No double press in the atlas spent a night or revealed a moon.
+- With storage blocked or full, the page warns, and keeps the game through a frozen tab, and through
+  leaving and coming Back. A page that comes Back catches up with another tab's night.
+- A right click or a dialog in the middle of a drag, a drag with the page's text selected, a window
+  shrunk to 1 px and back, Share's link, and 180 changes of moon, with little growth in memory.
+
+I didn't try another browser, a real phone or a screen reader, and I didn't listen to the sound.
