@@ -1,7 +1,7 @@
 import json
 import test_tabs { BrowserTab, css, open_blank_tab, open_tab, role, wait }
 import ./player {
-  click_chart, open_saved, reveal_moon, revealed, sketched, stations, surveyed, watch_nights,
+  click_chart, open_saved, pause, reveal_moon, revealed, sketched, stations, surveyed, watch_nights,
 }
 
 with test_tabs
@@ -93,7 +93,11 @@ test "no work on other moons changes what a tab shows, in a pass, a drawing or a
   tab = open_saved(surveyed(1, [], 4))
   tab.set_frame_rate(1)
   for i, control in ["Watch the pass", "Skip ahead", "Clear", "Undo", "Reveal the moon"] {
-    if control == "Clear" { click_chart(tab, triangle) }
+    if control == "Clear" {
+      pause()
+      click_chart(tab, triangle)
+    }
+
     tab.click(control)
     before = tab.screen()
     for work in [surveyed(2 + i, [30], 1), sketched(2 + i, []), revealed(2 + i, [])] {

@@ -1,5 +1,5 @@
 import test_tabs { css, open_tab }
-import ./player { carry, pixel_y, road_x, shows_star, stage, stations }
+import ./player { carry, pause, pixel_y, road_x, shows_star, stage, stations }
 
 with test_tabs
 
@@ -38,6 +38,7 @@ test "going back in the middle of a drag, to a moon with fewer telescopes, drops
   tab = open_tab("/?moon=8")
   tab.click("Atlas")
   tab.click(css(`.atlas a[href$="=1"]`))
+  pause()
   carry(tab, -10, -30)
   tab.back()
   tab.pointer_up()

@@ -1,7 +1,7 @@
 // What a player does, for the page tests. The stage is 840 by 600 pixels in a test's window, and
 // these places are worked out from that by hand, and not by the page's own Layout.
 import json
-import test_tabs { BrowserTab, css, open_blank_tab }
+import test_tabs { BrowserTab, css, open_blank_tab, wait }
 import ./rules/catalog { MoonNumber, moon_numbered }
 import ./rules/fieldwork { Fieldwork }
 import ./rules/notebook { Notebook }
@@ -56,10 +56,14 @@ pub fn carry(tab: BrowserTab, from: Int, to: Int) {
   tab.point_at(stage(), road_x, pixel_y(F64(to)))
 }
 
+// Lets the half second go by that follows a pass or a dialog, since a press then changes no work.
+pub fn pause() { wait(600ms) }
+
 pub fn watch_nights(tab: BrowserTab, count: Int) {
   for _ in 0..count {
     tab.click("Watch the pass")
     tab.click("Skip ahead")
+    pause()
   }
 }
 
@@ -94,6 +98,7 @@ pub fn trace_first_moon(tab: BrowserTab) {
 pub fn reveal_moon(tab: BrowserTab) {
   tab.click("Reveal the moon")
   tab.click("Skip ahead")
+  pause()
 }
 
 // The work of a player who has left the telescopes at the same stations for some nights.

@@ -1,5 +1,5 @@
 import test_tabs { css, open_tab, role }
-import ../player { drag_on_chart, open_saved, reveal_moon, revealed, watch_nights }
+import ../player { drag_on_chart, open_saved, pause, reveal_moon, revealed, watch_nights }
 import ../rules/catalog { moon_numbered }
 
 with test_tabs
@@ -38,6 +38,7 @@ test "a new player can begin a far moon from the atlas, or from a link (case 7)"
   tab = open_tab("/")
   tab.click("Atlas")
   tab.click(css(".far a", showing: "Pip 11"))
+  pause()
   watch_nights(tab, 1)
   expect tab.texts(css("h2")) == ["Pip 11 Moon 201"] and tab.is_visible("Night 2 of 5")
   tab.visit("/?moon=300")

@@ -1,7 +1,9 @@
 // Undo and Redo while stationing. The drawing's steps are in drawing.tests.
 import json
 import test_tabs { BrowserTab, css, open_tab, wait }
-import ../player { carry, open_saved, pixel_y, road_x, stage, stations, surveyed, watch_nights }
+import ../player {
+  carry, open_saved, pause, pixel_y, road_x, stage, stations, surveyed, watch_nights,
+}
 import ../rules/notebook { Notebook }
 
 with test_tabs
@@ -130,6 +132,7 @@ test "neither does anything during a pass, or takes back its night afterward" {
   expect_nothing_to_do(tab)
   tab.click("Skip ahead")
   expect_nothing_to_do(tab)
+  pause()
   drag(tab, 20, 10)
   tab.click("Undo")
   expect stations(tab) == "20 0 -4" and tab.is_visible("Night 2 of 4") and enabled(tab) == ["Redo"]
