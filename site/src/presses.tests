@@ -1,6 +1,7 @@
 // Presses that were meant for something that has just gone.
 import test_tabs { BoundingBox, BrowserTab, becomes_true, css, open_tab, wait }
-import ./player { watch_nights }
+import ./player { open_saved, pixel_x, pixel_y, stage, surveyed, watch_nights }
+import ./rules/moon { Feature }
 
 with test_tabs
 
@@ -95,4 +96,120 @@ test "a late click on the last night's Skip ahead ticks nothing (case 8)" {
   wait(1s)
   click_middle(tab, button)
   expect tab.is_checked("Waist")
+}
+
+// Each way for the half second to begin.
+type Ending = ran_out | skipped | less_motion
+type Device = mouse | finger | enter | space
+
+// Gives a tab in which the half second has only just begun, with a pass to watch or a moon to draw.
+fn just_after(ending: Ending, is_drawing: Bool) -> BrowserTab {
+  tab = open_saved(surveyed(8, [], if is_drawing { 3 } else { 0 }))
+  tab.set_frame_rate(10)
+  tab.set_reduced_motion(ending == :less_motion)
+  tab.click("Watch the pass")
+  match ending {
+    :ran_out => expect becomes_true(7s, () => not tab.is_visible("Skip ahead"))
+    :skipped => tab.click("Skip ahead")
+    :less_motion => {}
+  }
+
+  tab
+}
+
+fn saved(tab: BrowserTab) -> Text? { tab.stored(:local, "notebook") }
+
+// Whatever the page offers for this device to press, apart from the masthead's buttons.
+fn Device.targets(self, tab: BrowserTab) -> List<Text> {
+  var targets = tab.texts(css("main button:enabled"))
+  if tab.is_visible("Draw the outline") { targets += Feature.all.map(feature => "{feature.title}") }
+  if self is :mouse | :finger { targets.push(stage()) }
+  targets
+}
+
+fn Device.down(self, tab: BrowserTab, target: Str) {
+  (x, y) = if target == stage() { (pixel_x(-10.0), pixel_y(25.0)) } else { (8.0, 8.0) }
+  match self {
+    :mouse => {
+      tab.point_at(target, x, y)
+      tab.pointer_down()
+    }
+    :finger => tab.finger_down(target, x, y)
+    :enter | :space => {
+      tab.focus(target)
+      tab.key_down(@name)
+    }
+  }
+}
+
+fn Device.up(self, tab: BrowserTab) {
+  match self {
+    :mouse => tab.pointer_up()
+    :finger => tab.finger_up()
+    :enter | :space => tab.key_up(@name)
+  }
+}
+
+fn Device.press(self, tab: BrowserTab, target: Str) {
+  @down(tab, target)
+  @up(tab)
+}
+
+test "no press on anything changes work for half a second, and none makes that last longer" {
+  set_time_limit(240s)
+  tab = just_after(each(Ending.all), is_drawing: each(false, true))
+  before = saved(tab)
+  presses = Device.all.flat_map(device => device.targets(tab).map(target => (device, target)))
+  gap = Duration.from_ms(495 / presses.size)
+  for (device, target) in presses {
+    wait(gap)
+    device.press(tab, target)
+    expect saved(tab) == before and tab.count(css("input:checked")) == 0
+  }
+
+  wait(505ms - gap * presses.size)
+  Device.mouse.press(tab, stage())
+  expect saved(tab) != before
+}
+
+test "a press that begins in the half second changes no work, however late it's let go" {
+  set_time_limit(240s)
+  device = each(Device.all)
+  target = each("Watch the pass", "Waist", stage())
+
+  // The picture takes no keys, and Enter doesn't tick a box.
+  if target == stage() and device is :enter | :space { return }
+  if target == "Waist" and device == :enter { return }
+  tab = just_after(:skipped, is_drawing: target == "Waist")
+  before = saved(tab)
+  wait(490ms)
+  device.down(tab, target)
+  wait(100ms)
+  if device is :enter | :space { tab.key_repeat(device.name) }
+  device.up(tab)
+  expect saved(tab) == before and tab.count(css("input:checked")) == 0
+  device.press(tab, target)
+  expect saved(tab) != before
+}
+
+test "a later press works while an earlier one is held, and doesn't make that one count" {
+  (held, later) = each((Device.mouse, Device.space), (:space, :finger), (:finger, :mouse))
+  tab = just_after(:skipped, is_drawing: true)
+  held.down(tab, "Waist")
+  wait(505ms)
+  later.press(tab, "Notch")
+  held.up(tab)
+  expect tab.is_checked("Notch") and not tab.is_checked("Waist")
+}
+
+test "Skip ahead skips at once, by any device" {
+  tab = open_tab("/")
+  for device in Device.all {
+    device.press(tab, "Watch the pass")
+    device.press(tab, "Skip ahead")
+    expect tab.is_visible("Watch the pass")
+    wait(505ms)
+  }
+
+  expect tab.is_visible("Night 5 of 5")
 }
