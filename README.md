@@ -43,6 +43,17 @@ and what they leave is saved like any other work.
 - **These must always hold.** Undo followed by Redo leaves the moon's work exactly as it was, and
   neither ever changes another moon's work.
 
+## Stray presses
+
+- **A press that begins during a pass, or within half a second after its end, changes no work,**
+  whatever lies under it, however many there are and however late it's let go. That goes for the
+  mouse, a finger, Enter and Space.
+- It's the same whether the pass ran out, was skipped, or gave its result at once for less motion.
+  The reveal counts as a pass, and so does Replay.
+- Such presses don't lengthen the half second, and a later one works as usual.
+- "Skip ahead" still skips at once, and the other buttons that change no work don't wait either. A
+  double click on "Watch the pass" doesn't skip the pass that it began.
+
 ## Far moons
 
 Moons 201 to 300 have 3 telescopes and 5 nights, and the same features, drawing and stars as the
@@ -171,8 +182,7 @@ says, or looks at the countryside or the craters. The chimes' notes are tested, 
   A loop that's left open counts as closed.
 - A stroke leaves a hole where it overlaps itself, in the shading and in the match alike. Separate
   loops that overlap leave none.
-- A night can't be taken back, and each moon gets one answer. So a press that begins during a pass,
-  or within half a second of its end, only skips.
+- A night can't be taken back, and each moon gets one answer.
 - A stroke closes itself if it ends within 5 km of its start, and has been twice as far away. The
   drawing keys do nothing until it ends.
 - Someone who asks for less motion gets each result at once, though Replay still plays.
@@ -190,7 +200,8 @@ says, or looks at the countryside or the craters. The chimes' notes are tested, 
 
 In site/src, rules/ has the rules and their claims, paint/ draws on the canvas, and views/ has the
 markup. game.stet holds the state of play, hand.stet a gesture that's under way, and playback.stet a
-pass that's playing.
+pass that's playing. presses.stet tells which presses are stray, and the stage and the panel drop
+those, so a control that changes work belongs in one of them.
 
 It uses Stet's look, data table, tabs, dialog, toasts, shortcuts, icons and undo. It leaves out
 extra/zoomable, since the chart has to stay level with the telescopes, and a drag on it already

@@ -1,5 +1,6 @@
 import ./game
 import ./keys
+import ./presses
 import ./rules/catalog { moon_count }
 import ./views/legend { Legend }
 import ./views/log { ObservingLog }
@@ -8,7 +9,15 @@ import ./views/panel { Panel }
 import ./views/stage { Stage }
 
 view Page() {
-  <div class="page dark" on.keydown={keys.press(event)}>
+  <div
+    class="page dark"
+    on.pointerdown={presses.note_pointer_down(event)}
+    on.pointerup={presses.note_pointer_up(event)}
+    on.keydown={
+      presses.note_key_down(event)
+      keys.press(event)
+    }
+  >
     <Masthead/>
     if game.is_link_broken {
       <p class="alert warning" role="alert">

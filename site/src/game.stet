@@ -107,7 +107,11 @@ pub fn hand_in() {
 }
 
 fn play_unasked() {
-  if not Window.matches_media("(prefers-reduced-motion: reduce)") { play_latest_night() }
+  if Window.matches_media("(prefers-reduced-motion: reduce)") {
+    playback.end()
+  } else {
+    play_latest_night()
+  }
 }
 
 pub fn play_latest_night() {

@@ -1,5 +1,6 @@
 // Plays a pass. That only shows what the game has already recorded, so it's safe to stop at any
 // time.
+import browser
 import ./chimes
 import ./rules/night { Night }
 import ./rules/occultation { recording_ms }
@@ -9,8 +10,8 @@ pub var playhead: Playhead? = none
 pub live is_playing = @playhead is not none
 pub live clock_ms = @playhead?.clock_ms() else recording_ms
 
-// This lasts a moment longer than the pass, since a person takes that long to see that it's over.
-pub live seems_to_play = play.running
+// When the latest pass ended, on the clock that stamps events.
+pub var ended_at = -F64.infinity()
 
 pub action play(night: Night) {
   restart if running
@@ -29,11 +30,16 @@ pub action play(night: Night) {
     chimes.sound(night.sightings, heard_until, head.clock_ms())
   }
 
-  @playhead = none
-  await sleep(500ms)
+  end()
 }
 
 pub fn skip() {
   play.stop()
+  if @is_playing { end() }
+}
+
+// Every pass ends here, even one that gives its result without being played.
+pub fn end() {
   @playhead = none
+  @ended_at = window.performance.now()
 }

@@ -22,14 +22,6 @@ pub view Observing() {
     0
   }
 
-  // The pass may end in the middle of a press, which mustn't then spend the next night.
-  var began_as_skip = false
-
-  fn watch_or_skip() {
-    if @began_as_skip or playback.seems_to_play { playback.skip() } else { game.watch() }
-    @began_as_skip = false
-  }
-
   <div class="night">
     <h3 aria-live="polite">"Night {@night} of {game.survey.expedition.nights}"</h3>
     <div class="tools"><UndoButtons/></div>
@@ -55,12 +47,13 @@ pub view Observing() {
   </p>
   if game.forecast is some(forecast) { <ForecastList forecast={forecast}/> }
 
-  // One button does both jobs, so that it keeps the focus. A double click counts as one press.
+  // One button does both jobs, so that it keeps the focus. A double click doesn't skip the pass
+  // that it began.
   <button
     class.primary={not playback.is_playing}
-    on.pointerdown={@began_as_skip = playback.seems_to_play}
-    on.keydown={if not event.repeat { @began_as_skip = playback.seems_to_play }}
-    on.click={if event.click_count <= 1 { watch_or_skip() }}
+    on.click={
+      if not playback.is_playing { game.watch() } else if event.click_count <= 1 { playback.skip() }
+    }
   >
     if playback.is_playing {
       <Icon name={icons.fast_forward}/>"Skip ahead"

@@ -4,6 +4,7 @@ import ../paint/brush { Pen, fresh_pen }
 import ../game
 import ../hand
 import ../playback
+import ../presses
 import ../paint/scene { Scene }
 import ../rules/point { Point }
 import ./sliders { TelescopeSliders }
@@ -34,6 +35,7 @@ pub view Stage() {
 
   fn press(event: PointerEvent) {
     if event.button != 0 or (@pointer else event.id) != event.id { return }
+    if presses.is_too_soon(event.time_stamp) { return }
     @pointer = event.id
     hand.press(place_of(event))
   }

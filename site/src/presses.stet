@@ -1,0 +1,46 @@
+// A press is stray if it begins during a pass, or within half a second after a pass ends. It was
+// meant for whatever was there before, so it mustn't change any work.
+import browser
+import ./playback
+
+// A person takes this long to see that something has gone.
+const noticing_ms = 500.0
+
+// A pointer or Space clicks when it's let go. That may be long after, with other presses between.
+var stray_pointers = Set<Int>()
+var is_lifted_pointer_stray = false
+var is_space_stray = false
+
+pub fn note_pointer_down(event: PointerEvent) {
+  if is_too_soon(event.time_stamp) {
+    @stray_pointers.add(event.id)
+  } else {
+    @stray_pointers.swap_remove(event.id)
+  }
+}
+
+pub fn note_pointer_up(event: PointerEvent) {
+  @is_lifted_pointer_stray = @stray_pointers.swap_remove(event.id)
+}
+
+pub fn note_key_down(event: KeyEvent) {
+  if event.key == " " and not event.repeat { @is_space_stray = is_too_soon(event.time_stamp) }
+}
+
+// Whether a press that begins then is stray. A busy page may hear of one much later, so this takes
+// the event's own time.
+pub fn is_too_soon(time_stamp: F64) -> Bool {
+  playback.is_playing or time_stamp <= playback.ended_at + noticing_ms
+}
+
+// A screen reader may click with no pointer or key at all. Then the click is the whole press.
+pub fn is_stray_click(event: browser.PointerEvent) -> Bool {
+  (event.detail > 0 and @is_lifted_pointer_stray) or is_too_soon(window.performance.now())
+}
+
+// Enter clicks as it goes down, and Space as it comes up.
+pub fn is_stray_key_down(event: KeyEvent) -> Bool {
+  event.key == "Enter" and is_too_soon(event.time_stamp)
+}
+
+pub fn is_stray_key_up(event: KeyEvent) -> Bool { event.key == " " and @is_space_stray }
