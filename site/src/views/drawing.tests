@@ -2,7 +2,7 @@ import test_tabs { BrowserTab, css, open_tab }
 import ../keys
 import ../player {
   chart_color, click_chart, drag_on_chart, open_saved, paper, pixel_x, pixel_y, point_on_chart,
-  reveal_moon, sketched, stage, watch_nights,
+  reveal_moon, sketched, stage, surveyed, watch_nights,
 }
 
 with test_tabs
@@ -149,6 +149,28 @@ test "no key changes a stroke that's under way" {
   for command in keys.commands {
     expect saved_after_stroke(tab, [command.keys.replace("mod", "ctrl")]) == undisturbed
   }
+}
+
+test "going round twice shades the whole diamond, and it's all judged (case 4)" {
+  tab = open_saved(surveyed(1, [], 5))
+  diamond = [(0.0, 30.0), (30.0, 0.0), (0.0, -30.0)]
+  places = [(1.0, 24.0), (24.0, 1.0), (1.0, -24.0), (-24.0, 1.0), (0.5, 0.5)]
+  before = places.map(((east, north)) => chart_color(tab, east, north))
+  click_chart(tab, [(-35.0, 0.0)] + diamond + [(-30.0, 0.0)] + diamond)
+  tab.click("Close loop")
+  for i, (east, north) in places { expect chart_color(tab, east, north).0 < before[i].0 - 20 }
+  reveal_moon(tab)
+  expect tab.texts(css("#match")) == ["52% match"]
+}
+
+test "going round once, or in a figure of eight, gets the match that it always has (case 5)" {
+  once: List<(F64, F64)> = [(-30.0, 0.0), (0.0, 30.0), (30.0, 0.0), (0.0, -30.0)]
+  eight: List<(F64, F64)> = [(-25.0, 25.0), (25.0, -25.0), (25.0, 25.0), (-25.0, -25.0)]
+  (corners, percent) = each((once, 55), (eight, 35))
+  tab = open_saved(surveyed(1, [], 5))
+  click_chart(tab, corners + [corners[0]])
+  reveal_moon(tab)
+  expect tab.texts(css("#match")) == ["{percent}% match"]
 }
 
 test "a stroke that stops just short of its start closes, so the next isn't joined to it" {

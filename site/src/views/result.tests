@@ -1,8 +1,9 @@
 import test_tabs { css, open_tab, role }
 import ../rules/catalog { moon_numbered }
 import ../rules/point { Point }
+import ../rules/sketch { Sketch, SketchPoint }
 import ../player {
-  chart_color, click_chart, drag_on_chart, open_saved, paper, reveal_moon, revealed,
+  chart_color, click_chart, drag_on_chart, open_saved, paper, reveal_moon, revealed, surveyed,
   trace_first_moon, watch_nights,
 }
 
@@ -17,6 +18,15 @@ test "a faithful drawing and the right call earn three stars" {
   expect tab.is_visible(role(:img, "3 of 3 stars"))
   expect tab.texts(css(".calls li"))
     == ["Notch: You found it.", "Waist: None, as you said.", "Companion: None, as you said."]
+}
+
+test "a moon that was revealed after going twice round its outline gets a fine match" {
+  ring = moon_numbered(1).outline.rings[0]
+  sketch = Sketch { loops: [(ring + ring).filter_map(corner => SketchPoint.of(corner))] }
+  tab = open_saved(surveyed(1, [], 5).after(:redraw(sketch)).after(:hand_in))
+  expect tab.texts(css("#match")) == ["100% match"]
+  tab.click("Atlas")
+  expect tab.texts(css(".atlas small"))[0] == "100% ★★★"
 }
 
 test "a box round the moon and a wrong call earn none" {
