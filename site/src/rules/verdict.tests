@@ -1,5 +1,6 @@
 import ./catalog { moon_numbered }
-import ./shapes { box_km, slotted_block }
+import ./point { Point }
+import ./shapes { box_km, scribble, slotted_block, turns_watched }
 
 test "the match is the shared area out of the whole area" {
   // The block is 600 square kilometers, less 60 for its slot.
@@ -36,4 +37,35 @@ test "a stroke leaves a hole where it overlaps itself" {
   // It goes round the whole block, and then round 100 square kilometers of its rock again.
   stroke = box_km(-10, -10, 20, 10) + box_km(-10, -10, 0, 0)
   expect match_percent(slotted_block(), [stroke]) == 73
+}
+
+// The match with a box 30 km by 20 km, worked out one square at a time.
+fn plain_match(drawn: [Ring]) -> Int {
+  var in_both = 0, in_either = 0
+  for y in -24_750..25_000 by 500 {
+    for x in -24_750..25_000 by 500 {
+      is_rock = -10_000 < x < 20_000 and -10_000 < y < 10_000
+      is_drawn = drawn.any(ring => turns_watched(ring, Point { x, y }) != 0)
+      if is_rock and is_drawn { in_both += 1 }
+      if is_rock or is_drawn { in_either += 1 }
+    }
+  }
+
+  100 * in_both / in_either
+}
+
+test "a place is judged as drawn unless every loop's turns round it cancel out" {
+  seed = each(0..60)
+  drawn = List.filled_by(1 + seed % 2, i => scribble(100 * i + seed))
+  expect match_percent(Outline.of(box_km(-10, -10, 20, 10)), drawn) == plain_match(drawn)
+}
+
+test "going round again changes no match, either way round, and going all the way back cancels" {
+  (ring, block) = (scribble(each(0..60)), slotted_block())
+  once = match_percent(block, [ring])
+  for drawn in [ring + ring, ring + ring + ring, (ring + ring).reversed()] {
+    expect match_percent(block, [drawn]) == once
+  }
+
+  expect match_percent(block, [ring + [ring[0]] + ring.reversed()]) == 0
 }

@@ -1,8 +1,12 @@
 import test_tabs { BrowserTab, css, open_tab }
 import ../keys
+import ../rules/outline { Outline }
+import ../rules/point { Point }
+import ../rules/shapes { at_km, scribble, turns_watched }
+import ../rules/sketch { Sketch, SketchPoint }
 import ../player {
-  chart_color, click_chart, drag_on_chart, open_saved, paper, pixel_x, pixel_y, point_on_chart,
-  reveal_moon, sketched, stage, surveyed, watch_nights,
+  chart_color, click_chart, color_of, drag_on_chart, open_saved, paper, pixel_x, pixel_y,
+  point_on_chart, reveal_moon, sketched, stage, surveyed, watch_nights,
 }
 
 with test_tabs
@@ -171,6 +175,28 @@ test "going round once, or in a figure of eight, gets the match that it always h
   click_chart(tab, corners + [corners[0]])
   reveal_moon(tab)
   expect tab.texts(css("#match")) == ["{percent}% match"]
+}
+
+test "a place is shaded unless every loop's turns round it cancel out" {
+  set_time_limit(120s)
+  (blank, seed) = (surveyed(1, [], 5), each(0..4))
+  drawn = List.filled_by(1 + seed % 2, i => scribble(100 * i + seed))
+  loops = drawn.map(ring => ring.filter_map(corner => SketchPoint.of(corner)))
+  var places = List<Point>()
+  for north in -20..=22 by 7 {
+    for east in -22..=20 by 7 { places.push(at_km(east, north)) }
+  }
+
+  places.retain(place => Outline { rings: drawn }.width_at(place) > 1500)
+  tab = open_saved(blank.after(:redraw(Sketch { loops })))
+
+  // The chart has made four turns of 38°.
+  colors = places.map(place => color_of(tab, place.turned(152)))
+  tab.click("Clear")
+  for i, place in places {
+    is_inside = drawn.any(ring => turns_watched(ring, place) != 0)
+    expect (colors[i] != color_of(tab, place.turned(152))) == is_inside
+  }
 }
 
 test "a stroke that stops just short of its start closes, so the next isn't joined to it" {
