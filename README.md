@@ -54,6 +54,16 @@ and what they leave is saved like any other work.
 - "Skip ahead" still skips at once, and the other buttons that change no work don't wait either. A
   double click on "Watch the pass" doesn't skip the pass that it began.
 
+## What's inside a drawing
+
+- **A place is inside a loop unless the line's clockwise and counterclockwise turns round it cancel
+  out.** So going round again the same way leaves no hole, and a figure of eight counts both halves.
+  Separate loops that overlap leave no hole either. Moons that are already revealed are judged by
+  this rule too.
+- **The limit:** going round and then all the way back still cancels, and leaves nothing inside.
+- **These must always hold.** What's shaded as the drawing is what's judged. A drawing with no loop
+  that overlaps itself is judged by the plain inside of its loops.
+
 ## Far moons
 
 Moons 201 to 300 have 3 telescopes and 5 nights, and the same features, drawing and stars as the
@@ -180,8 +190,6 @@ says, or looks at the countryside or the craters. The chimes' notes are tested, 
 - A telescope that only grazes a corner may report a blink of no length.
 - The match is the area in both the drawing and the moon, out of the area in either, rounded down.
   A loop that's left open counts as closed.
-- A stroke leaves a hole where it overlaps itself, in the shading and in the match alike. Separate
-  loops that overlap leave none.
 - A night can't be taken back, and each moon gets one answer.
 - A stroke closes itself if it ends within 5 km of its start, and has been twice as far away. The
   drawing keys do nothing until it ends.

@@ -12,7 +12,7 @@ pub fn paint_sketch(pen: Pen, layout: Layout, sketch: Sketch) {
 
     // This is the rule that the score goes by too, so what's shaded is what's judged.
     pen.fill_style = "rgb(35 42 69 / 0.2)"
-    pen.fill(:evenodd)
+    pen.fill(:nonzero)
     stroke(pen, ink, 1.0, dash: 3.0)
   }
 

@@ -33,10 +33,11 @@ test "each goal earns one star" {
   expect [87, 88, 94, 95].map(percent => stars_for(percent, true)) == [1, 2, 2, 3]
 }
 
-test "a stroke leaves a hole where it overlaps itself" {
+test "a stroke leaves a hole where it overlaps itself only if it goes round the other way" {
   // It goes round the whole block, and then round 100 square kilometers of its rock again.
-  stroke = box_km(-10, -10, 20, 10) + box_km(-10, -10, 0, 0)
-  expect match_percent(slotted_block(), [stroke]) == 73
+  (whole, part) = (box_km(-10, -10, 20, 10), box_km(-10, -10, 0, 0))
+  expect match_percent(slotted_block(), [whole + part]) == 90
+  expect match_percent(slotted_block(), [whole + [part[0]] + part.reversed()]) == 73
 }
 
 // The match with a box 30 km by 20 km, worked out one square at a time.
