@@ -1,6 +1,6 @@
 // Presses that were meant for something that has just gone.
-import test_tabs { BoundingBox, BrowserTab, becomes_true, css, open_tab, wait }
-import ./player { open_saved, pixel_x, pixel_y, stage, surveyed, watch_nights }
+import test_tabs { BoundingBox, BrowserTab, becomes_true, css, open_tab, role, wait }
+import ./player { carry, open_saved, pixel_x, pixel_y, stage, stations, surveyed, watch_nights }
 import ./rules/moon { Feature }
 
 with test_tabs
@@ -98,6 +98,41 @@ test "a late click on the last night's Skip ahead ticks nothing (case 8)" {
   expect tab.is_checked("Waist")
 }
 
+fn saved(tab: BrowserTab) -> Text? { tab.stored(:local, "notebook") }
+
+fn double_click_second_moon(tab: BrowserTab) {
+  tab.visit("/?moon=1")
+  tab.click("Atlas")
+  tab.double_click(css(`.atlas a[href$="=2"]`))
+  expect tab.texts(css("h2")) == ["Bramble Moon 2"]
+}
+
+test "a double click in the atlas moves no telescope (case 6)" {
+  tab = open_tab("/?moon=2")
+  for (from, to) in [(8, 20), (-8, -20)] {
+    carry(tab, from, to)
+    tab.pointer_up()
+  }
+
+  double_click_second_moon(tab)
+  expect stations(tab) == "20 4 0 -4 -20" and tab.is_disabled("Undo")
+}
+
+test "a double click in the atlas adds no point to a drawing (case 6)" {
+  tab = open_saved(surveyed(2, [], 4))
+  before = saved(tab)
+  double_click_second_moon(tab)
+  expect saved(tab) == before and tab.is_disabled("Clear")
+}
+
+test "a double click on Help's Close button moves no telescope (case 7)" {
+  tab = open_tab("/?moon=8")
+  tab.resize(1920, 1080)
+  tab.click("Help")
+  tab.double_click("Close")
+  expect tab.count(role(:dialog)) == 0 and stations(tab) == "4 0 -4"
+}
+
 // Each way for the half second to begin.
 type Ending = ran_out | skipped | less_motion
 type Device = mouse | finger | enter | space
@@ -116,8 +151,6 @@ fn just_after(ending: Ending, is_drawing: Bool) -> BrowserTab {
 
   tab
 }
-
-fn saved(tab: BrowserTab) -> Text? { tab.stored(:local, "notebook") }
 
 // Whatever the page offers for this device to press, apart from the masthead's buttons.
 fn Device.targets(self, tab: BrowserTab) -> List<Text> {
