@@ -1,6 +1,9 @@
 // Presses that were meant for something that has just gone.
 import test_tabs { BoundingBox, BrowserTab, becomes_true, css, open_tab, role, wait }
-import ./player { carry, open_saved, pixel_x, pixel_y, stage, stations, surveyed, watch_nights }
+import ./player {
+  carry, click_chart, open_saved, pixel_x, pixel_y, sketched, stage, stations, surveyed,
+  watch_nights,
+}
 import ./rules/moon { Feature }
 
 with test_tabs
@@ -133,7 +136,7 @@ test "a double click on Help's Close button moves no telescope (case 7)" {
   expect tab.count(role(:dialog)) == 0 and stations(tab) == "4 0 -4"
 }
 
-// Each way for the half second to begin.
+// Each way for a pass to end.
 type Ending = ran_out | skipped | less_motion
 type Device = mouse | finger | enter | space
 
@@ -188,9 +191,8 @@ fn Device.press(self, tab: BrowserTab, target: Str) {
   @up(tab)
 }
 
-test "no press on anything changes work for half a second, and none makes that last longer" {
-  set_time_limit(240s)
-  tab = just_after(each(Ending.all), is_drawing: each(false, true))
+// Presses everything in turn until 495 ms have gone by, and then presses once more at 505 ms.
+fn expect_no_work_for_half_a_second(tab: BrowserTab) {
   before = saved(tab)
   presses = Device.all.flat_map(device => device.targets(tab).map(target => (device, target)))
   gap = Duration.from_ms(495 / presses.size)
@@ -203,6 +205,39 @@ test "no press on anything changes work for half a second, and none makes that l
   wait(505ms - gap * presses.size)
   Device.mouse.press(tab, stage())
   expect saved(tab) != before
+}
+
+test "no press on anything changes work for half a second after a pass, or makes that longer" {
+  set_time_limit(240s)
+  expect_no_work_for_half_a_second(just_after(each(Ending.all), is_drawing: each(false, true)))
+}
+
+type Closing = help_button | help_escape | atlas_plate | atlas_outside
+
+test "no press on anything changes work for half a second after a dialog, or makes that longer" {
+  set_time_limit(240s)
+  closing = each(Closing.all)
+  tab = open_saved(each(surveyed(8, [], 0), sketched(8, [])))
+
+  // This leaves a step to undo and one to redo, so that every button can be pressed.
+  click_chart(tab, [(-20.0, 10.0), (-20.0, -20.0)])
+  tab.click("Undo")
+  expect tab.count(css("main button:disabled")) == 0
+  before = saved(tab)
+  tab.click(if closing is :help_button | :help_escape { "Help" } else { "Atlas" })
+  match closing {
+    :help_button => tab.click("Close")
+    :help_escape => tab.press("escape")
+    :atlas_plate => tab.click(css(".atlas a[aria-current]"))
+    :atlas_outside => {
+      // The road is under this spot.
+      tab.finger_down(css("html"), 200.0, 200.0)
+      tab.finger_up()
+    }
+  }
+
+  expect tab.count(role(:dialog)) == 0 and saved(tab) == before
+  expect_no_work_for_half_a_second(tab)
 }
 
 test "a press that begins in the half second changes no work, however late it's let go" {
