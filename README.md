@@ -50,6 +50,8 @@ and what they leave is saved like any other work.
   mouse, a finger, Enter and Space.
 - It's the same whether the pass ran out, was skipped, or gave its result at once for less motion.
   The reveal counts as a pass, and so does Replay.
+- **The same holds for half a second after a press closes the atlas or Help,** whether it's on Close,
+  on a moon, outside the dialog or on Escape.
 - Such presses don't lengthen the half second, and a later one works as usual.
 - "Skip ahead" still skips at once, and the other buttons that change no work don't wait either. A
   double click on "Watch the pass" doesn't skip the pass that it began.

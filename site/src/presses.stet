@@ -1,15 +1,19 @@
-// A press is stray if it begins during a pass, or within half a second after a pass ends. It was
-// meant for whatever was there before, so it mustn't change any work.
+// A press is stray if it begins during a pass, or within half a second after a pass ends or a
+// dialog closes. It was meant for whatever was there before, so it mustn't change any work.
 import browser
 import ./playback
 
 // A person takes this long to see that something has gone.
 const noticing_ms = 500.0
 
+var dialog_closed_at = -F64.infinity()
+
 // A pointer or Space clicks when it's let go. That may be long after, with other presses between.
 var stray_pointers = Set<Int>()
 var is_lifted_pointer_stray = false
 var is_space_stray = false
+
+pub fn note_dialog_closed() { @dialog_closed_at = window.performance.now() }
 
 pub fn note_pointer_down(event: PointerEvent) {
   if is_too_soon(event.time_stamp) {
@@ -30,7 +34,7 @@ pub fn note_key_down(event: KeyEvent) {
 // Whether a press that begins then is stray. A busy page may hear of one much later, so this takes
 // the event's own time.
 pub fn is_too_soon(time_stamp: F64) -> Bool {
-  playback.is_playing or time_stamp <= playback.ended_at + noticing_ms
+  playback.is_playing or time_stamp <= max(playback.ended_at, @dialog_closed_at) + noticing_ms
 }
 
 // A screen reader may click with no pointer or key at all. Then the click is the whole press.

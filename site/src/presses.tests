@@ -230,8 +230,8 @@ test "no press on anything changes work for half a second after a dialog, or mak
     :help_escape => tab.press("escape")
     :atlas_plate => tab.click(css(".atlas a[aria-current]"))
     :atlas_outside => {
-      // The road is under this spot.
-      tab.finger_down(css("html"), 200.0, 200.0)
+      // This is on the dialog's backdrop, over the picture.
+      tab.finger_down(role(:dialog), -100.0, 50.0)
       tab.finger_up()
     }
   }

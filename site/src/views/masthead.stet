@@ -4,6 +4,7 @@ import icons { Icon }
 import widgets/toasts
 import ../chimes
 import ../game
+import ../presses
 import ../rules/expedition { name_of }
 import ./atlas { Atlas }
 import ./help { Help }
@@ -11,6 +12,12 @@ import ./help { Help }
 pub view Masthead() {
   var shows_atlas = false
   var shows_help = false
+
+  fn close_dialog() {
+    @shows_atlas = false
+    @shows_help = false
+    presses.note_dialog_closed()
+  }
 
   <header class="masthead">
     <h1>"Shadow of a " <em>"Tumbling"</em> " Moon"</h1>
@@ -32,8 +39,8 @@ pub view Masthead() {
       </button>
     </nav>
   </header>
-  if @shows_atlas { <Atlas on.close={@shows_atlas = false}/> }
-  if @shows_help { <Help on.close={@shows_help = false}/> }
+  if @shows_atlas { <Atlas on.close={close_dialog()}/> }
+  if @shows_help { <Help on.close={close_dialog()}/> }
   <toasts.ToastList/>
 }
 
