@@ -17,6 +17,7 @@ view Page() {
       presses.note_key_down(event)
       keys.press(event)
     }
+    on.keyup={presses.note_key_up(event)}
   >
     <Masthead/>
     if game.is_link_broken {

@@ -256,6 +256,7 @@ test "a press that begins in the half second changes no work, however late it's 
   if device is :enter | :space { tab.key_repeat(device.name) }
   device.up(tab)
   expect saved(tab) == before and tab.count(css("input:checked")) == 0
+  if device == :space { expect tab.count(css("button:active, input:active")) == 0 }
   device.press(tab, target)
   expect saved(tab) != before
 }

@@ -10,10 +10,8 @@ import ./result { Result, Revealing }
 
 // No control in the panel hears of a stray press, unless there's no work that it could change. So
 // "Skip ahead" and a verdict's buttons work at once.
-live is_guarded = game.can_place or game.can_draw
-
 fn drop_stray_click(event: browser.PointerEvent) {
-  if not @is_guarded or not presses.is_stray_click(event) { return }
+  if not (game.can_place or game.can_draw) or not presses.is_stray_click(event) { return }
   event.prevent_default()
   event.stop_propagation()
 }
@@ -26,8 +24,6 @@ pub view Panel() {
     aria-label="What to do"
     tabindex="-1"
     on.mount={element.on_click(drop_stray_click, capture: true)}
-    on.keydown={if @is_guarded and presses.is_stray_key_down(event) { event.prevent_default() }}
-    on.keyup={if @is_guarded and presses.is_stray_key_up(event) { event.prevent_default() }}
   >
     <hgroup>
       <h2>{name_of(game.number)} " " <small>"Moon {game.number}"</small></h2>
