@@ -17,16 +17,14 @@ The page is written in Stet, whose pages are experimental. It has only been trie
     stet run --watch          # serves it locally
     stet test --scripts       # the page tests need Chromium
     stet prove
-    slow/plant_mistakes.py    # checks that the checks notice mistakes, in about 14 minutes
+    slow/plant_mistakes.py    # checks that the checks notice mistakes, in about 15 minutes
     stet release              # writes the site to site/dist
 
 ## A question for the owner
 
-**Should Undo reach back past a pass?** The ticket has it take back "the last thing that the player
-did", but a night can't be taken back, and nor can the reveal, or a player could look for free. That
-rule wins, so watching a pass or revealing the moon ends the steps, and both buttons are disabled
-until the next move. Undo could skip the pass and go on to the earlier nights' telescope moves, but
-that wouldn't put the work "just as it was before".
+**Should the other keys wait for the half second too?** The rule on stray presses names the mouse, a
+finger, Enter and Space. So the arrows, P, C and Undo's keys still work straight after a pass or a
+dialog, as none of them can skip a pass or close a dialog. What they change can be undone.
 
 ## Undo
 
@@ -39,7 +37,8 @@ and what they leave is saved like any other work.
   step each time that it repeats. A press that changes nothing isn't a step, and leaves Redo alone.
 - **Neither does anything** while a telescope is being dragged or a pass is playing.
 - **The latest 1,000 steps last** until a pass is watched, the moon is revealed, the page is
-  reloaded, another moon is opened or another tab changes this one.
+  reloaded, another moon is opened or another tab changes this one. So Undo never reaches back past
+  a pass or the reveal.
 - **These must always hold.** Undo followed by Redo leaves the moon's work exactly as it was, and
   neither ever changes another moon's work.
 
@@ -55,6 +54,7 @@ and what they leave is saved like any other work.
 - Such presses don't lengthen the half second, and a later one works as usual.
 - "Skip ahead" still skips at once, and the other buttons that change no work don't wait either. A
   double click on "Watch the pass" doesn't skip the pass that it began.
+- **This must always hold.** No such press spends a night, reveals a moon or changes the work.
 
 ## What's inside a drawing
 
@@ -152,7 +152,14 @@ feature can slip between telescopes 4 km apart.
 **The verdict is about the moon that was surveyed.** It's proved that a verdict comes with the reveal
 and no sooner, and that it judges the player's drawing and ticks against that same moon. Each
 feature is proved to count as right if the player and the moon's marks agree, and not otherwise.
-Turning the drawing into loops, and working out the match and the stars, are only tested.
+It's proved that a loop's turns give its plain inside wherever they come to one turn at most. Turning
+the drawing into loops, counting more turns than that, and working out the match and the stars, are
+only tested. The match and the shading of scribbles are both compared with a separate count of turns.
+
+**A stray press changes no work.** That's only tested. Each control in the panel and the log is
+pressed by each device, and the picture by mouse and finger, through the half second that follows
+each of a pass's three endings and four ways of closing a dialog. Other tests hold a press past the
+half second.
 
 **Nothing is taken back.** It's proved that no move changes which moon this is or a night that has
 been watched, and that none changes anything after the reveal. That includes Undo and Redo, which
@@ -180,7 +187,7 @@ with no notice, even on another moon. That means within a few milliseconds in a 
 tenth of a second once most moons are finished.
 
 **The pictures** are tested by reading back sample pixels, including that two moons look the same
-until a telescope or the reveal tells them apart. slow/mistakes.txt has 59 mistakes, 35 of them in
+until a telescope or the reveal tells them apart. slow/mistakes.txt has 67 mistakes, 36 of them in
 the pictures, and a test or a proof catches each. No test reads what the lettering on the canvas
 says, or looks at the countryside or the craters. The chimes' notes are tested, but not how they sound.
 

@@ -353,3 +353,51 @@ paint/telescopes.stet
 stet test site/src/paint/outlook.tests
 - paint_parts(pen, edge_color, edge_color, edge)
 + paint_parts(pen, edge_color, edge_color, 0.0 * edge)
+
+A stray press on the picture moves a telescope
+views/stage.stet
+stet test site/src/presses.tests --only double
+- if presses.is_too_soon(event.time_stamp) { return }
++ if presses.is_too_soon(event.time_stamp + 501.0) { return }
+
+A stray press isn't dropped after a skip
+playback.stet
+stet test site/src/presses.tests --only twice
+- if @is_playing { end() }
++ if @is_playing { @playhead = none }
+
+A stray press isn't dropped with less motion
+game.stet
+stet test site/src/presses.tests --only motion
+- playback.end()
++ playback.skip()
+
+A stray pointer counts if it's held
+presses.stet
+stet test site/src/presses.tests --only held
+- if event.detail > 0 {
++ if event.detail > 9 {
+
+A stray Space counts once it has repeated
+presses.stet
+stet test site/src/presses.tests --only however
+- if event.repeat { return }
++ if event.repeat and event.shift { return }
+
+A stray press can't skip a pass
+views/panel.stet
+stet test site/src/presses.tests --only device
+- not (game.can_place or game.can_draw) or
++ game.phase == :revealed or
+
+Going round twice is judged as a hole
+rules/verdict.stet
+stet test site/src/rules/verdict.tests
+- edges.turns_round(x) != 0
++ edges.turns_round(x) % 2 != 0
+
+Going round twice is shaded as a hole
+paint/sketching.stet
+stet test site/src/views/drawing.tests --only shaded
+- pen.fill(:nonzero)
++ pen.fill(:evenodd)
