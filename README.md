@@ -20,12 +20,6 @@ The page is written in Stet, whose pages are experimental. It has only been trie
     slow/plant_mistakes.py    # checks that the checks notice mistakes, in about 15 minutes
     stet release              # writes the site to site/dist
 
-## A question for the owner
-
-**Should the other keys wait for the half second too?** The rule on stray presses names the mouse, a
-finger, Enter and Space. So the arrows, P, C and Undo's keys still work straight after a pass or a
-dialog, as none of them can skip a pass or close a dialog. What they change can be undone.
-
 ## Undo
 
 Undo takes back the last step on this moon, and puts the work just as it was. Redo goes forward
@@ -46,7 +40,7 @@ and what they leave is saved like any other work.
 
 - **A press that begins during a pass, or within half a second after its end, changes no work,**
   whatever lies under it, however many there are and however late it's let go. That goes for the
-  mouse, a finger, Enter and Space.
+  mouse, a finger, Enter and Space. The arrows, P, C and Undo's keys needn't wait.
 - It's the same whether the pass ran out, was skipped, or gave its result at once for less motion.
   The reveal counts as a pass, and so does Replay.
 - **The same holds for half a second after a press closes the atlas or Help,** whether it's on Close,
@@ -212,6 +206,11 @@ says, or looks at the countryside or the craters. The chimes' notes are tested, 
   that hasn't been revealed.
 - A link to a moon that doesn't exist opens the one that was last worked on, or moon 1, and says so.
 - Until the reveal, the shadow is a blur that's the same for every moon. The craters are only for show.
+
+## Limits
+
+- On a phone on its side, a pass may play off the screen.
+- A double click that closes a loop also starts a new line.
 
 ## The code
 
