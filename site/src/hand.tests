@@ -51,3 +51,13 @@ test "the arrow keys move a telescope" {
   expect stations(tab) == "10 6 2 -2 -7 -11"
   expect tab.attribute("Telescope F", "aria-valuetext") == "11 km S"
 }
+
+test "a right click on the road moves no telescope, and a left click there brings the nearest" {
+  tab = open_tab("/?moon=8")
+  tab.point_at(stage(), road_x, pixel_y(20.0))
+  tab.right_click(stage())
+  expect stations(tab) == "4 0 -4" and tab.is_disabled("Undo")
+  tab.pointer_down()
+  tab.pointer_up()
+  expect stations(tab) == "20 0 -4"
+}

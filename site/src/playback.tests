@@ -1,7 +1,7 @@
 import test_tabs { becomes_true, css, open_tab, wait }
 import ./player {
-  carry, click_chart, open_saved, pixel_y, revealed, road_x, shows_star, sketched, stage, stations,
-  surveyed, watch_nights,
+  carry, click_chart, open_saved, pause, pixel_y, revealed, road_x, shows_star, sketched, stage,
+  stations, surveyed, watch_nights,
 }
 
 with test_tabs
@@ -126,4 +126,16 @@ test "the reveal plays to its end, and then gives the verdict" {
   expect not tab.is_visible("Next moon")
   wait(1s)
   expect tab.is_visible("Next moon")
+}
+
+test "going back during a pass, to a moon with more telescopes, shows that moon at rest" {
+  tab = open_tab("/?moon=1")
+  tab.click("Atlas")
+  tab.click(css(".far a", showing: "Pip 11"))
+  pause()
+  tab.click("Watch the pass")
+  wait(100ms)
+  tab.back()
+  expect tab.is_visible("Watch the pass") and tab.count(css(".forecast")) == 0
+  expect [10, 6, 2, -2, -6, -10].all(station => shows_star(tab, station))
 }

@@ -86,6 +86,13 @@ pub fn drag_on_chart(tab: BrowserTab, places: [(F64, F64)]) {
   tab.pointer_up()
 }
 
+// Plays moon 1 as README.md's example does, and stops the moment that the reveal is skipped.
+pub fn play_example(tab: BrowserTab) {
+  watch_nights(tab, 5)
+  click_chart(tab, [(-30.0, 0.0), (0.0, 30.0), (30.0, 0.0), (0.0, -30.0), (-30.0, 0.0)])
+  for control in ["Notch", "Reveal the moon", "Skip ahead"] { tab.click(control) }
+}
+
 // Cheats, by following the true outline as it lies after four turns of 38°.
 pub fn trace_first_moon(tab: BrowserTab) {
   ring = moon_numbered(1).outline.turned(152).rings[0]

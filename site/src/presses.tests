@@ -1,8 +1,8 @@
 // Presses that were meant for something that has just gone.
 import test_tabs { BoundingBox, BrowserTab, becomes_true, css, open_tab, role, wait }
 import ./player {
-  carry, click_chart, open_saved, pixel_x, pixel_y, sketched, stage, stations, surveyed,
-  watch_nights,
+  carry, click_chart, open_saved, pixel_x, pixel_y, play_example, sketched, stage, stations,
+  surveyed, watch_nights,
 }
 import ./rules/moon { Feature }
 
@@ -281,4 +281,30 @@ test "Skip ahead skips at once, by any device" {
   }
 
   expect tab.is_visible("Night 5 of 5")
+}
+
+test "Next moon doesn't wait for the half second" {
+  tab = open_tab("/")
+  play_example(tab)
+  wait(200ms)
+  tab.click("Next moon")
+  expect tab.texts(css("h2")) == ["Bramble Moon 2"]
+}
+
+test "the arrows and Undo's keys don't wait for the half second" {
+  tab = just_after(:skipped, is_drawing: false)
+  wait(200ms)
+  tab.press_in("Telescope A", "up")
+  expect stations(tab) == "5 0 -4"
+  wait(100ms)
+  tab.press("ctrl+z")
+  expect stations(tab) == "4 0 -4"
+}
+
+test "P doesn't wait for the half second" {
+  tab = just_after(:skipped, is_drawing: true)
+  wait(200ms)
+  expect tab.is_disabled("Clear")
+  tab.press("p")
+  expect tab.is_enabled("Clear")
 }

@@ -38,3 +38,20 @@ test "the log fills in as the shadow goes by" {
   wait(2400ms)
   expect tab.texts(css("tbody tr"))[..2] == ["A 38 km N watching…", "B 6 km N 1.467 – …"]
 }
+
+test "an earlier night's rows are whole while a later pass plays" {
+  tab = open_tab("/?moon=8")
+  tab.set_frame_rate(10)
+  watch_nights(tab, 1)
+  tab.click("Watch the pass")
+  wait(1s)
+  expect tab.texts(css("tbody tr"))
+    == ["A 4 km N watching…", "B on track watching…", "C 4 km S watching…"]
+  tab.click(role(:tab, "Night 1"))
+  expect tab.is_visible("Skip ahead")
+  expect tab.texts(css("tbody tr")) == [
+    "A 4 km N 1.036 – 2.969 38.7",
+    "B on track 1.038 – 2.989 39.0",
+    "C 4 km S 1.063 – 2.939 37.5",
+  ]
+}

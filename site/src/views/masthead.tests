@@ -1,5 +1,7 @@
 import test_tabs { css, open_tab, role }
-import ../player { drag_on_chart, open_saved, pause, reveal_moon, revealed, watch_nights }
+import ../player {
+  drag_on_chart, open_saved, pause, play_example, reveal_moon, revealed, watch_nights,
+}
 import ../rules/catalog { moon_numbered }
 
 with test_tabs
@@ -68,6 +70,15 @@ test "Share copies a link to the open moon" {
   copied = tab.copied() else ""
   expect copied.starts_with("Can you chart Tuppence from its shadow? http")
     and copied.ends_with("/?moon=3")
+}
+
+test "Share gives the match too, once there's a verdict" {
+  tab = open_tab("/")
+  play_example(tab)
+  tab.click("Share")
+  copied = tab.copied() else ""
+  expect copied.starts_with("Can you chart Pip from its shadow? I matched 55%. http")
+    and copied.ends_with("?moon=1")
 }
 
 test "the help opens, and Escape closes it" {

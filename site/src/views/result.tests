@@ -3,11 +3,18 @@ import ../rules/catalog { moon_numbered }
 import ../rules/point { Point }
 import ../rules/sketch { Sketch, SketchPoint }
 import ../player {
-  chart_color, click_chart, drag_on_chart, open_saved, paper, reveal_moon, revealed, surveyed,
-  trace_first_moon, watch_nights,
+  chart_color, click_chart, drag_on_chart, open_saved, paper, play_example, reveal_moon, revealed,
+  surveyed, trace_first_moon, watch_nights,
 }
 
 with test_tabs
+
+test "README.md's example gets a match of 55%, and a star for its calls" {
+  tab = open_tab("/")
+  play_example(tab)
+  expect tab.texts(css(".panel h3")) == ["A passing resemblance"]
+  expect tab.texts(css("#match")) == ["55% match"] and tab.is_visible(role(:img, "1 of 3 stars"))
+}
 
 test "a faithful drawing and the right call earn three stars" {
   tab = open_tab("/")

@@ -2,7 +2,8 @@
 import json
 import test_tabs { BrowserTab, css, open_tab, wait }
 import ../player {
-  carry, open_saved, pause, pixel_y, road_x, stage, stations, surveyed, watch_nights,
+  carry, click_chart, open_saved, pause, pixel_x, pixel_y, road_x, stage, stations, surveyed,
+  watch_nights,
 }
 import ../rules/notebook { Notebook }
 
@@ -181,4 +182,33 @@ test "the drawing's keys don't move a telescope" {
   tab.point_at(stage(), road_x, pixel_y(20.0))
   for key in ["up", "p", "c"] { tab.press(key) }
   expect stations(tab) == "4 0 -4"
+}
+
+test "only the latest 1,000 steps can be undone" {
+  set_time_limit(6m)
+  tab = open_tab("/?moon=8")
+  tab.press_in("Telescope A", "up")
+  for _ in 0..500 {
+    for key in ["up", "down"] { tab.press(key) }
+  }
+
+  for _ in 0..999 { tab.press("ctrl+z") }
+  expect stations(tab) == "6 0 -4" and tab.is_enabled("Undo")
+  tab.press("ctrl+z")
+  expect stations(tab) == "5 0 -4" and tab.is_disabled("Undo")
+}
+
+test "clicking Undo while a finger is drawing drops its stroke, and takes back the step before" {
+  tab = open_saved(surveyed(1, [], 5))
+  click_chart(tab, [(-30.0, 0.0), (0.0, 30.0)])
+  two_points = tab.stored(:local, "notebook")
+  click_chart(tab, [(30.0, 0.0)])
+  tab.finger_down(stage(), pixel_x(10.0), pixel_y(-20.0))
+  tab.finger_move(stage(), pixel_x(-10.0), pixel_y(-20.0))
+  tab.click("Undo")
+  tab.finger_move(stage(), pixel_x(-20.0), pixel_y(-20.0))
+  tab.finger_up()
+  expect tab.stored(:local, "notebook") == two_points
+  expect json.decode<Notebook>(two_points else "").page(1).sketch.path.size == 2
+  expect tab.is_enabled("Redo") and tab.is_disabled("Reveal the moon")
 }

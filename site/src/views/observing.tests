@@ -1,0 +1,36 @@
+import test_tabs { BrowserTab, css, wait }
+import ../player { open_saved, surveyed }
+
+with test_tabs
+
+// By then the recording is over. On moon 250's first night, the shadow passes 2 km north.
+fn five_seconds_into_far_pass(north_km: [Int]) -> BrowserTab {
+  tab = open_saved(surveyed(250, north_km, 0))
+  tab.set_frame_rate(10)
+  tab.click("Watch the pass")
+  wait(5s)
+  tab
+}
+
+test "the panel says where the shadow passed, and which way tonight's lines shift" {
+  tab = five_seconds_into_far_pass([16, 0, -14])
+  expect tab.texts(css(".advice")) == [
+    "The shadow passed 2 km north of the predicted track. "
+      + "Tonight's lines shift 2 km south, to where they really crossed the moon.",
+  ]
+}
+
+test "when every telescope is clouded out, only the log says where the shadow passed" {
+  tab = five_seconds_into_far_pass([2, -2, -6])
+  expect tab.texts(css("tbody tr")).all(row => row.ends_with("Clouded out"))
+  expect tab.has_text(css(".advice"), "Watch the stars go out")
+  expect not tab.has_text(css(".panel"), "The shadow passed")
+  expect tab.has_text(css(".log"), "The shadow passed 2 km north of the predicted track.")
+}
+
+test "the button keeps the focus as a pass begins, except on the last night" {
+  (nights, has_focus) = each((3, true), (4, false))
+  tab = open_saved(surveyed(1, [], nights))
+  tab.press_in("Watch the pass", "enter")
+  expect tab.is_focused("Skip ahead") == has_focus
+}
