@@ -93,8 +93,8 @@ stet test site/src/app.tests
 Tonight's lines are drawn whole from the start
 paint/scene.stet
 stet test site/src/app.tests
-- until_ms = if is_latest { @clock_ms() } else { recording_ms }
-+ until_ms = recording_ms
+- { pass.clock_ms() } else { recording_ms }
++ { max(pass.clock_ms(), recording_ms) } else { recording_ms }
 
 Tonight's lines don't travel with the shadow
 paint/scene.stet
@@ -153,8 +153,8 @@ stet test site/src/paint/scene.tests
 Earlier nights are wiped during a pass
 paint/scene.stet
 stet test site/src/paint/scene.tests
-- until_ms = if is_latest { @clock_ms() } else { recording_ms }
-+ until_ms = @clock_ms()
+- until_ms = if is_latest and @pass
++ until_ms = if @pass
 
 Earlier nights lie at tonight's angle
 paint/scene.stet
@@ -172,7 +172,7 @@ A pass shows the true shadow
 paint/scene.stet
 stet test site/src/paint/scene.tests
 - if @is_revealed { @paint_moon
-+ if @is_revealed or @playhead is not none { @paint_moon
++ if @is_revealed or @pass is not none { @paint_moon
 
 The companion isn't painted
 paint/portrait.stet
@@ -195,8 +195,8 @@ stet test site/src/paint/scene.tests
 The stars blink as on the first night
 paint/scene.stet
 stet test site/src/paint/scene.tests
-- @survey.nights.last() else return :shining
-+ @survey.nights.first() else return :shining
+- match pass.night.sightings[telescope]
++ match @survey.nights[0].sightings[telescope]
 
 The aiming lines are mirrored
 paint/scene.stet
@@ -279,8 +279,8 @@ stet test site/src/rules/reach.tests
 A far moon's pass shows the next night's margin
 game.stet
 stet test site/src/views/forecast.tests
-- if playback.is_playing { @survey.nights.last()?.forecast }
-+ if @phase == :revealed { @survey.nights.last()?.forecast }
+- if playback.pass is some(pass) {
++ if playback.pass is some(pass) and @phase == :revealed {
 
 A far moon's margin is painted half as wide
 paint/outlook.stet
@@ -303,8 +303,8 @@ stet test site/src/paint/outlook.tests
 A far moon's lines never shift
 paint/scene.stet
 stet test site/src/paint/outlook.tests
-- layout.station_y(night.error)
-+ layout.station_y(0 * night.error)
+- layout.station_y(pass.night.error)
++ layout.station_y(0 * pass.night.error)
 
 A line runs through a ring's label
 paint/chart.stet
@@ -364,13 +364,13 @@ A stray press isn't dropped after a skip
 playback.stet
 stet test site/src/presses.tests --only twice
 - if @is_playing { end() }
-+ if @is_playing { @playhead = none }
++ if @is_playing { @pass = none }
 
 A stray press isn't dropped with less motion
-game.stet
+playback.stet
 stet test site/src/presses.tests --only motion
-- playback.end()
-+ playback.skip()
+- { end() } else
++ { skip() } else
 
 A stray pointer counts if it's held
 presses.stet

@@ -6,10 +6,16 @@ import ./playback
 import ./rules/catalog { MoonNumber }
 import ./rules/fieldwork { Fieldwork, Move, survey_of }
 import ./rules/moon { Feature }
+import ./rules/night { Night }
 import ./rules/notebook { Notebook }
 import ./rules/sketch { Sketch }
 import ./rules/steps { Steps }
+import ./rules/verdict { Verdict }
 import ./rules/weather { Forecast }
+
+// What the page is showing. A night or the reveal is in the work before it's played, so this can be
+// behind the work's phase.
+pub type Showing = stationing | pass | last_pass | drawing | revealing | verdict(Verdict)
 
 live saved = storage.slot("notebook", Notebook(), from_text: Notebook.from_save)
 pub live notebook = @saved.value
@@ -27,14 +33,26 @@ live watched = @work.watched
 pub live survey = survey_of(@number, @watched)
 pub live verdict = @work.verdict()
 
+pub live showing: Showing = if playback.is_playing {
+  match @phase {
+    :placing => :pass
+    :drawing => :last_pass
+    :revealed => :revealing
+  }
+} else {
+  match @verdict {
+    some(verdict) => :verdict(verdict)
+    none => if @phase == :placing { :stationing } else { :drawing }
+  }
+}
+
 // The forecast that's on show, if there's any doubt. A pass keeps its own until it has played,
 // since the next night's margin would tell whether there's a blink to come.
-pub live forecast = if_doubtful(
-  if playback.is_playing { @survey.nights.last()?.forecast } else { @survey.forecast() }
-)
+pub live forecast =
+  if_doubtful(if playback.pass is some(pass) { pass.night.forecast } else { @survey.forecast() })
 
-pub live can_place = @phase == :placing and not playback.is_playing
-pub live can_draw = @phase == :drawing and not playback.is_playing
+pub live can_place = @showing is :stationing
+pub live can_draw = @showing is :drawing
 
 // The steps and the playback are about the work as this tab last left it. So they go when
 // another moon is opened, or another tab changes this one.
@@ -87,7 +105,7 @@ pub fn redo() {
 pub fn move_telescope(telescope: Size, station: Int) { make(:move_telescope(telescope, station)) }
 
 pub fn watch() {
-  if @can_place and make(:watch) { play_unasked() }
+  if @can_place and make(:watch) { playback.play_unless_less_motion(latest_night()) }
 }
 
 pub fn redraw(sketch: Sketch) {
@@ -103,17 +121,11 @@ pub fn close_loop() {
 pub fn call(feature: Feature, is_there: Bool) { make(:call(feature, is_there)) }
 
 pub fn hand_in() {
-  if @work.can_hand_in() and make(:hand_in) { play_unasked() }
+  if @work.can_hand_in() and make(:hand_in) { playback.play_unless_less_motion(latest_night()) }
 }
 
-fn play_unasked() {
-  if Window.matches_media("(prefers-reduced-motion: reduce)") {
-    playback.end()
-  } else {
-    play_latest_night()
-  }
-}
+pub fn replay() { playback.play(latest_night()) }
 
-pub fn play_latest_night() {
-  if @survey.nights.last() is some(night) { playback.play(night) }
+fn latest_night() -> Night {
+  @survey.nights.last() else panic("a night is watched before anything is played")
 }

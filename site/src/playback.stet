@@ -4,11 +4,11 @@ import browser
 import ./chimes
 import ./rules/night { Night }
 import ./rules/occultation { recording_ms }
-import ./timeline { Playhead }
+import ./timeline { Pass }
 
-pub var playhead: Playhead? = none
-pub live is_playing = @playhead is not none
-pub live clock_ms = @playhead?.clock_ms() else recording_ms
+pub var pass: Pass? = none
+pub live is_playing = @pass is not none
+pub live clock_ms = @pass?.clock_ms() else recording_ms
 
 // When the latest pass ended, on the clock that stamps events.
 pub var ended_at = -F64.infinity()
@@ -16,21 +16,26 @@ pub var ended_at = -F64.infinity()
 pub action play(night: Night) {
   restart if running
 
-  var head = Playhead { is_off_track: night.error != 0 }
-  @playhead = head
+  var playing = Pass { night }
+  @pass = playing
   var last_frame = await Window.next_frame()
-  while not head.is_over() {
+  while not playing.is_over() {
     now = await Window.next_frame()
-    heard_until = head.clock_ms()
+    heard_until = playing.clock_ms()
 
     // A hidden tab gets no frames, and should pick up where it was.
-    head.elapsed_ms += min(now - last_frame, 100.0)
+    playing.elapsed_ms += min(now - last_frame, 100.0)
     last_frame = now
-    @playhead = head
-    chimes.sound(night.sightings, heard_until, head.clock_ms())
+    @pass = playing
+    chimes.sound(night.sightings, heard_until, playing.clock_ms())
   }
 
   end()
+}
+
+// Someone who asks for less motion gets the result at once.
+pub fn play_unless_less_motion(night: Night) {
+  if Window.matches_media("(prefers-reduced-motion: reduce)") { end() } else { play(night) }
 }
 
 pub fn skip() {
@@ -39,7 +44,7 @@ pub fn skip() {
 }
 
 // Every pass ends here, even one that gives its result without being played.
-pub fn end() {
-  @playhead = none
+fn end() {
+  @pass = none
   @ended_at = window.performance.now()
 }

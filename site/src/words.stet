@@ -20,7 +20,10 @@ pub fn passing_text(error: Int) -> Text {
   "The shadow passed {distance_text(error)} of the predicted track."
 }
 
-pub fn distance_text(north_km: Int) -> Text {
+// The lines shift against the error, to bring the shadow's middle back to the chart's.
+pub fn shift_text(error: Int) -> Text { "Tonight's lines shift {distance_text(-error)}" }
+
+fn distance_text(north_km: Int) -> Text {
   if north_km < 0 { "{-north_km} km south" } else { "{north_km} km north" }
 }
 

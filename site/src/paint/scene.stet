@@ -8,7 +8,7 @@ import ../rules/point { Point, km }
 import ../rules/sketch { Sketch }
 import ../rules/survey { Survey }
 import ../rules/weather { Bank, Forecast }
-import ../timeline { Playhead }
+import ../timeline { Pass }
 import ./brush { Pen, faded, glow }
 import ./chart { paint_chart, paint_fittings, paint_invitation, sparing_labels, turned_about }
 import ./chords { night_color, paint_dots, paint_line }
@@ -21,12 +21,12 @@ import ./portrait { paint_rock, paint_silhouette, paint_sky }
 import ./sketching { paint_pencil, paint_sketch, paint_tracing }
 import ./telescopes { Starlight, paint_sight_line, paint_telescope }
 
-// While there's a playhead, the survey's latest night is being played.
+// A pass is always of the survey's latest night.
 pub data Scene {
   number: MoonNumber,
   survey: Survey,
   is_revealed: Bool,
-  playhead: Playhead?,
+  pass: Pass?,
   forecast: Forecast?,
   lineup: Lineup,
   held_telescope: Size?,
@@ -52,37 +52,36 @@ pub fn Scene.paint(self, pen: Pen, layout: Layout) {
   @paint_drawing(pen, layout)
   @paint_captions(pen, layout)
   @paint_telescopes(pen, layout)
-  if @playhead is none and @forecast is some(forecast) {
+  if @pass is none and @forecast is some(forecast) {
     for bank in forecast.banks { paint_chance(pen, layout, bank) }
   }
 }
 
 // This goes from 0 to 1 at the end of the reveal, as the shadow becomes the moon itself.
 fn Scene.sunlight(self) -> F64 {
-  if @is_revealed { @playhead?.settled() else 1.0 } else { 0.0 }
+  if @is_revealed { @pass?.settled() else 1.0 } else { 0.0 }
 }
 
 fn Scene.angle(self) -> F64 {
   to = F64(@survey.present_angle())
-  head = @playhead else return to
+  pass = @pass else return to
   from = F64(@survey.angle_on(@survey.nights.size - 1))
-  from + (to - from) * head.settled()
+  from + (to - from) * pass.settled()
 }
 
 // The shadow keeps to its true track, so its lines are level with their telescopes. Then it shifts,
 // and comes to rest in the middle of the chart.
 fn Scene.shadow_middle(self, layout: Layout) -> (F64, F64) {
-  head = @playhead else return layout.chart_middle()
-  night = @survey.nights.last() else return layout.chart_middle()
-  (x, y) =
-    (layout.road_x() - layout.pixels(place_at(head.clock_ms())), layout.station_y(night.error))
-  (x + (layout.chart_x() - x) * head.glided(), y + (layout.station_y(0) - y) * head.shifted())
+  pass = @pass else return layout.chart_middle()
+  x = layout.road_x() - layout.pixels(place_at(pass.clock_ms()))
+  y = layout.station_y(pass.night.error)
+  (x + (layout.chart_x() - x) * pass.glided(), y + (layout.station_y(0) - y) * pass.shifted())
 }
 
 // The shadow is only a blur, the same for every moon, since its true shape is the secret.
 fn Scene.paint_shadow(self, pen: Pen, layout: Layout) {
-  head = @playhead else return
-  alpha = 0.85 * min(head.elapsed_ms / 400.0, 1.0 - head.glided())
+  pass = @pass else return
+  alpha = 0.85 * min(pass.elapsed_ms / 400.0, 1.0 - pass.glided())
   (x, y) = @shadow_middle(layout)
   glow(pen, x, y, layout.pixels(36 * km), "2 4 12", alpha, solid_to: 0.4)
 }
@@ -90,7 +89,7 @@ fn Scene.paint_shadow(self, pen: Pen, layout: Layout) {
 // It fades as a pass ends, to make way for the next night's.
 fn Scene.paint_outlook(self, pen: Pen, layout: Layout) {
   forecast = @forecast else return
-  faded(pen, 1.0 - (@playhead?.settled() else 0.0), () => {
+  faded(pen, 1.0 - (@pass?.settled() else 0.0), () => {
     paint_margin(pen, layout, forecast.margin)
     for bank in forecast.banks { paint_bank(pen, layout, bank, @thickness_of(bank)) }
     paint_margin_label(pen, layout, forecast.margin)
@@ -100,9 +99,9 @@ fn Scene.paint_outlook(self, pen: Pen, layout: Layout) {
 // A bank closes or clears while the shadow approaches, so it's settled before the clocks start.
 fn Scene.thickness_of(self, bank: Bank) -> F64 {
   from = forecast_thickness(bank)
-  head = @playhead else return from
-  to = if @survey.nights.last() is some(night) and night.closed.has(bank) { 1.0 } else { 0.0 }
-  from + (to - from) * head.approached()
+  pass = @pass else return from
+  to = if pass.night.closed.has(bank) { 1.0 } else { 0.0 }
+  from + (to - from) * pass.approached()
 }
 
 fn Scene.paint_moon(self, pen: Pen, layout: Layout) {
@@ -114,11 +113,11 @@ fn Scene.paint_moon(self, pen: Pen, layout: Layout) {
 }
 
 fn Scene.paint_shift(self, pen: Pen, layout: Layout) {
-  head = @playhead else return
-  if not head.is_off_track { return }
+  pass = @pass else return
+  if not pass.is_off_track() { return }
   faded(
     pen,
-    head.glided() - head.settled(),
+    pass.glided() - pass.settled(),
     () => paint_homing(pen, layout, @shadow_middle(layout)),
   )
 }
@@ -142,7 +141,7 @@ fn Scene.paint_drawing(self, pen: Pen, layout: Layout) {
 fn Scene.paint_night(self, pen: Pen, layout: Layout, night: Int) {
   is_latest = night == @survey.nights.size - 1
   middle = if is_latest { @shadow_middle(layout) } else { layout.chart_middle() }
-  until_ms = if is_latest { @clock_ms() } else { recording_ms }
+  until_ms = if is_latest and @pass is some(pass) { pass.clock_ms() } else { recording_ms }
   degrees = @angle() - F64(@survey.angle_on(night))
   (reports, color) = (@survey.nights[night].reports(), night_color(night))
   sparing_labels(pen, layout, () => {
@@ -157,10 +156,8 @@ fn Scene.paint_night(self, pen: Pen, layout: Layout, night: Int) {
   })
 }
 
-fn Scene.clock_ms(self) -> Int { @playhead?.clock_ms() else recording_ms }
-
 fn Scene.paint_telescopes(self, pen: Pen, layout: Layout) {
-  is_aiming = @playhead is none and not @survey.is_complete()
+  is_aiming = @pass is none and not @survey.is_complete()
   for i, station in @lineup.stations {
     is_held = is_aiming and @held_telescope == i
     if is_aiming {
@@ -172,10 +169,9 @@ fn Scene.paint_telescopes(self, pen: Pen, layout: Layout) {
 }
 
 fn Scene.starlight_at(self, telescope: Size) -> Starlight {
-  if @playhead is none { return :shining }
-  night = @survey.nights.last() else return :shining
-  match night.sightings[telescope] {
+  pass = @pass else return :shining
+  match pass.night.sightings[telescope] {
     :clouded_out => :clouded
-    :clear(report) => if report.is_dark_at(@clock_ms()) { :blocked } else { :shining }
+    :clear(report) => if report.is_dark_at(pass.clock_ms()) { :blocked } else { :shining }
   }
 }

@@ -1,13 +1,12 @@
 // Says what the marks on the chart mean.
 import ../game
-import ../playback
 
 pub view Legend() {
   <ul class="legend" aria-label="Legend">
-    if game.phase == :revealed and not playback.is_playing {
+    if game.showing is :verdict(_) {
       <li><i class="tracing"></i>"Your drawing"</li>
     } else {
-      if game.phase == :placing { <li><i class="aim"></i>"Tonight's aim"</li> }
+      if game.showing is :stationing | :pass { <li><i class="aim"></i>"Tonight's aim"</li> }
       <li><i class="rock"></i>"Star gone: rock"</li>
       <li><i class="space"></i>"Star seen: empty space"</li>
     }

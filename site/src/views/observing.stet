@@ -4,32 +4,23 @@ import ../game
 import ../playback
 import ../rules/expedition { name_of }
 import ../rules/lineup { closest_spacing_km }
-import ../rules/occultation { recording_ms, shadow_speed }
-import ../words { distance_text, passing_text }
+import ../rules/occultation { shadow_speed }
+import ../words { passing_text, shift_text }
 import ./forecast { ForecastList }
 import ./undo_buttons { UndoButtons }
 
 pub view Observing() {
   live night = game.survey.nights.size + (if playback.is_playing { 0 } else { 1 })
-
-  // How far the lines of the pass that's playing have to shift, once there are any.
-  live shift = if playback.is_playing
-      and playback.clock_ms == recording_ms
-      and game.survey.nights.last() is some(latest)
-      and not latest.reports().is_empty() {
-    -latest.error
-  } else {
-    0
-  }
+  live error = playback.pass?.error_to_explain()
 
   <div class="night">
     <h3 aria-live="polite">"Night {@night} of {game.survey.expedition.nights}"</h3>
     <div class="tools"><UndoButtons/></div>
   </div>
   <p class="advice">
-    if @shift != 0 {
-      "{passing_text(-@shift)} "
-      <strong>"Tonight's lines shift {distance_text(@shift)},"</strong>
+    if @error is some(error) {
+      "{passing_text(error)} "
+      <strong>"{shift_text(error)},"</strong>
       " to where they really crossed the moon."
     } else if playback.is_playing {
       "The shadow sweeps over the road at {shadow_speed} km a second. "

@@ -2,7 +2,6 @@
 import browser
 import ../game
 import ../rules/expedition { name_of }
-import ../playback
 import ../presses
 import ./drawing { Drawing }
 import ./observing { Observing }
@@ -31,12 +30,13 @@ pub view Panel() {
         "{@expedition.telescopes} telescopes · {@expedition.nights} nights · turns {@expedition.turn}° a night"
       </p>
     </hgroup>
-    match game.phase {
-      :placing => <Observing/>
-      :drawing if playback.is_playing => <Observing/>
+    match game.showing {
+      :stationing | :pass => <Observing/>
+      // An arm of its own draws the view afresh, so this pass's button doesn't keep the focus.
+      :last_pass => <Observing/>
       :drawing => <Drawing/>
-      :revealed if playback.is_playing => <Revealing/>
-      :revealed => if game.verdict is some(verdict) { <Result verdict={verdict}/> }
+      :revealing => <Revealing/>
+      :verdict(verdict) => <Result verdict={verdict}/>
     }
   </section>
 }

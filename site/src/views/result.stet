@@ -39,7 +39,7 @@ pub view Result(verdict: Verdict) {
     "A star each for three right calls, a match of {good_match}% and a match of {fine_match}%."
   </p>
   <div class="next-steps">
-    <button on.click={game.play_latest_night()}><Icon name={icons.rotate_ccw}/>"Replay"</button>
+    <button on.click={game.replay()}><Icon name={icons.rotate_ccw}/>"Replay"</button>
     if game.notebook.next_after(game.number) is some(next) {
       <button class="primary" on.click={router.push("?moon={next}")}>
         "Next moon"<Icon name={icons.arrow_right}/>

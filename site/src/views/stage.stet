@@ -15,7 +15,7 @@ live scene = Scene {
   number: game.number,
   survey: game.survey,
   is_revealed: game.phase == :revealed,
-  playhead: playback.playhead,
+  pass: playback.pass,
   forecast: game.forecast,
   lineup: hand.lineup,
   held_telescope: hand.held_telescope,
