@@ -216,8 +216,8 @@ says, or looks at the countryside or the craters. The chimes' notes are tested, 
 
 In site/src, rules/ has the rules and their claims, paint/ draws on the canvas, and views/ has the
 markup. game.stet holds the state of play, hand.stet a gesture that's under way, and playback.stet a
-pass that's playing. presses.stet tells which presses are stray, and the stage and the panel drop
-those, so a control that changes work belongs in one of them.
+pass that's playing. presses.stet has the rule on stray presses. It guards the stage and the panel,
+so a control that changes work belongs in one of them.
 
 It uses Stet's look, data table, tabs, dialog, toasts, shortcuts, icons and undo. It leaves out
 extra/zoomable, since the chart has to stay level with the telescopes, and a drag on it already

@@ -357,8 +357,8 @@ stet test site/src/paint/outlook.tests
 A stray press on the picture moves a telescope
 views/stage.stet
 stet test site/src/presses.tests --only double
-- if presses.is_too_soon(event.time_stamp) { return }
-+ if presses.is_too_soon(event.time_stamp + 501.0) { return }
+- if presses.is_stray_at(event.time_stamp) { return }
++ if presses.is_stray_at(event.time_stamp + 501.0) { return }
 
 A stray press isn't dropped after a skip
 playback.stet
@@ -369,14 +369,14 @@ stet test site/src/presses.tests --only twice
 A stray press isn't dropped with less motion
 playback.stet
 stet test site/src/presses.tests --only motion
-- { end() } else
-+ { skip() } else
+-     presses.start_half_second()
++     skip()
 
 A stray pointer counts if it's held
 presses.stet
 stet test site/src/presses.tests --only held
-- if event.detail > 0 {
-+ if event.detail > 9 {
+- click.detail > 0
++ click.detail > 9
 
 A stray Space counts once it has repeated
 presses.stet
@@ -385,10 +385,10 @@ stet test site/src/presses.tests --only however
 + if event.repeat and event.shift { return }
 
 A stray press can't skip a pass
-views/panel.stet
+presses.stet
 stet test site/src/presses.tests --only device
-- not (game.can_place or game.can_draw) or
-+ game.phase == :revealed or
+- game.can_place or game.can_draw
++ game.phase != :revealed
 
 Going round twice is judged as a hole
 rules/verdict.stet

@@ -1,6 +1,6 @@
 import ./game
 import ./keys
-import ./presses
+import ./presses { PressFollower }
 import ./rules/catalog { moon_count }
 import ./views/legend { Legend }
 import ./views/log { ObservingLog }
@@ -9,16 +9,7 @@ import ./views/panel { Panel }
 import ./views/stage { Stage }
 
 view Page() {
-  <div
-    class="page dark"
-    on.pointerdown={presses.note_pointer_down(event)}
-    on.pointerup={presses.note_pointer_up(event)}
-    on.keydown={
-      presses.note_key_down(event)
-      keys.press(event)
-    }
-    on.keyup={presses.note_key_up(event)}
-  >
+  <PressFollower class="page dark" on.keydown={keys.press(event)}>
     <Masthead/>
     if game.is_link_broken {
       <p class="alert warning" role="alert">
@@ -29,5 +20,5 @@ view Page() {
       <section class="field" aria-label="The field"><Stage/><Legend/></section>
       <div class="stack"><Panel/><ObservingLog/></div>
     </main>
-  </div>
+  </PressFollower>
 }

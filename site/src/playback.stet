@@ -1,7 +1,7 @@
 // Plays a pass. That only shows what the game has already recorded, so it's safe to stop at any
 // time.
-import browser
 import ./chimes
+import ./presses
 import ./rules/night { Night }
 import ./rules/occultation { recording_ms }
 import ./timeline { Pass }
@@ -9,9 +9,6 @@ import ./timeline { Pass }
 pub var pass: Pass? = none
 pub live is_playing = @pass is not none
 pub live clock_ms = @pass?.clock_ms() else recording_ms
-
-// When the latest pass ended, on the clock that stamps events.
-pub var ended_at = -F64.infinity()
 
 pub action play(night: Night) {
   restart if running
@@ -33,9 +30,13 @@ pub action play(night: Night) {
   end()
 }
 
-// Someone who asks for less motion gets the result at once.
+// Someone who asks for less motion gets the result at once, so the half second starts then.
 pub fn play_unless_less_motion(night: Night) {
-  if Window.matches_media("(prefers-reduced-motion: reduce)") { end() } else { play(night) }
+  if Window.matches_media("(prefers-reduced-motion: reduce)") {
+    presses.start_half_second()
+  } else {
+    play(night)
+  }
 }
 
 pub fn skip() {
@@ -43,8 +44,7 @@ pub fn skip() {
   if @is_playing { end() }
 }
 
-// Every pass ends here, even one that gives its result without being played.
 fn end() {
   @pass = none
-  @ended_at = window.performance.now()
+  presses.start_half_second()
 }

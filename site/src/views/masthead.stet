@@ -16,7 +16,7 @@ pub view Masthead() {
   fn close_dialog() {
     @shows_atlas = false
     @shows_help = false
-    presses.note_dialog_closed()
+    presses.start_half_second()
   }
 
   <header class="masthead">

@@ -7,14 +7,6 @@ import ./drawing { Drawing }
 import ./observing { Observing }
 import ./result { Result, Revealing }
 
-// No control in the panel hears of a stray press, unless there's no work that it could change. So
-// "Skip ahead" and a verdict's buttons work at once.
-fn drop_stray_click(event: browser.PointerEvent) {
-  if not (game.can_place or game.can_draw) or not presses.is_stray_click(event) { return }
-  event.prevent_default()
-  event.stop_propagation()
-}
-
 pub view Panel() {
   live expedition = game.survey.expedition
 
@@ -22,7 +14,7 @@ pub view Panel() {
     class="panel"
     aria-label="What to do"
     tabindex="-1"
-    on.mount={element.on_click(drop_stray_click, capture: true)}
+    on.mount={presses.drop_stray_clicks(element)}
   >
     <hgroup>
       <h2>{name_of(game.number)} " " <small>"Moon {game.number}"</small></h2>

@@ -35,7 +35,7 @@ pub view Stage() {
 
   fn press(event: PointerEvent) {
     if event.button != 0 or (@pointer else event.id) != event.id { return }
-    if presses.is_too_soon(event.time_stamp) { return }
+    if presses.is_stray_at(event.time_stamp) { return }
     @pointer = event.id
     hand.press(place_of(event))
   }
