@@ -1,7 +1,6 @@
-import test_tabs { becomes_true, css, open_tab, wait }
+import test_tabs { css, open_tab, wait }
 import ./player {
-  carry, click_chart, open_saved, pause, pixel_y, revealed, road_x, shows_star, sketched, stage,
-  stations, surveyed, watch_nights,
+  carry, click_chart, open_saved, pause, revealed, shows_star, sketched, surveyed, watch_nights,
 }
 
 with test_tabs
@@ -20,70 +19,6 @@ test "the star goes out only for telescopes in the shadow, and comes back" {
   expect shows_star(tab, -2)
   wait(3s)
   expect tab.is_visible("Night 2 of 5")
-}
-
-test "telescopes can't be moved during a pass, even by a drag that began before it" {
-  tab = open_tab("/")
-  tab.finger_down(stage(), road_x, pixel_y(20.0))
-  tab.press_in("Watch the pass", "enter")
-  expect shows_star(tab, 10) and not shows_star(tab, 20)
-  tab.finger_up()
-  carry(tab, -10, -30)
-  tab.pointer_up()
-  tab.click("Skip ahead")
-  expect stations(tab) == "10 6 2 -2 -6 -10"
-}
-
-test "a double click spends one night, and doesn't skip it" {
-  tab = open_tab("/")
-  tab.double_click("Watch the pass")
-  expect tab.is_visible("Night 1 of 5")
-  tab.click("Skip ahead")
-  expect tab.is_visible("Night 2 of 5") and tab.is_focused("Watch the pass")
-}
-
-test "a click on Skip ahead that's let go just after the pass ends doesn't spend a night" {
-  tab = open_tab("/")
-  tab.set_frame_rate(10)
-  tab.click("Watch the pass")
-  wait(6200ms)
-  tab.hover("Skip ahead")
-  tab.pointer_down()
-  expect becomes_true(1s, () => tab.is_visible("Night 2 of 5"))
-  tab.pointer_up()
-  expect tab.is_visible("Watch the pass")
-}
-
-type LatePress = held_pointer | held_space | click | tap | enter
-
-test "no press that was meant for Skip ahead spends a night, and the next press does" {
-  set_time_limit(120s)
-  (tab, press) = (open_tab("/"), each(LatePress.all))
-  tab.resize(400, 800)
-  tab.set_frame_rate(10)
-  tab.click("Watch the pass")
-  tab.hover("Skip ahead")
-  if press == :held_pointer { tab.pointer_down() }
-  if press == :held_space { tab.key_down("space") }
-  expect becomes_true(7s, () => tab.is_visible("Night 2 of 5"))
-
-  // A person takes about a quarter of a second to see that the button has changed.
-  wait(if press is :held_pointer | :held_space { 2s } else { 300ms })
-  match press {
-    :held_pointer => tab.pointer_up()
-    :held_space => {
-      tab.key_repeat("space")
-      tab.key_up("space")
-    }
-    :click => tab.click(css(".panel > button"))
-    :tap => tab.tap(css(".panel > button"))
-    :enter => tab.press("enter")
-  }
-
-  wait(1s)
-  expect tab.is_visible("Watch the pass")
-  tab.click("Watch the pass")
-  expect tab.is_visible("Skip ahead")
 }
 
 test "someone who asks for less motion gets the result at once" {

@@ -1,12 +1,55 @@
 // Presses that were meant for something that has just gone.
 import test_tabs { BoundingBox, BrowserTab, becomes_true, css, open_tab, role, wait }
 import ./player {
-  carry, click_chart, open_saved, pixel_x, pixel_y, play_example, sketched, stage, stations,
-  surveyed, watch_nights,
+  carry, click_chart, open_saved, pixel_x, pixel_y, play_example, road_x, shows_star, sketched,
+  stage, stations, surveyed, watch_nights,
 }
 import ./rules/moon { Feature }
 
 with test_tabs
+
+type Device = mouse | finger | enter | space
+
+// Whatever the page offers for this device to press, apart from the masthead's buttons.
+fn Device.targets(self, tab: BrowserTab) -> List<Text> {
+  var targets = tab.texts(css("main button:enabled"))
+  if tab.is_visible("Draw the outline") { targets += Feature.all.map(feature => "{feature.title}") }
+  if self is :mouse | :finger { targets.push(stage()) }
+  targets
+}
+
+fn Device.down(self, tab: BrowserTab, target: Str) {
+  (x, y) = if target == stage() { (pixel_x(-10.0), pixel_y(25.0)) } else { (8.0, 8.0) }
+  match self {
+    :mouse => {
+      tab.point_at(target, x, y)
+      tab.pointer_down()
+    }
+    :finger => tab.finger_down(target, x, y)
+    :enter | :space => {
+      tab.focus(target)
+      tab.key_down(@name)
+    }
+  }
+}
+
+// A key repeats while it's held.
+fn Device.keep_holding(self, tab: BrowserTab) {
+  if self is :enter | :space { tab.key_repeat(@name) }
+}
+
+fn Device.up(self, tab: BrowserTab) {
+  match self {
+    :mouse => tab.pointer_up()
+    :finger => tab.finger_up()
+    :enter | :space => tab.key_up(@name)
+  }
+}
+
+fn Device.press(self, tab: BrowserTab, target: Str) {
+  @down(tab, target)
+  @up(tab)
+}
 
 fn main_button() -> Text { css(".panel > button") }
 
@@ -24,36 +67,97 @@ fn click_middle(tab: BrowserTab, box: BoundingBox) {
   tab.pointer_up()
 }
 
-// Enter on a wide screen, or a finger on a phone.
-type Player = typing | tapping
+test "telescopes can't be moved during a pass, even by a drag that began before it" {
+  tab = open_tab("/")
+  tab.finger_down(stage(), road_x, pixel_y(20.0))
+  tab.press_in("Watch the pass", "enter")
+  expect shows_star(tab, 10) and not shows_star(tab, 20)
+  tab.finger_up()
+  carry(tab, -10, -30)
+  tab.pointer_up()
+  tab.click("Skip ahead")
+  expect stations(tab) == "10 6 2 -2 -6 -10"
+}
 
-fn Player.open(self) -> BrowserTab {
+test "a double click spends one night, and doesn't skip it" {
+  tab = open_tab("/")
+  tab.double_click("Watch the pass")
+  expect tab.is_visible("Night 1 of 5")
+  tab.click("Skip ahead")
+  expect tab.is_visible("Night 2 of 5") and tab.is_focused("Watch the pass")
+}
+
+test "a click on Skip ahead that's let go just after the pass ends doesn't spend a night" {
+  tab = open_tab("/")
+  tab.set_frame_rate(10)
+  tab.click("Watch the pass")
+  wait(6200ms)
+  tab.hover("Skip ahead")
+  tab.pointer_down()
+  expect becomes_true(1s, () => tab.is_visible("Night 2 of 5"))
+  tab.pointer_up()
+  expect tab.is_visible("Watch the pass")
+}
+
+test "no press that was meant for Skip ahead spends a night, and the next press does" {
+  set_time_limit(120s)
+  (device, is_held) = each(
+    (Device.mouse, true),
+    (Device.space, true),
+    (Device.mouse, false),
+    (Device.finger, false),
+    (Device.enter, false),
+  )
+  tab = open_tab("/")
+  tab.resize(400, 800)
+  tab.set_frame_rate(10)
+  tab.click("Watch the pass")
+  if is_held { device.down(tab, "Skip ahead") }
+  expect becomes_true(7s, () => tab.is_visible("Night 2 of 5"))
+  if is_held {
+    wait(2s)
+    device.keep_holding(tab)
+    device.up(tab)
+  } else {
+    // A person takes about a quarter of a second to see that the button has changed.
+    wait(300ms)
+    device.press(tab, main_button())
+  }
+
+  wait(1s)
+  expect tab.is_visible("Watch the pass")
+  tab.click("Watch the pass")
+  expect tab.is_visible("Skip ahead")
+}
+
+// A finger is on a phone, and the other devices have a wide screen.
+fn open_moon_8(device: Device) -> BrowserTab {
   tab = open_tab("/?moon=8")
   tab.set_frame_rate(10)
-  if self == :tapping { tab.resize(390, 800) }
+  if device == :finger { tab.resize(390, 800) }
   tab
 }
 
-fn Player.press_twice(self, tab: BrowserTab) {
+fn press_twice(tab: BrowserTab, device: Device) {
   for _ in 0..2 {
-    if self == :tapping { tab.tap(main_button()) } else { tab.press_in(main_button(), "enter") }
-    wait(if self == :tapping { 300ms } else { 200ms })
+    device.press(tab, main_button())
+    wait(if device == :finger { 300ms } else { 200ms })
   }
 }
 
 test "pressing Skip ahead twice spends no night (case 1)" {
-  player = each(Player.all)
-  tab = player.open()
+  device = each(Device.enter, :finger)
+  tab = open_moon_8(device)
   tab.click("Watch the pass")
   wait(1s)
-  player.press_twice(tab)
+  press_twice(tab, device)
   expect_second_night_to_wait(tab)
   tab.reload()
   expect_second_night_to_wait(tab)
 }
 
 test "an Enter that comes 0.7 s after Skip ahead watches the next night (case 1)" {
-  tab = Player.typing.open()
+  tab = open_moon_8(:enter)
   tab.click("Watch the pass")
   wait(1s)
   tab.press("enter")
@@ -63,7 +167,7 @@ test "an Enter that comes 0.7 s after Skip ahead watches the next night (case 1)
 }
 
 test "two presses just after a pass runs out spend no night (case 2)" {
-  tab = Player.typing.open()
+  tab = open_moon_8(:enter)
   tab.click("Watch the pass")
   expect becomes_true(7s, () => tab.is_visible("Night 2 of 4"))
   for delay in [50ms, 250ms] {
@@ -75,10 +179,10 @@ test "two presses just after a pass runs out spend no night (case 2)" {
 }
 
 test "with less motion, two quick presses spend one night, and a later one the next (case 3)" {
-  player = each(Player.all)
-  tab = player.open()
+  device = each(Device.enter, :finger)
+  tab = open_moon_8(device)
   tab.set_reduced_motion(true)
-  player.press_twice(tab)
+  press_twice(tab, device)
   expect_second_night_to_wait(tab)
   wait(1s)
   tab.press_in(main_button(), "enter")
@@ -138,7 +242,6 @@ test "a double click on Help's Close button moves no telescope (case 7)" {
 
 // Each way for a pass to end.
 type Ending = ran_out | skipped | less_motion
-type Device = mouse | finger | enter | space
 
 // Gives a tab in which the half second has only just begun, with a pass to watch or a moon to draw.
 fn just_after(ending: Ending, is_drawing: Bool) -> BrowserTab {
@@ -153,42 +256,6 @@ fn just_after(ending: Ending, is_drawing: Bool) -> BrowserTab {
   }
 
   tab
-}
-
-// Whatever the page offers for this device to press, apart from the masthead's buttons.
-fn Device.targets(self, tab: BrowserTab) -> List<Text> {
-  var targets = tab.texts(css("main button:enabled"))
-  if tab.is_visible("Draw the outline") { targets += Feature.all.map(feature => "{feature.title}") }
-  if self is :mouse | :finger { targets.push(stage()) }
-  targets
-}
-
-fn Device.down(self, tab: BrowserTab, target: Str) {
-  (x, y) = if target == stage() { (pixel_x(-10.0), pixel_y(25.0)) } else { (8.0, 8.0) }
-  match self {
-    :mouse => {
-      tab.point_at(target, x, y)
-      tab.pointer_down()
-    }
-    :finger => tab.finger_down(target, x, y)
-    :enter | :space => {
-      tab.focus(target)
-      tab.key_down(@name)
-    }
-  }
-}
-
-fn Device.up(self, tab: BrowserTab) {
-  match self {
-    :mouse => tab.pointer_up()
-    :finger => tab.finger_up()
-    :enter | :space => tab.key_up(@name)
-  }
-}
-
-fn Device.press(self, tab: BrowserTab, target: Str) {
-  @down(tab, target)
-  @up(tab)
 }
 
 // Presses everything in turn until 495 ms have gone by, and then presses once more at 505 ms.
@@ -253,7 +320,7 @@ test "a press that begins in the half second changes no work, however late it's 
   wait(490ms)
   device.down(tab, target)
   wait(100ms)
-  if device is :enter | :space { tab.key_repeat(device.name) }
+  device.keep_holding(tab)
   device.up(tab)
   expect saved(tab) == before and tab.count(css("input:checked")) == 0
   if device == :space { expect tab.count(css("button:active, input:active")) == 0 }
