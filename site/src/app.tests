@@ -1,14 +1,12 @@
 import test_tabs { css, open_tab, wait }
 import ./player {
-  carry, chart_color, color_at, paper, pixel_y, reveal_moon, road_x, stage, watch_nights,
+  chart_color, color_at, color_of, drag, night_colors, paper, pixel_y, reveal_moon, road_x, stage,
+  start_pass, watch_nights,
 }
 import ./rules/catalog { moon_numbered }
 import ./rules/shapes { at_km }
 
 with test_tabs
-
-const first_night = (220, 90, 60)
-const second_night = (20, 150, 143)
 
 test "the page opens on the first night, with only a haze on the chart" {
   tab = open_tab("/")
@@ -19,17 +17,15 @@ test "the page opens on the first night, with only a haze on the chart" {
 
 test "a line is thick just where the moon is, and turns with the chart" {
   tab = open_tab("/")
-  carry(tab, 10, 14)
-  tab.pointer_up()
+  drag(tab, 10, 14)
   watch_nights(tab, 1)
   outline = moon_numbered(1).outline
   for station in [14, -10] {
     for east in -30..=30 by 3 {
       place = at_km(east, station)
       if outline.width_at(place) < 2000 { continue }
-      shown = place.turned(38)
-      color = chart_color(tab, F64(shown.x) / 1000.0, F64(shown.y) / 1000.0)
-      expect (color == first_night) == outline.covers(place)
+      color = color_of(tab, place.turned(38))
+      expect (color == night_colors[0]) == outline.covers(place)
     }
   }
 }
@@ -41,8 +37,7 @@ test "the second night's lines are of the moon as it had turned" {
   for east in -30..=30 by 2 {
     shown = at_km(east, 10).turned(38)
     if outline.width_at(shown) < 2000 { continue }
-    color = chart_color(tab, F64(shown.x) / 1000.0, F64(shown.y) / 1000.0)
-    expect (color == second_night) == outline.covers(shown)
+    expect (color_of(tab, shown) == night_colors[1]) == outline.covers(shown)
   }
 }
 
@@ -77,14 +72,13 @@ test "clicking about at random breaks nothing" {
 
 test "a line grows east from its telescope, and shows nothing that's still to come" {
   tab = open_tab("/")
-  tab.set_frame_rate(10)
-  tab.click("Watch the pass")
+  start_pass(tab)
   wait(3s)
 
   // This telescope has been dark for about 1.3 s, which is 26 km, or 170 pixels. Its label hides
   // what's over 20 pixels west of the road.
   is_inked = [-17.0, 40.0, 150.0, 200.0].map(
-    east => color_at(tab, road_x + east, pixel_y(-10.0)) == first_night
+    east => color_at(tab, road_x + east, pixel_y(-10.0)) == night_colors[0]
   )
   expect is_inked == [false, true, true, false]
 }

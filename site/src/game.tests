@@ -1,12 +1,11 @@
-import json
 import test_tabs { BrowserTab, css, open_blank_tab, open_tab, role, wait }
 import ./player {
-  click_chart, open_saved, pause, reveal_moon, revealed, sketched, stations, surveyed, watch_nights,
+  click_chart, log_rows, open_saved, pause, put_save, reveal_moon, save_of, saved, saved_notebook,
+  stations, triangle, watch_nights,
 }
+import ./rules/stand_ins { revealed, sketched, surveyed }
 
 with test_tabs
-
-const triangle = [(0.0, 0.0), (9.0, 0.0), (9.0, 9.0)]
 
 test "a reload keeps the telescopes, and doesn't give back a night that was being watched" {
   tab = open_tab("/")
@@ -83,9 +82,9 @@ test "a drawing that was cleared can be brought back after work on another moon 
 
 // Saves a page as another tab would, beside those that are there.
 fn save_elsewhere(tab: BrowserTab, work: Fieldwork) {
-  stored = json.decode<Notebook>(tab.stored(:local, "notebook") else "")
+  stored = saved_notebook(tab)
   others = stored.pages.filter(page => page.number != work.number)
-  tab.store(:local, "notebook", json.encode(Notebook(pages: others + [work])))
+  put_save(tab, save_of(others + [work]))
 }
 
 test "no work on other moons changes what a tab shows, in a pass, a drawing or a reveal" {
@@ -116,15 +115,15 @@ test "another tab's work on this moon ends this tab's pass" {
 
 test "a save that can't be read starts a new game" {
   tab = open_blank_tab()
-  tab.store(:local, "notebook", `{"pages":[{"number":1,"lineup":{"stations":[0,0]}}]}`)
+  put_save(tab, `{"pages":[{"number":1,"lineup":{"stations":[0,0]}}]}`)
   tab.visit("/")
   expect stations(tab) == "10 6 2 -2 -6 -10"
 }
 
 test "a page that can't be read doesn't cost the player their other moons" {
   tab = open_blank_tab()
-  save = json.encode(Notebook(pages: [revealed(8, []), revealed(1, [])]))
-  tab.store(:local, "notebook", save.replace(`"number":8`, `"number":301`))
+  save = save_of([revealed(8, []), revealed(1, [])])
+  put_save(tab, save.replace(`"number":8`, `"number":301`))
   tab.visit("/?moon=2")
   watch_nights(tab, 1)
   tab.visit("/?moon=1")
@@ -135,7 +134,7 @@ test "a page that can't be read doesn't cost the player their other moons" {
 
 test "a save that isn't a notebook at all is kept, and the player is told" {
   tab = open_blank_tab()
-  tab.store(:local, "notebook", `{"pages":[{"numb`)
+  put_save(tab, `{"pages":[{"numb`)
   tab.visit("/")
   expect tab.is_visible("Your saved work couldn't be read, so this is a new game.")
   watch_nights(tab, 1)
@@ -163,7 +162,7 @@ test "a tab that slept through another's nights doesn't take them back" {
   other = open_tab("/", browser: "other")
   watch_nights(other, 2)
   tab = open_tab("/")
-  tab.store(:local, "notebook", other.stored(:local, "notebook"), is_heard: false)
+  put_save(tab, saved(other), is_heard: false)
   tab.type("Telescope A", "30")
   tab.reload()
   expect tab.is_visible("Night 3 of 5")
@@ -174,7 +173,7 @@ test "a tab that slept through another's drawing doesn't draw over it" {
   click_chart(other, triangle)
   tab = open_tab("/")
   watch_nights(tab, 5)
-  tab.store(:local, "notebook", other.stored(:local, "notebook"), is_heard: false)
+  put_save(tab, saved(other), is_heard: false)
   click_chart(tab, [(-30.0, 0.0)])
   tab.reload()
   expect tab.is_enabled("Close loop")
@@ -182,10 +181,10 @@ test "a tab that slept through another's drawing doesn't draw over it" {
 
 // Has the tab miss a save, and checks that the next move only brings it up to date.
 fn expect_to_catch_up(tab: BrowserTab, newer: Fieldwork, move: fn()) {
-  save = json.encode(Notebook(pages: [newer]))
-  tab.store(:local, "notebook", save, is_heard: false)
+  save = save_of([newer])
+  put_save(tab, save, is_heard: false)
   move()
-  expect tab.stored(:local, "notebook") == save
+  expect saved(tab) == save
   expect tab.has_text(css("body"), "This moon was changed in another tab")
 }
 
@@ -214,11 +213,7 @@ test "a save from the first release still has its blinks, and is judged against 
   nights = List.filled(4, lineup).join(",")
   sketch = `{"loops":[[{"x":-40000,"y":0},{"x":40000,"y":0},{"x":0,"y":40000}]],"path":[]}`
   page = `{"number":4,"lineup":` + lineup + `,"watched":[` + nights + `],"sketch":` + sketch
-  tab.store(
-    :local,
-    "notebook",
-    `{"pages":[` + page + `,"called":["companion"],"is_handed_in":true}]}`,
-  )
+  put_save(tab, `{"pages":[` + page + `,"called":["companion"],"is_handed_in":true}]}`)
   tab.visit("/")
   expect tab.texts(css("h2")) == ["Wick Moon 4"]
   expect tab.texts(css(".calls li"))
@@ -227,7 +222,7 @@ test "a save from the first release still has its blinks, and is judged against 
   // These were worked out from the moon's corners, apart from the page. It has 1,387 square
   // kilometers and the triangle has 1,600, of which they share 589.
   expect tab.texts(css("#match")) == ["24% match"]
-  expect tab.texts(css("tbody tr")) == [
+  expect log_rows(tab) == [
     "A 24 km N missed",
     "B 8 km N 1.159 – 3.011 37.0",
     "C 4 km S 0.951 – 2.961 3.327 – 3.773 40.2 8.9",
@@ -240,12 +235,12 @@ const save_before_far_moons: Str = embed "save_before_far_moons.json"
 
 test "a save from before the far moons has the same verdict, which now offers them (case 8)" {
   tab = open_blank_tab()
-  tab.store(:local, "notebook", save_before_far_moons)
+  put_save(tab, save_before_far_moons)
   tab.visit("/")
   expect tab.texts(css("h2")) == ["Cobble 10 Moon 188"]
     and tab.texts(css("#match")) == ["93% match"]
   expect tab.is_visible(role(:img, "2 of 3 stars")) and tab.is_visible("Notch: You found it.")
-  expect tab.texts(css("tbody tr")) == [
+  expect log_rows(tab) == [
     "A 12 km N 1.356 – 2.717 27.2",
     "B on track 1.254 – 2.850 31.9",
     "C 12 km S 1.321 – 2.470 23.0",

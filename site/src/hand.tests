@@ -1,5 +1,5 @@
-import test_tabs { css, open_tab }
-import ./player { carry, pause, pixel_y, road_x, shows_star, stage, stations }
+import test_tabs { open_tab }
+import ./player { atlas_plate, carry, drag, pause, pixel_y, road_x, shows_star, stage, stations }
 
 with test_tabs
 
@@ -7,8 +7,7 @@ test "a telescope goes where it's dragged, and pushes its neighbors" {
   tab = open_tab("/")
   expect stations(tab) == "10 6 2 -2 -6 -10"
   expect shows_star(tab, 6) and not shows_star(tab, 20)
-  carry(tab, 6, 20)
-  tab.pointer_up()
+  drag(tab, 6, 20)
   expect stations(tab) == "24 20 2 -2 -6 -10"
   expect shows_star(tab, 20) and not shows_star(tab, 6)
 }
@@ -37,7 +36,7 @@ test "a second finger is ignored, and an interrupted drag changes nothing" {
 test "going back in the middle of a drag, to a moon with fewer telescopes, drops the drag" {
   tab = open_tab("/?moon=8")
   tab.click("Atlas")
-  tab.click(css(`.atlas a[href$="=1"]`))
+  tab.click(atlas_plate(1))
   pause()
   carry(tab, -10, -30)
   tab.back()

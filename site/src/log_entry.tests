@@ -1,5 +1,5 @@
 import ./rules/shapes { slotted_block }
-import ./rules/stand_ins { cloud, lineup_at, passing, square }
+import ./rules/stand_ins { cloud, lineup_at, passing, square_outline }
 import ./rules/weather { Weather }
 
 fn clear_night(stations: [Int]) -> Night {
@@ -26,7 +26,7 @@ test "a miss is only called one when the recording ends" {
 }
 
 fn rows(weather: Weather, stations: [Int]) -> List<Text> {
-  night = Night.watched(square(), weather, 16, lineup_at(stations))
+  night = Night.watched(square_outline(), weather, 16, lineup_at(stations))
   entries = List.filled_by(stations.size, i => LogEntry.of(i, night, 4000))
   entries.map(entry => "{entry.station}: {entry.times.join(" ")}")
 }
@@ -41,7 +41,7 @@ test "an entry gives the station on the road, wherever the shadow passed (cases 
 test "a telescope under cloud has no times, length or light curve, in the shadow or out of it" {
   station = each(10, 24)
   weather = passing(0, closed: [cloud(station - 6, station + 6)])
-  night = Night.watched(square(), weather, 16, lineup_at([station]))
+  night = Night.watched(square_outline(), weather, 16, lineup_at([station]))
   entry = LogEntry.of(0, night, each(0, 2000, 4000))
   expect entry.times == ["Clouded out"] and entry.lengths.is_empty() and entry.curve.is_empty()
 }

@@ -1,15 +1,15 @@
 import test_tabs { css, open_tab, wait }
 import ./player {
-  carry, click_chart, open_saved, pause, revealed, shows_star, sketched, surveyed, watch_nights,
+  click_chart, drag, open_saved, pause, put_save, saved, shows_star, triangle, watch_nights,
 }
+import ./rules/stand_ins { revealed, sketched, surveyed }
 
 with test_tabs
 
 test "the star goes out only for telescopes in the shadow, and comes back" {
   tab = open_tab("/")
   tab.set_frame_rate(10)
-  carry(tab, 10, 38)
-  tab.pointer_up()
+  drag(tab, 10, 38)
   tab.click("Watch the pass")
   expect shows_star(tab, -2)
   wait(2400ms)
@@ -41,9 +41,9 @@ test "with less motion, every button that's offered still does something" {
   work = each(surveyed(1, [], 0), sketched(1, []), revealed(1, []))
   tab = open_saved(work)
   tab.set_reduced_motion(true)
-  save = tab.stored(:local, "notebook")
+  save = saved(tab)
   for button in tab.texts(css(".panel button:enabled")) {
-    tab.store(:local, "notebook", save)
+    put_save(tab, save)
     tab.visit("/")
     before = tab.screen()
     tab.click(button)
@@ -55,7 +55,7 @@ test "the reveal plays to its end, and then gives the verdict" {
   tab = open_tab("/")
   tab.set_frame_rate(10)
   watch_nights(tab, 5)
-  click_chart(tab, [(0.0, 0.0), (9.0, 0.0), (9.0, 9.0)])
+  click_chart(tab, triangle)
   tab.click("Reveal the moon")
   wait(6s)
   expect not tab.is_visible("Next moon")

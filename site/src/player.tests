@@ -6,11 +6,17 @@ import ./rules/catalog { MoonNumber, moon_numbered }
 import ./rules/fieldwork { Fieldwork }
 import ./rules/notebook { Notebook }
 import ./rules/point { Point }
-import ./rules/shapes { box_km }
-import ./rules/sketch { Sketch }
 
 pub const road_x = 163.0
 pub const paper = (243, 236, 217)
+
+pub const night_colors = [
+  (220, 90, 60), (20, 150, 143), (204, 140, 10), (140, 100, 220), (50, 130, 220),
+]
+
+// These are places on the chart, in kilometers east and north of its middle.
+pub const triangle = [(0.0, 0.0), (9.0, 0.0), (9.0, 9.0)]
+pub const box_round_moon = [(-28.0, -28.0), (28.0, -28.0), (28.0, 28.0), (-28.0, 28.0)]
 
 pub fn stage() -> Text { css("#action") }
 
@@ -49,6 +55,10 @@ pub fn stations(tab: BrowserTab) -> Text {
   letters.map(letter => tab.value("Telescope {letter}")).join(" ")
 }
 
+pub fn log_rows(tab: BrowserTab) -> List<Text> { tab.texts(css("tbody tr")) }
+
+pub fn atlas_plate(number: MoonNumber) -> Text { css(".atlas a[href$='={number}']") }
+
 // Drags from one station to another, and doesn't let go.
 pub fn carry(tab: BrowserTab, from: Int, to: Int) {
   tab.point_at(stage(), road_x, pixel_y(F64(from)))
@@ -56,8 +66,19 @@ pub fn carry(tab: BrowserTab, from: Int, to: Int) {
   tab.point_at(stage(), road_x, pixel_y(F64(to)))
 }
 
+pub fn drag(tab: BrowserTab, from: Int, to: Int) {
+  carry(tab, from, to)
+  tab.pointer_up()
+}
+
 // Lets the half second go by that follows a pass or a dialog, since a press then changes no work.
 pub fn pause() { wait(600ms) }
+
+// Few frames are drawn, so that waiting through the pass is quick.
+pub fn start_pass(tab: BrowserTab) {
+  tab.set_frame_rate(10)
+  tab.click("Watch the pass")
+}
 
 pub fn watch_nights(tab: BrowserTab, count: Int) {
   for _ in 0..count {
@@ -108,29 +129,21 @@ pub fn reveal_moon(tab: BrowserTab) {
   pause()
 }
 
-// The work of a player who has left the telescopes at the same stations for some nights.
-pub fn surveyed(number: MoonNumber, north_km: [Int], nights: Int) -> Fieldwork {
-  var work = Fieldwork(number)
-  for telescope, station in north_km { work.move_telescope(telescope, station) }
-  for _ in 0..nights { work.watch() }
-  work
-}
+pub fn saved(tab: BrowserTab) -> Text? { tab.stored(:local, "notebook") }
 
-// The same, once the player has seen every night and drawn a square that's 9 km wide.
-pub fn sketched(number: MoonNumber, north_km: [Int]) -> Fieldwork {
-  var sketch = Sketch {}
-  for corner in box_km(0, 0, 9, 9) { sketch.add(corner) }
-  surveyed(number, north_km, 5).after(:redraw(sketch))
-}
+pub fn saved_notebook(tab: BrowserTab) -> Notebook { json.decode<Notebook>(saved(tab) else "") }
 
-pub fn revealed(number: MoonNumber, north_km: [Int]) -> Fieldwork {
-  sketched(number, north_km).after(:hand_in)
+pub fn save_of(pages: [Fieldwork]) -> Text { json.encode(Notebook(pages: pages)) }
+
+// Writes a save as another tab would. A tab that's asleep doesn't hear of it.
+pub fn put_save(tab: BrowserTab, save: Str?, is_heard: Bool = true) {
+  tab.store(:local, "notebook", save, is_heard: is_heard)
 }
 
 // Each moon gets a browser of its own, so that two can be open without sharing a notebook.
 pub fn open_saved(work: Fieldwork) -> BrowserTab {
   tab = open_blank_tab(browser: "moon {work.number}")
-  tab.store(:local, "notebook", json.encode(Notebook(pages: [work])))
+  put_save(tab, save_of([work]))
   tab.visit("/")
   tab
 }

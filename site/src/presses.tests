@@ -1,10 +1,11 @@
 // Presses that were meant for something that has just gone.
 import test_tabs { BoundingBox, BrowserTab, becomes_true, css, open_tab, role, wait }
 import ./player {
-  carry, click_chart, open_saved, pixel_x, pixel_y, play_example, road_x, shows_star, sketched,
-  stage, stations, surveyed, watch_nights,
+  atlas_plate, click_chart, drag, open_saved, pixel_x, pixel_y, play_example, road_x, saved,
+  shows_star, stage, start_pass, stations, watch_nights,
 }
 import ./rules/moon { Feature }
+import ./rules/stand_ins { sketched, surveyed }
 
 with test_tabs
 
@@ -73,8 +74,7 @@ test "telescopes can't be moved during a pass, even by a drag that began before 
   tab.press_in("Watch the pass", "enter")
   expect shows_star(tab, 10) and not shows_star(tab, 20)
   tab.finger_up()
-  carry(tab, -10, -30)
-  tab.pointer_up()
+  drag(tab, -10, -30)
   tab.click("Skip ahead")
   expect stations(tab) == "10 6 2 -2 -6 -10"
 }
@@ -89,8 +89,7 @@ test "a double click spends one night, and doesn't skip it" {
 
 test "a click on Skip ahead that's let go just after the pass ends doesn't spend a night" {
   tab = open_tab("/")
-  tab.set_frame_rate(10)
-  tab.click("Watch the pass")
+  start_pass(tab)
   wait(6200ms)
   tab.hover("Skip ahead")
   tab.pointer_down()
@@ -110,8 +109,7 @@ test "no press that was meant for Skip ahead spends a night, and the next press 
   )
   tab = open_tab("/")
   tab.resize(400, 800)
-  tab.set_frame_rate(10)
-  tab.click("Watch the pass")
+  start_pass(tab)
   if is_held { device.down(tab, "Skip ahead") }
   expect becomes_true(7s, () => tab.is_visible("Night 2 of 5"))
   if is_held {
@@ -205,22 +203,16 @@ test "a late click on the last night's Skip ahead ticks nothing (case 8)" {
   expect tab.is_checked("Waist")
 }
 
-fn saved(tab: BrowserTab) -> Text? { tab.stored(:local, "notebook") }
-
 fn double_click_second_moon(tab: BrowserTab) {
   tab.visit("/?moon=1")
   tab.click("Atlas")
-  tab.double_click(css(`.atlas a[href$="=2"]`))
+  tab.double_click(atlas_plate(2))
   expect tab.texts(css("h2")) == ["Bramble Moon 2"]
 }
 
 test "a double click in the atlas moves no telescope (case 6)" {
   tab = open_tab("/?moon=2")
-  for (from, to) in [(8, 20), (-8, -20)] {
-    carry(tab, from, to)
-    tab.pointer_up()
-  }
-
+  for (from, to) in [(8, 20), (-8, -20)] { drag(tab, from, to) }
   double_click_second_moon(tab)
   expect stations(tab) == "20 4 0 -4 -20" and tab.is_disabled("Undo")
 }

@@ -1,19 +1,15 @@
 // These read the canvas back on moon 250. On its first night, a bank from 13 km N to 21 km N stays
 // open, one from 2 km N to 10 km S closes, and the shadow passes 2 km north.
 import test_tabs { BrowserTab, css, wait }
+import ../known_moons { moon_250_stations }
 import ../player {
-  chart_color, color_at, color_of, open_saved, paper, pixel_x, pixel_y, revealed, road_x,
-  shows_star, stage, surveyed,
+  chart_color, color_at, color_of, log_rows, night_colors, open_saved, paper, pixel_x, pixel_y,
+  road_x, shows_star, stage, start_pass,
 }
 import ../rules/point { Point }
+import ../rules/stand_ins { revealed, surveyed }
 
 with test_tabs
-
-const stations = [16, 0, -14]
-
-const night_colors = [
-  (220, 90, 60), (20, 150, 143), (204, 140, 10), (140, 100, 220), (50, 130, 220),
-]
 
 fn opacity(tab: BrowserTab, x: F64, north_km: F64) -> Int {
   tab.color_at(stage(), x, pixel_y(north_km)).a
@@ -21,13 +17,13 @@ fn opacity(tab: BrowserTab, x: F64, north_km: F64) -> Int {
 
 test "the margin is a band round the predicted track, on far moons alone" {
   (nights, margin) = each((0, 16.0), (1, 8.0), (2, 4.0))
-  tab = open_saved(surveyed(250, stations, nights))
+  tab = open_saved(surveyed(250, moon_250_stations, nights))
   for side in [1.0, -1.0] {
     expect opacity(tab, 21.0, side * (margin - 0.5)) > 0
     expect opacity(tab, 21.0, side * (margin + 0.5)) == 0
   }
 
-  near = open_saved(surveyed(200, stations, nights))
+  near = open_saved(surveyed(200, moon_250_stations, nights))
   for north in -30..=30 by 6 { expect opacity(near, 60.0, F64(north)) == 0 }
 }
 
@@ -41,17 +37,15 @@ test "a bank lies over just the stations that it covers" {
 test "a bank that will close looks no thicker beforehand, and only a pass tells them apart" {
   tab = open_saved(surveyed(250, [38, 34, 30], 0))
   for north in [19.0, -5.0] { expect 0 < opacity(tab, road_x, north) < 128 }
-  tab.set_frame_rate(10)
-  tab.click("Watch the pass")
+  start_pass(tab)
   wait(600ms)
   expect opacity(tab, 210.0, 19.0) == 0 and opacity(tab, 210.0, -5.0) > 160
 }
 
 test "a clouded-out telescope looks the same before the shadow, in it and after it" {
-  tab = open_saved(surveyed(250, stations, 0))
+  tab = open_saved(surveyed(250, moon_250_stations, 0))
   expect shows_star(tab, 0)
-  tab.set_frame_rate(10)
-  tab.click("Watch the pass")
+  start_pass(tab)
   for (pause, is_dark) in [(600ms, false), (1800ms, true), (1500ms, false)] {
     wait(pause)
     expect shows_star(tab, 16) != is_dark
@@ -62,8 +56,7 @@ test "a clouded-out telescope looks the same before the shadow, in it and after 
 
 test "a telescope has a dark edge against a closed bank" {
   tab = open_saved(surveyed(250, [38, 34, -4], 0))
-  tab.set_frame_rate(10)
-  tab.click("Watch the pass")
+  start_pass(tab)
   wait(600ms)
 
   // This goes down from the cloud, across the edge, and into the tube.
@@ -83,7 +76,7 @@ const blinks = [
 test "each night's blinks are charted where they really crossed the moon" {
   set_time_limit(120s)
   for (night, north, west, east) in blinks {
-    tab = open_saved(surveyed(250, stations, night + 1))
+    tab = open_saved(surveyed(250, moon_250_stations, night + 1))
     for x in [west, east] {
       place = Point { x, y: north * km }.turned(if night < 4 { 40 } else { 0 })
       expect color_of(tab, place) == night_colors[night]
@@ -101,7 +94,7 @@ fn has_line(tab: BrowserTab, north_km: Int) -> Bool {
 // On that night, the shadow passes 16 km south, and a bank from 17 km N to 27 km N closes.
 test "a miss is charted where it really passed, and one that's off the chart is only logged" {
   tab = open_saved(surveyed(202, [34, 30, 16], 1))
-  expect tab.texts(css("tbody tr")) == ["A 34 km N missed", "B 30 km N missed", "C 16 km N missed"]
+  expect log_rows(tab) == ["A 34 km N missed", "B 30 km N missed", "C 16 km N missed"]
   expect has_line(tab, 32) and not has_line(tab, 16) and not has_line(tab, 34)
   expect tab.color_at(stage(), pixel_x(-27.7), pixel_y(36.7)).r < 20
 }
@@ -113,9 +106,8 @@ test "a telescope that's clouded out has no line, where it stood or where it wou
 
 test "lines grow level with their telescopes, reach the chart, and then shift" {
   // The second night's shadow passes 6 km south, so C's blink is charted 8 km south.
-  tab = open_saved(surveyed(250, stations, 1))
-  tab.set_frame_rate(10)
-  tab.click("Watch the pass")
+  tab = open_saved(surveyed(250, moon_250_stations, 1))
+  start_pass(tab)
   wait(3s)
   expect color_at(tab, road_x + 40.0, pixel_y(-14.0)) == night_colors[1]
   expect not tab.has_text(css("body"), "6 km south")
@@ -134,15 +126,15 @@ test "lines grow level with their telescopes, reach the chart, and then shift" {
 }
 
 test "a replay has the last night's cloud and reports" {
-  tab = open_saved(revealed(250, stations))
+  tab = open_saved(revealed(250, moon_250_stations))
   tab.set_frame_rate(10)
-  rows = tab.texts(css("tbody tr"))
+  rows = log_rows(tab)
   expect rows[1] == "B on track Clouded out" and opacity(tab, 210.0, -5.0) == 0
   tab.click("Replay")
   wait(600ms)
   expect color_at(tab, 210.0, pixel_y(-5.0)).0 > 150 and not shows_star(tab, 0)
   wait(4s)
-  expect tab.texts(css("tbody tr")) == rows
+  expect log_rows(tab) == rows
 }
 
 // In a window that's 320 pixels wide, the chart's middle is at (180.5, 120.3), and a kilometer is

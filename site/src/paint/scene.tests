@@ -1,15 +1,14 @@
 // These read the canvas back on moon 4, which has a notch and a companion, and turns 45° a night.
 import test_tabs { BrowserTab, wait }
+import ../known_moons { moon_4_stations }
 import ../player {
-  color_at, color_of, open_saved, paper, pixel_x, pixel_y, point_on_chart, revealed, road_x,
-  sampled, shows_star, stage, surveyed,
+  color_at, color_of, night_colors, open_saved, paper, pixel_x, pixel_y, point_on_chart, road_x,
+  sampled, shows_star, stage, start_pass,
 }
 import ../rules/shapes { at_km }
+import ../rules/stand_ins { revealed, surveyed }
 
 with test_tabs
-
-const stations = [24, 8, -4, -38]
-const night_colors = [(220, 90, 60), (20, 150, 143), (204, 140, 10), (140, 100, 220)]
 
 // Each blink's night and station, and its western and eastern ends in meters. They were worked out
 // from the moon's corners, apart from the page.
@@ -26,13 +25,8 @@ fn on_line(night: Int, station: Int, east: Int, tonight: Int = 3) -> Point {
   Point { x: east, y: station * km }.turned(45 * (tonight - night))
 }
 
-fn start_pass(tab: BrowserTab) {
-  tab.set_frame_rate(10)
-  tab.click("Watch the pass")
-}
-
 test "every blink of every night is on the chart, with a dot at each end" {
-  tab = open_saved(surveyed(4, stations, 4))
+  tab = open_saved(surveyed(4, moon_4_stations, 4))
   for (night, station, west, east) in blinks {
     // Only a dot reaches 400 meters past the end.
     for place in [west - 400, west + 1500, east + 400] {
@@ -42,7 +36,7 @@ test "every blink of every night is on the chart, with a dot at each end" {
 }
 
 test "a miss leaves a thin line on the chart" {
-  tab = open_saved(surveyed(4, stations, 4))
+  tab = open_saved(surveyed(4, moon_4_stations, 4))
   for night in 0..4 {
     color = color_of(tab, on_line(night, -38, 5 * km))
     expect color != paper and color != night_colors[night]
@@ -51,7 +45,7 @@ test "a miss leaves a thin line on the chart" {
 }
 
 test "a pass draws nothing that hasn't reached the telescopes" {
-  tab = open_saved(surveyed(4, stations, 0))
+  tab = open_saved(surveyed(4, moon_4_stations, 0))
   start_pass(tab)
   wait(1200ms)
 
@@ -64,7 +58,7 @@ test "a pass draws nothing that hasn't reached the telescopes" {
 }
 
 test "a later pass has its own blinks, and leaves the earlier lines where they were" {
-  tab = open_saved(surveyed(4, stations, 1))
+  tab = open_saved(surveyed(4, moon_4_stations, 1))
   start_pass(tab)
   wait(1400ms)
 
@@ -88,7 +82,7 @@ test "two moons that every telescope has missed look the same, even during a pas
 }
 
 test "the blur of the shadow is over the road in the middle of a pass" {
-  tab = open_saved(surveyed(4, stations, 0))
+  tab = open_saved(surveyed(4, moon_4_stations, 0))
   start_pass(tab)
   wait(2400ms)
   expect tab.color_at(stage(), road_x + 60.0, pixel_y(0.0)).a > 200
@@ -101,7 +95,7 @@ fn is_marked(tab: BrowserTab, place: Point) -> Bool {
 }
 
 test "a dashed line shows where each telescope's line will fall" {
-  tab = open_saved(surveyed(4, stations, 1))
+  tab = open_saved(surveyed(4, moon_4_stations, 1))
   expect is_marked(tab, at_km(25, 24)) and not is_marked(tab, at_km(25, -24))
 }
 
@@ -115,14 +109,14 @@ test "the chart's rings are 10 km apart, and its axes turn with the moon" {
 }
 
 test "the pencil's ring follows the pointer" {
-  tab = open_saved(surveyed(4, stations, 4))
+  tab = open_saved(surveyed(4, moon_4_stations, 4))
   expect not is_marked(tab, at_km(15, 21))
   point_on_chart(tab, (14.0, 21.0))
   expect is_marked(tab, at_km(15, 21))
 }
 
 test "the reveal shows both bodies, under the drawing and every measured edge" {
-  tab = open_saved(revealed(4, stations))
+  tab = open_saved(revealed(4, moon_4_stations))
 
   // The rock is warm and the sky is blue. C's last line crossed the companion, a gap and the moon.
   is_warm = [-32, -23, -10].map(east => {

@@ -1,4 +1,4 @@
-import ./shapes { box_km }
+import ./stand_ins { revealed, sketched }
 
 test "a faithful answer about the moon that was surveyed gets full marks" {
   var work = Fieldwork(each(1..=12)), sketch = Sketch {}
@@ -21,11 +21,9 @@ test "nothing is restored from another moon, from before a night or from before 
   expect moved.after(:restore(Fieldwork(8))) == Fieldwork(8)
   expect moved.after(:restore(Fieldwork(9))) == moved
 
-  var work = moved.after(:watch), sketch = Sketch {}
-  expect work.after(:restore(moved)) == work
-  while work.phase() == :placing { work.watch() }
-  for corner in box_km(0, 0, 9, 9) { sketch.add(corner) }
-  work.redraw(sketch)
-  revealed = work.after(:hand_in)
-  expect revealed.after(:restore(work)) == revealed and work.after(:restore(revealed)) == work
+  watched = moved.after(:watch)
+  expect watched.after(:restore(moved)) == watched
+
+  (drawn, shown) = (sketched(8, [20]), revealed(8, [20]))
+  expect shown.after(:restore(drawn)) == shown and drawn.after(:restore(shown)) == drawn
 }

@@ -61,14 +61,14 @@ fn is_fair(rings: [Ring], landmarks: [Landmark]) -> Bool {
   Moon.if_fair(detailed(rings), landmarks) is not none
 }
 
-const square = box_km(-10, -10, 10, 10)
+const plain_body = box_km(-10, -10, 10, 10)
 
 test "a body that could slip between telescopes is refused, however it's marked" {
   speck = box_km(20, 0, 21, 1)
-  expect is_fair([square], [])
-  expect not is_fair([square, speck], [])
-  expect not is_fair([square, speck], [mark_at(:companion, 0, 0)])
-  expect not is_fair([speck, square], [mark_at(:companion, 0, 0)])
+  expect is_fair([plain_body], [])
+  expect not is_fair([plain_body, speck], [])
+  expect not is_fair([plain_body, speck], [mark_at(:companion, 0, 0)])
+  expect not is_fair([speck, plain_body], [mark_at(:companion, 0, 0)])
   expect not is_fair([speck], []) and not is_fair([], []) and not is_fair([[]], [])
   expect is_fair([box_km(0, 0, 5, 5)], []) and not is_fair([box_km(0, 0, 4, 3)], [])
 }
@@ -76,27 +76,27 @@ test "a body that could slip between telescopes is refused, however it's marked"
 test "a second body has to be marked once as a companion, and nothing else may be" {
   (second, third) = (box_km(16, -3, 22, 3), box_km(-22, -3, -16, 3))
   mark = mark_at(:companion, 19, 0)
-  expect is_fair([square, second], [mark])
-  expect not is_fair([square, second], [])
-  expect not is_fair([square, second], [mark, mark])
-  expect not is_fair([square, second], [mark_at(:companion, 0, 0)])
-  expect not is_fair([square, second, third], [mark])
-  expect not is_fair([square], [mark_at(:companion, 0, 0)])
+  expect is_fair([plain_body, second], [mark])
+  expect not is_fair([plain_body, second], [])
+  expect not is_fair([plain_body, second], [mark, mark])
+  expect not is_fair([plain_body, second], [mark_at(:companion, 0, 0)])
+  expect not is_fair([plain_body, second, third], [mark])
+  expect not is_fair([plain_body], [mark_at(:companion, 0, 0)])
 }
 
 test "one ring inside another is a hole, and not a companion" {
   around = box_km(-20, -20, 20, 20)
-  expect not is_fair([square, around], [mark_at(:companion, 15, 0)])
-  expect not is_fair([around, square], [mark_at(:companion, each(0, 15), 0)])
+  expect not is_fair([plain_body, around], [mark_at(:companion, 15, 0)])
+  expect not is_fair([around, plain_body], [mark_at(:companion, each(0, 15), 0)])
 }
 
 test "a plain body can't be said to have any feature" {
   marks = [mark_at(:notch, 30, 0), mark_at(:waist, 0, 0), mark_at(:companion, 0, 0)]
-  expect not is_fair([square], marks)
-  for mark in marks { expect not is_fair([square], [mark]) }
+  expect not is_fair([plain_body], marks)
+  for mark in marks { expect not is_fair([plain_body], [mark]) }
 }
 
-// The square, with a bite 8 km wide out of its north side.
+// The plain body, with a bite 8 km wide out of its north side.
 fn bitten(depth: Int) -> Ring {
   floor = 10 - depth
   ring_km([(-10, -10), (10, -10), (10, 10), (4, 10), (4, floor), (-4, floor), (-4, 10), (-10, 10)])
@@ -153,7 +153,7 @@ test "a bump that tapers can be longer than that, and still be only roughness" {
   sides = [(3500, 10_860), (3000, 11_720), (2500, 12_580)]
   bump = sides + sides.reversed().map(((x, y)) => (4000 - x, y))
   var ring = List<Point>()
-  for corner in detailed([square]).rings[0] {
+  for corner in detailed([plain_body]).rings[0] {
     if corner.y < 10 * km or not 0 < corner.x < 4 * km { ring.push(corner) }
     if corner == at_km(4, 10) { ring.extend(bump.map(((x, y)) => Point { x, y })) }
   }

@@ -1,40 +1,30 @@
-import ./shapes { box_km }
-import ./sketch { Sketch }
-
-fn finished(number: MoonNumber) -> Fieldwork {
-  var work = Fieldwork(number), sketch = Sketch {}
-  while work.phase() == :placing { work.watch() }
-  for corner in box_km(0, 0, 9, 9) { sketch.add(corner) }
-  work.redraw(sketch)
-  work.call(:waist, true)
-  work.hand_in()
-  work
-}
+import ./stand_ins { revealed }
 
 test "the next moon skips those that are done, and goes round" {
-  notebook = Notebook { pages: [finished(200), finished(1), finished(3)] }
+  notebook = Notebook { pages: [revealed(200, []), revealed(1, []), revealed(3, [])] }
   expect notebook.next_after(2) == 4 and notebook.next_after(199) == 2
-  expect Notebook { pages: List.filled_by(200, i => finished(i + 1)) }.next_after(1) is none
+  expect Notebook { pages: List.filled_by(200, i => revealed(i + 1, [])) }.next_after(1) is none
 }
 
 test "the next far moon is another far one" {
-  notebook = Notebook { pages: [finished(300), finished(201), finished(251)] }
+  notebook = Notebook { pages: [revealed(300, []), revealed(201, []), revealed(251, [])] }
   expect notebook.next_after(250) == 252 and notebook.next_after(299) == 202
 }
 
 test "the far moon that's offered is the first that isn't done, or the first of all" {
   expect Notebook {}.far_moon_offered(8) == 201
-  expect Notebook { pages: [finished(201), Fieldwork(202)] }.far_moon_offered(200) == 202
-  expect Notebook { pages: List.filled_by(100, i => finished(201 + i)) }.far_moon_offered(8) == 201
+  expect Notebook { pages: [revealed(201, []), Fieldwork(202)] }.far_moon_offered(200) == 202
+  expect Notebook { pages: List.filled_by(100, i => revealed(201 + i, [])) }.far_moon_offered(8)
+    == 201
 }
 
 test "a notebook reads back as it was saved" {
-  notebook = Notebook { pages: [finished(8), Fieldwork(2)] }
+  notebook = Notebook { pages: [revealed(8, [], called: [:waist]), Fieldwork(2)] }
   expect json.try_decode<Notebook>(json.encode(notebook)) == notebook
 }
 
 test "a saved page with another moon's telescopes is refused" {
-  saved = json.encode(Notebook { pages: [finished(8)] })
+  saved = json.encode(Notebook { pages: [revealed(8, [])] })
   expect json.try_decode<Notebook>(saved.replace(`"number":8`, `"number":1`)) is none
 }
 
@@ -54,7 +44,7 @@ test "whichever pages can't be read, the others are, and a move loses none of ei
 ) {
   var texts = List<Text>(), readable = List<Fieldwork>(), unreadable = List<Text>()
   for i, flaw in flaws {
-    page = finished(10 + i)
+    page = revealed(10 + i, [], called: [:waist])
     text = json.encode(page)
     texts.push(if flaw is some(it) { text.replace(it.good, it.bad) } else { text })
     if flaw is none { readable.push(page) } else { unreadable.push(texts[i]) }
@@ -69,8 +59,8 @@ test "whichever pages can't be read, the others are, and a move loses none of ei
 }
 
 test "a page that was set aside comes back, but not over newer work" {
-  set_aside = [finished(8), finished(9)].map(page => json.encode_raw(page))
+  set_aside = [revealed(8, []), revealed(9, [])].map(page => json.encode_raw(page))
   notebook = read_back(json.encode(Notebook { pages: [Fieldwork(9)], set_aside }))
-  expect notebook.pages == [finished(8), Fieldwork(9)]
-  expect notebook.set_aside.map(page => page.json()) == [json.encode(finished(9))]
+  expect notebook.pages == [revealed(8, []), Fieldwork(9)]
+  expect notebook.set_aside.map(page => page.json()) == [json.encode(revealed(9, []))]
 }

@@ -5,15 +5,16 @@ import ../rules/point { Point }
 import ../rules/shapes { at_km, scribble, turns_watched }
 import ../rules/sketch { Sketch, SketchPoint }
 import ../player {
-  chart_color, click_chart, color_of, drag_on_chart, open_saved, paper, pixel_x, pixel_y,
-  point_on_chart, reveal_moon, sketched, stage, surveyed, watch_nights,
+  chart_color, click_chart, color_of, drag_on_chart, log_rows, open_saved, paper, pixel_x, pixel_y,
+  point_on_chart, reveal_moon, saved, stage, watch_nights,
 }
+import ../rules/stand_ins { sketched, surveyed }
 
 with test_tabs
 
 const ink = (35, 42, 69)
 const shaded_paper = (201, 196, 187)
-const square = [(-20.0, -20.0), (20.0, -20.0), (20.0, 20.0), (-20.0, 20.0)]
+const four_corners = [(-20.0, -20.0), (20.0, -20.0), (20.0, 20.0), (-20.0, 20.0)]
 
 // The telescopes are all far to the south, which leaves the middle of the chart blank.
 fn ready_to_draw() -> BrowserTab {
@@ -30,7 +31,7 @@ fn is_shaded(tab: BrowserTab, east_km: F64, north_km: F64) -> Bool {
 test "clicks draw a loop where they're made, and can be undone one at a time" {
   tab = ready_to_draw()
   expect tab.is_disabled("Undo") and tab.is_disabled("Clear")
-  click_chart(tab, square)
+  click_chart(tab, four_corners)
   expect chart_color(tab, 20.0, 5.0) == ink and is_shaded(tab, -3.0, 6.0)
   tab.click("Undo")
   expect not is_shaded(tab, -3.0, 6.0) and is_shaded(tab, 6.0, -1.0)
@@ -41,7 +42,7 @@ test "clicks draw a loop where they're made, and can be undone one at a time" {
 
 test "a drag closes itself, drops its overshoot and is one step to undo" {
   tab = ready_to_draw()
-  drag_on_chart(tab, square + [(-20.0, -19.0), (3.0, 6.0)])
+  drag_on_chart(tab, four_corners + [(-20.0, -19.0), (3.0, 6.0)])
   expect chart_color(tab, -20.0, 5.0) == ink and is_shaded(tab, 1.0, 6.0)
   tab.press("ctrl+z")
   expect not is_shaded(tab, 1.0, 6.0) and tab.is_disabled("Undo")
@@ -49,7 +50,7 @@ test "a drag closes itself, drops its overshoot and is one step to undo" {
 
 test "clearing can be undone" {
   tab = ready_to_draw()
-  drag_on_chart(tab, square)
+  drag_on_chart(tab, four_corners)
   tab.click("Clear")
   expect not is_shaded(tab, 1.0, 6.0)
   tab.click("Undo")
@@ -59,14 +60,14 @@ test "clearing can be undone" {
 test "a tick is a step between the points, and Redo brings them all back (case 6)" {
   tab = ready_to_draw()
   var saves = List<Text?>()
-  for corner in square {
-    if corner == square[3] {
+  for corner in four_corners {
+    if corner == four_corners[3] {
       tab.click("Notch")
-      saves.push(tab.stored(:local, "notebook"))
+      saves.push(saved(tab))
     }
 
     click_chart(tab, [corner])
-    saves.push(tab.stored(:local, "notebook"))
+    saves.push(saved(tab))
   }
 
   tab.click("Undo")
@@ -74,10 +75,10 @@ test "a tick is a step between the points, and Redo brings them all back (case 6
   tab.click("Undo")
   expect not tab.is_checked("Notch") and is_shaded(tab, 6.0, -1.0)
   tab.click("Undo")
-  expect not is_shaded(tab, 6.0, -1.0) and tab.stored(:local, "notebook") == saves[1]
+  expect not is_shaded(tab, 6.0, -1.0) and saved(tab) == saves[1]
   for save in saves[2..] {
     tab.click("Redo")
-    expect tab.stored(:local, "notebook") == save
+    expect saved(tab) == save
   }
 
   expect tab.is_checked("Notch") and is_shaded(tab, -3.0, 6.0) and tab.is_disabled("Redo")
@@ -94,10 +95,10 @@ test "no key takes back the reveal, or changes the answer after it" {
   tab = open_saved(sketched(1, []))
   for control in ["Notch", "Waist", "Undo"] { tab.click(control) }
   reveal_moon(tab)
-  save = tab.stored(:local, "notebook")
+  save = saved(tab)
   for key in ["ctrl+z", "ctrl+shift+z"] {
     tab.press(key)
-    expect tab.stored(:local, "notebook") == save and tab.is_visible("Notch: You found it.")
+    expect saved(tab) == save and tab.is_visible("Notch: You found it.")
   }
 }
 
@@ -125,25 +126,26 @@ test "the keyboard can draw" {
 
 test "pressing P in the middle of a stroke doesn't lose it" {
   tab = ready_to_draw()
-  point_on_chart(tab, square[0])
+  point_on_chart(tab, four_corners[0])
   tab.pointer_down()
-  for corner in square[1..] { point_on_chart(tab, corner) }
+  for corner in four_corners[1..] { point_on_chart(tab, corner) }
   tab.press("p")
   tab.pointer_up()
   expect is_shaded(tab, 1.0, 6.0)
 }
 
-// Draws a stroke and then the square, with some keys pressed partway round, and gives what's saved.
+// Draws a stroke and then round the corners, with some keys pressed partway round, and gives what's
+// saved.
 fn saved_after_stroke(tab: BrowserTab, pressed: [Text]) -> Text? {
   tab.click("Clear")
   drag_on_chart(tab, [(-30.0, 0.0), (-30.0, 10.0), (-30.0, 20.0)])
-  point_on_chart(tab, square[0])
+  point_on_chart(tab, four_corners[0])
   tab.pointer_down()
-  for corner in square[1..3] { point_on_chart(tab, corner) }
+  for corner in four_corners[1..3] { point_on_chart(tab, corner) }
   for key in pressed { tab.press(key) }
-  point_on_chart(tab, square[3])
+  point_on_chart(tab, four_corners[3])
   tab.pointer_up()
-  tab.stored(:local, "notebook")
+  saved(tab)
 }
 
 test "no key changes a stroke that's under way" {
@@ -170,9 +172,9 @@ test "going round twice shades the whole diamond, and it's all judged (case 4)" 
 test "going round once, or in a figure of eight, gets the match that it always has (case 5)" {
   once: List<(F64, F64)> = [(-30.0, 0.0), (0.0, 30.0), (30.0, 0.0), (0.0, -30.0)]
   eight: List<(F64, F64)> = [(-25.0, 25.0), (25.0, -25.0), (25.0, 25.0), (-25.0, -25.0)]
-  (corners, percent) = each((once, 55), (eight, 35))
+  (clicks, percent) = each((once, 55), (eight, 35))
   tab = open_saved(surveyed(1, [], 5))
-  click_chart(tab, corners + [corners[0]])
+  click_chart(tab, clicks + [clicks[0]])
   reveal_moon(tab)
   expect tab.texts(css("#match")) == ["{percent}% match"]
 }
@@ -201,7 +203,7 @@ test "a place is shaded unless every loop's turns round it cancel out" {
 
 test "a stroke that stops just short of its start closes, so the next isn't joined to it" {
   tab = ready_to_draw()
-  drag_on_chart(tab, square + [(-20.0, -16.0)])
+  drag_on_chart(tab, four_corners + [(-20.0, -16.0)])
   expect tab.is_disabled("Close loop") and is_shaded(tab, 1.0, 6.0)
 }
 
@@ -215,7 +217,7 @@ test "a click near a dot lands on it" {
   watch_nights(tab, 1)
 
   // The star vanished at 1.566 s, which puts the dot 40 - 20 × 1.566 = 8.68 km to the east.
-  expect tab.texts(css("tbody tr"))[0] == "A 15 km N 1.566 – 2.266 14.0"
+  expect log_rows(tab)[0] == "A 15 km N 1.566 – 2.266 14.0"
   click_chart(tab, [(8.68, 35.0), (7.5, 16.0)])
   expect chart_color(tab, 8.68, 19.0) == ink
 }

@@ -1,10 +1,10 @@
 // These play moon 250. The times were worked out from its corners, apart from the page.
 import test_tabs { BrowserTab, css, open_tab, role, wait }
-import ../player { open_saved, sampled, surveyed, watch_nights }
+import ../known_moons { moon_250_stations }
+import ../player { log_rows, open_saved, sampled, watch_nights }
+import ../rules/stand_ins { surveyed }
 
 with test_tabs
-
-const stations = [16, 0, -14]
 
 fn forecast(tab: BrowserTab) -> List<Text> { tab.texts(css(".forecast li")) }
 
@@ -15,7 +15,7 @@ fn station_telescopes(tab: BrowserTab, north_km: [Int]) {
 }
 
 test "the forecast comes before the pass, and the log says what came of it" {
-  tab = open_saved(surveyed(250, stations, 0))
+  tab = open_saved(surveyed(250, moon_250_stations, 0))
   expect tab.texts(css("#kit")) == ["3 telescopes · 5 nights · turns 40° a night"]
   expect forecast(tab) == [
     "Margin 16 km north or south of the track",
@@ -24,7 +24,7 @@ test "the forecast comes before the pass, and the log says what came of it" {
   ]
 
   watch_nights(tab, 1)
-  expect tab.texts(css("tbody tr"))
+  expect log_rows(tab)
     == ["A 16 km N 1.136 – 2.677 30.8", "B on track Clouded out", "C 14 km S 1.489 – 2.026 10.7"]
   first_night = outcome(tab)
   expect first_night == [
@@ -45,14 +45,13 @@ test "the forecast comes before the pass, and the log says what came of it" {
 test "a night that's all clouded out is spent, and the margin stays (case 5)" {
   tab = open_saved(surveyed(250, [2, -2, -6], 0))
   watch_nights(tab, 1)
-  expect tab.texts(css("tbody tr"))
-    == ["A 2 km N Clouded out", "B 2 km S Clouded out", "C 6 km S Clouded out"]
+  expect log_rows(tab) == ["A 2 km N Clouded out", "B 2 km S Clouded out", "C 6 km S Clouded out"]
   expect tab.is_visible("Night 2 of 5")
     and forecast(tab)[0] == "Margin 16 km north or south of the track"
 }
 
 test "a pass keeps its own forecast, and the log says where the shadow passed once it has" {
-  tab = open_saved(surveyed(250, stations, 0))
+  tab = open_saved(surveyed(250, moon_250_stations, 0))
   tab.set_frame_rate(10)
   (before, button) = (forecast(tab), tab.bounding_box("Watch the pass"))
   tab.click("Watch the pass")
@@ -67,7 +66,7 @@ test "the same play gives the same nights, through reloads, and other play the s
   set_time_limit(120s)
   [steady, reloading, other] =
     ["a", "b", "c"].map(name => open_tab("/?moon=250", browser: name)) else panic("there are three")
-  for tab in [steady, reloading] { station_telescopes(tab, stations) }
+  for tab in [steady, reloading] { station_telescopes(tab, moon_250_stations) }
   station_telescopes(other, [38, 34, 30])
   for _ in 0..5 {
     reloading.reload()
@@ -81,13 +80,13 @@ test "the same play gives the same nights, through reloads, and other play the s
 }
 
 test "a near moon has no forecast, and its log says nothing of the track" {
-  tab = open_saved(surveyed(200, stations, 1))
+  tab = open_saved(surveyed(200, moon_250_stations, 1))
   expect tab.count(css("tbody tr")) == 3 and forecast(tab).is_empty() and outcome(tab).is_empty()
 }
 
 test "a far moon fits the narrowest phone, and clicking about on it breaks nothing" {
   set_time_limit(120s)
-  tab = open_saved(surveyed(250, stations, 4))
+  tab = open_saved(surveyed(250, moon_250_stations, 4))
   tab.resize(320, 700)
   tab.set_frame_rate(10)
   expect forecast(tab).size == 3 and not tab.overflows_horizontally(css("html"))

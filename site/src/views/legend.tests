@@ -1,5 +1,6 @@
 import test_tabs { BrowserTab, css, open_tab }
-import ../player { open_saved, pause, sketched, surveyed }
+import ../player { open_saved, pause }
+import ../rules/stand_ins { sketched, surveyed }
 
 with test_tabs
 

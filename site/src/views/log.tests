@@ -1,5 +1,5 @@
 import test_tabs { css, in_row, open_tab, role, wait }
-import ../player { watch_nights }
+import ../player { log_rows, watch_nights }
 
 with test_tabs
 
@@ -8,7 +8,7 @@ test "the log has a row for every telescope, and keeps each night" {
   expect tab.count(css("tbody tr")) == 0
   tab.type("Telescope A", "38")
   watch_nights(tab, 1)
-  first_night = tab.texts(css("tbody tr"))
+  first_night = log_rows(tab)
 
   // These were worked out from the corners of the first moon, apart from the page.
   expect first_night == [
@@ -25,9 +25,9 @@ test "the log has a row for every telescope, and keeps each night" {
 
   tab.type("Telescope A", "37")
   watch_nights(tab, 1)
-  expect tab.texts(css("tbody tr"))[0] == "A 37 km N missed"
+  expect log_rows(tab)[0] == "A 37 km N missed"
   tab.click(role(:tab, "Night 1"))
-  expect tab.texts(css("tbody tr")) == first_night
+  expect log_rows(tab) == first_night
 }
 
 test "the log fills in as the shadow goes by" {
@@ -36,7 +36,7 @@ test "the log fills in as the shadow goes by" {
   tab.type("Telescope A", "38")
   tab.click("Watch the pass")
   wait(2400ms)
-  expect tab.texts(css("tbody tr"))[..2] == ["A 38 km N watching…", "B 6 km N 1.467 – …"]
+  expect log_rows(tab)[..2] == ["A 38 km N watching…", "B 6 km N 1.467 – …"]
 }
 
 test "an earlier night's rows are whole while a later pass plays" {
@@ -45,11 +45,10 @@ test "an earlier night's rows are whole while a later pass plays" {
   watch_nights(tab, 1)
   tab.click("Watch the pass")
   wait(1s)
-  expect tab.texts(css("tbody tr"))
-    == ["A 4 km N watching…", "B on track watching…", "C 4 km S watching…"]
+  expect log_rows(tab) == ["A 4 km N watching…", "B on track watching…", "C 4 km S watching…"]
   tab.click(role(:tab, "Night 1"))
   expect tab.is_visible("Skip ahead")
-  expect tab.texts(css("tbody tr")) == [
+  expect log_rows(tab) == [
     "A 4 km N 1.036 – 2.969 38.7",
     "B on track 1.038 – 2.989 39.0",
     "C 4 km S 1.063 – 2.939 37.5",

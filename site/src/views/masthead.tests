@@ -1,15 +1,17 @@
 import test_tabs { css, open_tab, role }
 import ../player {
-  drag_on_chart, open_saved, pause, play_example, reveal_moon, revealed, watch_nights,
+  atlas_plate, box_round_moon, drag_on_chart, open_saved, pause, play_example, reveal_moon,
+  watch_nights,
 }
 import ../rules/catalog { moon_numbered }
+import ../rules/stand_ins { revealed }
 
 with test_tabs
 
 test "the atlas shows the shapes of revealed moons alone, and opens any moon in it" {
   tab = open_tab("/")
   watch_nights(tab, 5)
-  drag_on_chart(tab, [(-28.0, -28.0), (28.0, -28.0), (28.0, 28.0), (-28.0, 28.0)])
+  drag_on_chart(tab, box_round_moon)
   tab.click("Notch")
   reveal_moon(tab)
   tab.visit("/?moon=8")
@@ -60,7 +62,7 @@ test "leaving a moon during its pass stops the pass" {
   tab = open_tab("/")
   tab.click("Watch the pass")
   tab.click("Atlas")
-  tab.click(css(`.atlas a[href$="=2"]`))
+  tab.click(atlas_plate(2))
   expect tab.is_visible("Night 1 of 4") and tab.is_visible("Watch the pass")
 }
 

@@ -1,19 +1,20 @@
 import test_tabs { BrowserTab, css, wait }
-import ../player { open_saved, surveyed }
+import ../known_moons { moon_250_stations }
+import ../player { log_rows, open_saved, start_pass }
+import ../rules/stand_ins { surveyed }
 
 with test_tabs
 
 // By then the recording is over. On moon 250's first night, the shadow passes 2 km north.
 fn five_seconds_into_far_pass(north_km: [Int]) -> BrowserTab {
   tab = open_saved(surveyed(250, north_km, 0))
-  tab.set_frame_rate(10)
-  tab.click("Watch the pass")
+  start_pass(tab)
   wait(5s)
   tab
 }
 
 test "the panel says where the shadow passed, and which way tonight's lines shift" {
-  tab = five_seconds_into_far_pass([16, 0, -14])
+  tab = five_seconds_into_far_pass(moon_250_stations)
   expect tab.texts(css(".advice")) == [
     "The shadow passed 2 km north of the predicted track. "
       + "Tonight's lines shift 2 km south, to where they really crossed the moon.",
@@ -22,7 +23,7 @@ test "the panel says where the shadow passed, and which way tonight's lines shif
 
 test "when every telescope is clouded out, only the log says where the shadow passed" {
   tab = five_seconds_into_far_pass([2, -2, -6])
-  expect tab.texts(css("tbody tr")).all(row => row.ends_with("Clouded out"))
+  expect log_rows(tab).all(row => row.ends_with("Clouded out"))
   expect tab.has_text(css(".advice"), "Watch the stars go out")
   expect not tab.has_text(css(".panel"), "The shadow passed")
   expect tab.has_text(css(".log"), "The shadow passed 2 km north of the predicted track.")

@@ -3,9 +3,10 @@ import ../rules/catalog { moon_numbered }
 import ../rules/point { Point }
 import ../rules/sketch { Sketch, SketchPoint }
 import ../player {
-  chart_color, click_chart, drag_on_chart, open_saved, paper, play_example, reveal_moon, revealed,
-  surveyed, trace_first_moon, watch_nights,
+  box_round_moon, chart_color, click_chart, color_of, drag_on_chart, open_saved, paper,
+  play_example, reveal_moon, trace_first_moon, watch_nights,
 }
+import ../rules/stand_ins { revealed, surveyed }
 
 with test_tabs
 
@@ -39,7 +40,7 @@ test "a moon that was revealed after going twice round its outline gets a fine m
 test "a box round the moon and a wrong call earn none" {
   tab = open_tab("/")
   watch_nights(tab, 5)
-  drag_on_chart(tab, [(-28.0, -28.0), (28.0, -28.0), (28.0, 28.0), (-28.0, 28.0)])
+  drag_on_chart(tab, box_round_moon)
   for feature in ["Notch", "Companion", "Notch"] { tab.click(feature) }
   reveal_moon(tab)
 
@@ -71,13 +72,11 @@ test "the moon stays hidden until it's revealed, and is then shown where it real
   (rock, sky) = (chart_color(tab, 1.0, 6.0), chart_color(tab, 0.0, 35.0))
   expect rock != paper and rock.0 > rock.2 and sky.0 < sky.2 < 90
   notch = moon_numbered(1).landmarks[0].center.turned(152)
-  expect chart_color(tab, F64(notch.x) / 1000.0, F64(notch.y) / 1000.0).0 < 50
+  expect color_of(tab, notch).0 < 50
 
   // The notch is 11.4 km wide, and its dashed ring shows against the sky on the open side.
   arc = List.filled_by(8, i => Point { x: 5700, y: 0 }.turned(110 + 4 * i))
-  colors = arc.map(
-    step => chart_color(tab, F64(notch.x + step.x) / 1000.0, F64(notch.y + step.y) / 1000.0)
-  )
+  colors = arc.map(step => color_of(tab, Point { x: notch.x + step.x, y: notch.y + step.y }))
   expect colors.count(color => color.0 > color.2) >= 3
 }
 

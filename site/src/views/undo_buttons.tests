@@ -1,18 +1,12 @@
 // Undo and Redo while stationing. The drawing's steps are in drawing.tests.
-import json
 import test_tabs { BrowserTab, css, open_tab, wait }
 import ../player {
-  carry, click_chart, open_saved, pause, pixel_x, pixel_y, road_x, stage, stations, surveyed,
-  watch_nights,
+  atlas_plate, click_chart, drag, log_rows, open_saved, pause, pixel_x, pixel_y, put_save, road_x,
+  save_of, saved, saved_notebook, stage, stations, watch_nights,
 }
-import ../rules/notebook { Notebook }
+import ../rules/stand_ins { surveyed }
 
 with test_tabs
-
-fn drag(tab: BrowserTab, from: Int, to: Int) {
-  carry(tab, from, to)
-  tab.pointer_up()
-}
 
 fn enabled(tab: BrowserTab) -> List<Text> { tab.texts(css(".tools button:enabled")) }
 
@@ -78,7 +72,7 @@ test "a far moon's pass is watched from where Undo left the telescopes (case 5)"
   tab.click("Undo")
   expect stations(tab) == "14 3 -12" and tab.is_visible("Night 3 of 5")
   watch_nights(tab, 1)
-  expect tab.texts(css("tbody tr"))
+  expect log_rows(tab)
     == ["A 14 km N 1.476 – 2.622 22.9", "B 3 km N Clouded out", "C 12 km S 1.708 – 2.828 22.4"]
 }
 
@@ -101,11 +95,11 @@ fn between_steps() -> BrowserTab {
 }
 
 fn expect_nothing_to_do(tab: BrowserTab) {
-  save = tab.stored(:local, "notebook")
+  save = saved(tab)
   expect enabled(tab).is_empty()
   for key in ["ctrl+z", "ctrl+shift+z"] {
     tab.press(key)
-    expect tab.stored(:local, "notebook") == save
+    expect saved(tab) == save
   }
 }
 
@@ -142,7 +136,7 @@ test "neither does anything during a pass, or takes back its night afterward" {
 test "the steps end when another moon is opened, and don't return with Back" {
   tab = between_steps()
   tab.click("Atlas")
-  tab.click(css(`.atlas a[href$="=2"]`))
+  tab.click(atlas_plate(2))
   expect_nothing_to_do(tab)
   tab.back()
   expect_nothing_to_do(tab)
@@ -170,10 +164,10 @@ test "two tabs undo and redo on their own moons, and leave each other's alone" {
 
 test "a tab that slept through another's night only catches up" {
   tab = between_steps()
-  save = json.encode(Notebook(pages: [surveyed(8, [10], 1)]))
-  tab.store(:local, "notebook", save, is_heard: false)
+  save = save_of([surveyed(8, [10], 1)])
+  put_save(tab, save, is_heard: false)
   tab.click(each("Undo", "Redo"))
-  expect tab.stored(:local, "notebook") == save and tab.is_visible("Night 2 of 4")
+  expect saved(tab) == save and tab.is_visible("Night 2 of 4")
   expect_nothing_to_do(tab)
 }
 
@@ -201,14 +195,14 @@ test "only the latest 1,000 steps can be undone" {
 test "clicking Undo while a finger is drawing drops its stroke, and takes back the step before" {
   tab = open_saved(surveyed(1, [], 5))
   click_chart(tab, [(-30.0, 0.0), (0.0, 30.0)])
-  two_points = tab.stored(:local, "notebook")
+  two_points = saved(tab)
   click_chart(tab, [(30.0, 0.0)])
   tab.finger_down(stage(), pixel_x(10.0), pixel_y(-20.0))
   tab.finger_move(stage(), pixel_x(-10.0), pixel_y(-20.0))
   tab.click("Undo")
   tab.finger_move(stage(), pixel_x(-20.0), pixel_y(-20.0))
   tab.finger_up()
-  expect tab.stored(:local, "notebook") == two_points
-  expect json.decode<Notebook>(two_points else "").page(1).sketch.path.size == 2
+  expect saved(tab) == two_points
+  expect saved_notebook(tab).page(1).sketch.path.size == 2
   expect tab.is_enabled("Redo") and tab.is_disabled("Reveal the moon")
 }
