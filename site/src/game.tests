@@ -39,7 +39,7 @@ test "a link opens its moon, and any other address opens the one that was last w
   }
 }
 
-test "a link to a moon that doesn't exist says so, until another is opened (case 7)" {
+test "a link to a moon that doesn't exist says so, until another is opened" {
   notice = "There's no such moon. They're numbered 1 to 300, and this is moon"
   tab = open_tab("/?moon={each("301", "0", "abc")}")
   expect tab.texts(css("h2")) == ["Pip Moon 1"] and tab.is_visible("{notice} 1.")
@@ -207,7 +207,7 @@ test "a tab that slept changes no answer, and hands in none, that it hasn't show
   expect tab.is_disabled("Undo") and tab.is_disabled("Redo")
 }
 
-test "a save from the first release still has its blinks, and is judged against its own moon" {
+test "a save that's written out by hand has its blinks, and is judged against its own moon" {
   tab = open_blank_tab()
   lineup = `{"stations":[24,8,-4,-38]}`
   nights = List.filled(4, lineup).join(",")
@@ -230,10 +230,10 @@ test "a save from the first release still has its blinks, and is judged against 
   ]
 }
 
-// The release before the far moons wrote this, and gave it 93% and two stars.
+// A release that had only moons 1 to 200 wrote this, and gave it 93% and two stars.
 const save_before_far_moons: Str = embed "save_before_far_moons.json"
 
-test "a save from before the far moons has the same verdict, which now offers them (case 8)" {
+test "a save from an earlier release keeps its verdict and its log, and is offered the far moons" {
   tab = open_blank_tab()
   put_save(tab, save_before_far_moons)
   tab.visit("/")

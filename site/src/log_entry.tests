@@ -31,7 +31,7 @@ fn rows(weather: Weather, stations: [Int]) -> List<Text> {
   entries.map(entry => "{entry.station}: {entry.times.join(" ")}")
 }
 
-test "an entry gives the station on the road, wherever the shadow passed (cases 1 and 2)" {
+test "an entry gives the station on the road, wherever the shadow passed" {
   expect rows(passing(7), [20, 0, -10])
     == ["20 km N: 1.250 – 2.750", "on track: 1.250 – 2.750", "10 km S: missed"]
   expect rows(passing(-16), [30, 0, -30])

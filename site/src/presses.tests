@@ -143,7 +143,7 @@ fn press_twice(tab: BrowserTab, device: Device) {
   }
 }
 
-test "pressing Skip ahead twice spends no night (case 1)" {
+test "pressing Skip ahead twice spends no night" {
   device = each(Device.enter, :finger)
   tab = open_moon_8(device)
   tab.click("Watch the pass")
@@ -154,7 +154,7 @@ test "pressing Skip ahead twice spends no night (case 1)" {
   expect_second_night_to_wait(tab)
 }
 
-test "an Enter that comes 0.7 s after Skip ahead watches the next night (case 1)" {
+test "an Enter that comes 0.7 s after Skip ahead watches the next night" {
   tab = open_moon_8(:enter)
   tab.click("Watch the pass")
   wait(1s)
@@ -164,7 +164,7 @@ test "an Enter that comes 0.7 s after Skip ahead watches the next night (case 1)
   expect tab.is_visible("Skip ahead") and logged_nights(tab) == ["Night 1", "Night 2"]
 }
 
-test "two presses just after a pass runs out spend no night (case 2)" {
+test "two presses just after a pass runs out spend no night" {
   tab = open_moon_8(:enter)
   tab.click("Watch the pass")
   expect becomes_true(7s, () => tab.is_visible("Night 2 of 4"))
@@ -176,7 +176,7 @@ test "two presses just after a pass runs out spend no night (case 2)" {
   expect_second_night_to_wait(tab)
 }
 
-test "with less motion, two quick presses spend one night, and a later one the next (case 3)" {
+test "with less motion, two quick presses spend one night, and a later one the next" {
   device = each(Device.enter, :finger)
   tab = open_moon_8(device)
   tab.set_reduced_motion(true)
@@ -187,7 +187,7 @@ test "with less motion, two quick presses spend one night, and a later one the n
   expect tab.is_visible("Night 3 of 4") and tab.is_visible("Watch the pass")
 }
 
-test "a late click on the last night's Skip ahead ticks nothing (case 8)" {
+test "a late click on the last night's Skip ahead ticks nothing" {
   set_time_limit(120s)
   tab = open_tab("/?moon=250")
   tab.set_frame_rate(10)
@@ -210,21 +210,21 @@ fn double_click_second_moon(tab: BrowserTab) {
   expect tab.texts(css("h2")) == ["Bramble Moon 2"]
 }
 
-test "a double click in the atlas moves no telescope (case 6)" {
+test "a double click in the atlas moves no telescope" {
   tab = open_tab("/?moon=2")
   for (from, to) in [(8, 20), (-8, -20)] { drag(tab, from, to) }
   double_click_second_moon(tab)
   expect stations(tab) == "20 4 0 -4 -20" and tab.is_disabled("Undo")
 }
 
-test "a double click in the atlas adds no point to a drawing (case 6)" {
+test "a double click in the atlas adds no point to a drawing" {
   tab = open_saved(surveyed(2, [], 4))
   before = saved(tab)
   double_click_second_moon(tab)
   expect saved(tab) == before and tab.is_disabled("Clear")
 }
 
-test "a double click on Help's Close button moves no telescope (case 7)" {
+test "a double click on Help's Close button moves no telescope" {
   tab = open_tab("/?moon=8")
   tab.resize(1920, 1080)
   tab.click("Help")

@@ -153,7 +153,7 @@ fn has_lettering(tab: BrowserTab, north_km: F64) -> Bool {
 }
 
 // The banks' middles are 8.5 km N and 13 km S. The first night is clouded out, and leaves no lines.
-test "a phone's percentages cover neither the paper nor a telescope's distance (case 8)" {
+test "a phone's percentages cover neither the paper nor a telescope's distance" {
   set_time_limit(120s)
   tabs = [202, 8].map(number => {
     work = surveyed(number, [25, 21, 17], 1).after(:move_telescope(2, -13))

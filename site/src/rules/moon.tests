@@ -149,7 +149,7 @@ test "a narrow spike or crack is refused once it's 2 km long, and a shorter one 
   expect is_fair([ring_km([(-10, -10), (10, -10)]) + ring_km(north)], []) == (9 <= tip <= 11)
 }
 
-test "a bump that tapers can be longer than that, and still be only roughness" {
+test "a bump that tapers can be over 2 km long, and still be only roughness" {
   sides = [(3500, 10_860), (3000, 11_720), (2500, 12_580)]
   bump = sides + sides.reversed().map(((x, y)) => (4000 - x, y))
   var ring = List<Point>()

@@ -82,7 +82,7 @@ fn unmoved(number: MoonNumber) -> Survey {
   survey_of(number, List.filled(Expedition.to(number).nights, Fieldwork(number).lineup))
 }
 
-test "joining the dots without moving a telescope is good on 173 near moons, as the owner found" {
+test "joining the dots without moving a telescope is good on 173 of moons 8 to 200" {
   set_time_limit(120s)
   surveys = List.filled_by(193, i => unmoved(8 + i))
   expect surveys.count(survey => is_good_match(survey, joined_along_outline(survey))) == 173

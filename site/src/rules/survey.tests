@@ -65,18 +65,18 @@ fn lines(survey: Survey) -> List<(Int, List<Blink>)> {
 
 const across: List<Blink> = [Blink { vanished: 1250, returned: 2750 }]
 
-test "each line is charted where it really crossed the moon (case 1)" {
+test "each line is charted where it really crossed the moon" {
   survey = after_one_night(passing(7), [20, 0, -10])
   expect survey.nights[0].error == 7
   expect lines(survey) == [(13, across), (-7, across), (-17, [])]
   expect survey.edge_points() == [at_km(15, 13), at_km(-15, 13), at_km(15, -7), at_km(-15, -7)]
 }
 
-test "a miss that's off the chart is still reported (case 2)" {
+test "a miss that's off the chart is still reported" {
   expect lines(after_one_night(passing(-16), [30, 0, -30])) == [(46, []), (16, []), (-14, across)]
 }
 
-test "a closed bank clouds out both of its ends, and an open one nothing (case 3)" {
+test "a closed bank clouds out both of its ends, and an open one nothing" {
   weather = passing(0, closed: [cloud(3, 12)], open: [cloud(-14, -6)])
   survey = after_one_night(weather, [12, 3, -10])
   expect survey.nights[0].sightings[..2] == [:clouded_out, :clouded_out]
@@ -85,7 +85,7 @@ test "a closed bank clouds out both of its ends, and an open one nothing (case 3
   expect lines(after_one_night(weather, [13, 2, -10])) == [(13, across), (2, across), (-10, across)]
 }
 
-test "cloud outside the shadow isn't a miss (case 4)" {
+test "cloud outside the shadow isn't a miss" {
   survey = after_one_night(passing(0, closed: [cloud(18, 30)]), [24, 0, -24])
   expect survey.nights[0].sightings[0] == :clouded_out
   expect lines(survey) == [(0, across), (-24, [])]
@@ -107,7 +107,7 @@ fn margins(take survey: Survey) -> List<Int> {
   told
 }
 
-test "the margin halves after a blink, and stays after misses and cloud (case 5)" {
+test "the margin halves after a blink, and stays after misses and cloud" {
   clear = passing(0)
   expect margins(under([clear; 5])) == [16, 8, 4, 2, 1]
 

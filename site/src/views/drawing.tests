@@ -57,7 +57,7 @@ test "clearing can be undone" {
   expect is_shaded(tab, 1.0, 6.0)
 }
 
-test "a tick is a step between the points, and Redo brings them all back (case 6)" {
+test "a tick is a step between the points, and Redo brings them all back" {
   tab = ready_to_draw()
   var saves = List<Text?>()
   for corner in four_corners {
@@ -157,7 +157,7 @@ test "no key changes a stroke that's under way" {
   }
 }
 
-test "going round twice shades the whole diamond, and it's all judged (case 4)" {
+test "going twice round a diamond shades all of it, and it's all judged" {
   tab = open_saved(surveyed(1, [], 5))
   diamond = [(0.0, 30.0), (30.0, 0.0), (0.0, -30.0)]
   places = [(1.0, 24.0), (24.0, 1.0), (1.0, -24.0), (-24.0, 1.0), (0.5, 0.5)]
@@ -169,7 +169,7 @@ test "going round twice shades the whole diamond, and it's all judged (case 4)" 
   expect tab.texts(css("#match")) == ["52% match"]
 }
 
-test "going round once, or in a figure of eight, gets the match that it always has (case 5)" {
+test "going round once is judged by its plain inside, and a figure of eight by both halves" {
   once: List<(F64, F64)> = [(-30.0, 0.0), (0.0, 30.0), (30.0, 0.0), (0.0, -30.0)]
   eight: List<(F64, F64)> = [(-25.0, 25.0), (25.0, -25.0), (25.0, 25.0), (-25.0, -25.0)]
   (clicks, percent) = each((once, 55), (eight, 35))

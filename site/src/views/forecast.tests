@@ -42,7 +42,7 @@ test "the forecast comes before the pass, and the log says what came of it" {
   expect outcome(tab) == first_night
 }
 
-test "a night that's all clouded out is spent, and the margin stays (case 5)" {
+test "a night that's all clouded out is spent, and the margin stays" {
   tab = open_saved(surveyed(250, [2, -2, -6], 0))
   watch_nights(tab, 1)
   expect log_rows(tab) == ["A 2 km N Clouded out", "B 2 km S Clouded out", "C 6 km S Clouded out"]
@@ -62,7 +62,7 @@ test "a pass keeps its own forecast, and the log says where the shadow passed on
   expect forecast(tab) == before and outcome(tab).size == 3
 }
 
-test "the same play gives the same nights, through reloads, and other play the same cloud (case 6)" {
+test "the same play gives the same nights, through reloads, and other play the same cloud" {
   set_time_limit(120s)
   [steady, reloading, other] =
     ["a", "b", "c"].map(name => open_tab("/?moon=250", browser: name)) else panic("there are three")

@@ -38,7 +38,7 @@ test "the atlas shows each body of a moon as it lay on the last night, with nort
   }
 }
 
-test "a new player can begin a far moon from the atlas, or from a link (case 7)" {
+test "a new player can begin a far moon from the atlas, or from a link" {
   tab = open_tab("/")
   tab.click("Atlas")
   tab.click(css(".far a", showing: "Pip 11"))

@@ -28,7 +28,7 @@ test "a faithful drawing and the right call earn three stars" {
     == ["Notch: You found it.", "Waist: None, as you said.", "Companion: None, as you said."]
 }
 
-test "a moon that was revealed after going twice round its outline gets a fine match" {
+test "a saved drawing that goes twice round the outline gets a full match, in the atlas too" {
   ring = moon_numbered(1).outline.rings[0]
   sketch = Sketch { loops: [(ring + ring).filter_map(corner => SketchPoint.of(corner))] }
   tab = open_saved(surveyed(1, [], 5).after(:redraw(sketch)).after(:hand_in))
@@ -37,7 +37,7 @@ test "a moon that was revealed after going twice round its outline gets a fine m
   expect tab.texts(css(".atlas small"))[0] == "100% ★★★"
 }
 
-test "a box round the moon and a wrong call earn none" {
+test "a box round the moon and a wrong call earn no star" {
   tab = open_tab("/")
   watch_nights(tab, 5)
   drag_on_chart(tab, box_round_moon)

@@ -10,7 +10,7 @@ with test_tabs
 
 fn enabled(tab: BrowserTab) -> List<Text> { tab.texts(css(".tools button:enabled")) }
 
-test "a drag is one step, with every telescope that it pushed (case 1)" {
+test "a drag is one step, with every telescope that it pushed" {
   tab = open_tab("/?moon=8")
   expect stations(tab) == "4 0 -4" and tab.is_disabled("Undo") and tab.is_disabled("Redo")
   drag(tab, 4, -10)
@@ -21,7 +21,7 @@ test "a drag is one step, with every telescope that it pushed (case 1)" {
   expect stations(tab) == "-10 -14 -18" and enabled(tab) == ["Undo"]
 }
 
-test "Undo goes back a drag at a time, and a new drag ends Redo (case 2)" {
+test "Undo goes back a drag at a time, and a new drag ends Redo" {
   tab = open_tab("/?moon=8")
   for (from, to) in [(4, 20), (-4, -15), (0, 18)] { drag(tab, from, to) }
   expect stations(tab) == "22 18 -15"
@@ -36,7 +36,7 @@ test "Undo goes back a drag at a time, and a new drag ends Redo (case 2)" {
   expect stations(tab) == "20 0 -4"
 }
 
-test "each press of an arrow is a step, and the keys leave the focus on the telescope (case 3)" {
+test "each press of an arrow is a step, and the keys leave the focus on the telescope" {
   tab = open_tab("/")
   for _ in 0..2 { tab.press_in("Telescope C", "up") }
   expect stations(tab) == "12 8 4 -2 -6 -10"
@@ -46,7 +46,7 @@ test "each press of an arrow is a step, and the keys leave the focus on the tele
   expect stations(tab) == "12 8 4 -2 -6 -10" and tab.is_focused("Telescope C")
 }
 
-test "pressing a telescope where it stands isn't a step (case 4)" {
+test "pressing a telescope where it stands isn't a step" {
   tab = open_tab("/?moon=8")
   drag(tab, 4, 20)
   drag(tab, 20, 20)
@@ -65,7 +65,7 @@ test "an arrow that can't move its telescope isn't a step" {
   expect stations(tab) == "4 0 -4" and enabled(tab) == ["Redo"]
 }
 
-test "a far moon's pass is watched from where Undo left the telescopes (case 5)" {
+test "a far moon's pass is watched from where Undo left the telescopes" {
   tab = open_saved(surveyed(250, [14, 3, -12], 2))
   drag(tab, 3, 11)
   expect stations(tab) == "15 11 -12"
@@ -76,7 +76,7 @@ test "a far moon's pass is watched from where Undo left the telescopes (case 5)"
     == ["A 14 km N 1.476 – 2.622 22.9", "B 3 km N Clouded out", "C 12 km S 1.708 – 2.828 22.4"]
 }
 
-test "what Undo leaves is saved, and the steps aren't (case 7)" {
+test "what Undo leaves is saved, and the steps aren't" {
   tab = open_tab("/?moon=8")
   drag(tab, 4, 20)
   drag(tab, 20, 30)
@@ -103,7 +103,7 @@ fn expect_nothing_to_do(tab: BrowserTab) {
   }
 }
 
-test "a stray tap can be undone, and the keys work after its button is disabled" {
+test "a tap on the picture can be undone, and the keys work after Undo's button is disabled" {
   tab = open_tab("/?moon=8")
   tab.finger_down(stage(), 500.0, pixel_y(25.0))
   tab.finger_up()
@@ -113,7 +113,7 @@ test "a stray tap can be undone, and the keys work after its button is disabled"
   expect stations(tab) == "25 0 -4"
 }
 
-test "neither does anything during a drag, which goes on" {
+test "Undo and Redo do nothing during a drag, which goes on" {
   tab = between_steps()
   tab.finger_down(stage(), road_x, pixel_y(-20.0))
   expect_nothing_to_do(tab)
@@ -121,7 +121,7 @@ test "neither does anything during a drag, which goes on" {
   expect stations(tab) == "20 0 -20" and enabled(tab) == ["Undo"]
 }
 
-test "neither does anything during a pass, or takes back its night afterward" {
+test "Undo and Redo do nothing during a pass, and can't take back its night afterward" {
   tab = between_steps()
   tab.click("Watch the pass")
   expect_nothing_to_do(tab)
@@ -162,7 +162,7 @@ test "two tabs undo and redo on their own moons, and leave each other's alone" {
   expect stations(first) == "20 0 -4" and stations(second) == "4 0 -30"
 }
 
-test "a tab that slept through another's night only catches up" {
+test "Undo and Redo only catch up in a tab that slept through another's night" {
   tab = between_steps()
   save = save_of([surveyed(8, [10], 1)])
   put_save(tab, save, is_heard: false)
