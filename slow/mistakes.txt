@@ -326,19 +326,19 @@ stet prove site/src/rules/steps.stet
 
 Undo is itself a step
 game.stet
-stet test site/src/views/undo_buttons.tests
+stet test site/src/undo.tests
 - if move is not :restore(_)
 + if move is not :hand_in
 
 Undo's buttons work during a drag
 hand.stet
-stet test site/src/views/undo_buttons.tests
+stet test site/src/undo.tests
 - is_carrying = @gesture is some(:carrying(_, _))
 + is_carrying = @gesture is some(:sketching(_))
 
 Undo's keys bring the pencil's with them while stationing
 keys.stet
-stet test site/src/views/undo_buttons.tests
+stet test site/src/hand.tests
 - if game.can_draw { commands }
 + if game.can_place { commands }
 

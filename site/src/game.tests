@@ -1,4 +1,4 @@
-import test_tabs { BrowserTab, css, open_blank_tab, open_tab, role, wait }
+import test_tabs { BrowserTab, css, open_blank_tab, open_tab, role }
 import ./player {
   click_chart, log_rows, open_saved, pause, put_save, reveal_moon, save_of, saved, saved_notebook,
   stations, triangle, watch_nights,
@@ -58,26 +58,6 @@ test "two tabs keep each other's work" {
   for tab in [first, second, first] { watch_nights(tab, 1) }
   second.reload()
   expect first.is_visible("Night 3 of 5") and second.is_visible("Night 2 of 4")
-}
-
-test "Undo can't erase what another tab drew" {
-  first = open_tab("/")
-  watch_nights(first, 5)
-  click_chart(first, triangle)
-  click_chart(open_tab("/"), [(0.0, 9.0)])
-  wait(100ms)
-  expect first.is_disabled("Undo")
-}
-
-test "a drawing that was cleared can be brought back after work on another moon in another tab" {
-  tab = open_tab("/")
-  watch_nights(tab, 5)
-  click_chart(tab, triangle)
-  tab.click("Clear")
-  open_tab("/?moon=2").type("Telescope A", "30")
-  wait(100ms)
-  tab.click("Undo")
-  expect tab.is_enabled("Close loop")
 }
 
 // Saves a page as another tab would, beside those that are there.

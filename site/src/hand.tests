@@ -60,3 +60,10 @@ test "a right click on the road moves no telescope, and a left click there bring
   tab.pointer_up()
   expect stations(tab) == "20 0 -4"
 }
+
+test "the drawing's keys don't move a telescope" {
+  tab = open_tab("/?moon=8")
+  tab.point_at(stage(), road_x, pixel_y(20.0))
+  for key in ["up", "p", "c"] { tab.press(key) }
+  expect stations(tab) == "4 0 -4"
+}

@@ -1,7 +1,7 @@
 // What a player does, for the page tests. The stage is 840 by 600 pixels in a test's window, and
 // these places are worked out from that by hand, and not by the page's own Layout.
 import json
-import test_tabs { BrowserTab, css, open_blank_tab, wait }
+import test_tabs { BrowserTab, css, open_blank_tab, open_tab, wait }
 import ./rules/catalog { MoonNumber, moon_numbered }
 import ./rules/fieldwork { Fieldwork }
 import ./rules/notebook { Notebook }
@@ -9,6 +9,8 @@ import ./rules/point { Point }
 
 pub const road_x = 163.0
 pub const paper = (243, 236, 217)
+pub const ink = (35, 42, 69)
+const shaded_paper = (201, 196, 187)
 
 pub const night_colors = [
   (220, 90, 60), (20, 150, 143), (204, 140, 10), (140, 100, 220), (50, 130, 220),
@@ -16,6 +18,7 @@ pub const night_colors = [
 
 // These are places on the chart, in kilometers east and north of its middle.
 pub const triangle = [(0.0, 0.0), (9.0, 0.0), (9.0, 9.0)]
+pub const four_corners = [(-20.0, -20.0), (20.0, -20.0), (20.0, 20.0), (-20.0, 20.0)]
 pub const box_round_moon = [(-28.0, -28.0), (28.0, -28.0), (28.0, 28.0), (-28.0, 28.0)]
 
 pub fn stage() -> Text { css("#action") }
@@ -86,6 +89,18 @@ pub fn watch_nights(tab: BrowserTab, count: Int) {
     tab.click("Skip ahead")
     pause()
   }
+}
+
+// The telescopes are all far to the south, which leaves the middle of the chart blank.
+pub fn ready_to_draw() -> BrowserTab {
+  tab = open_tab("/")
+  tab.type("Telescope A", "-18")
+  watch_nights(tab, 5)
+  tab
+}
+
+pub fn is_shaded(tab: BrowserTab, east_km: F64, north_km: F64) -> Bool {
+  chart_color(tab, east_km, north_km) == shaded_paper
 }
 
 pub fn point_on_chart(tab: BrowserTab, place: (F64, F64)) {

@@ -5,101 +5,27 @@ import ../rules/point { Point }
 import ../rules/shapes { at_km, scribble, turns_watched }
 import ../rules/sketch { Sketch, SketchPoint }
 import ../player {
-  chart_color, click_chart, color_of, drag_on_chart, log_rows, open_saved, paper, pixel_x, pixel_y,
-  point_on_chart, reveal_moon, saved, stage, watch_nights,
+  chart_color, click_chart, color_of, drag_on_chart, four_corners, ink, is_shaded, log_rows,
+  open_saved, paper, pixel_x, pixel_y, point_on_chart, ready_to_draw, reveal_moon, saved, stage,
+  watch_nights,
 }
 import ../rules/stand_ins { sketched, surveyed }
 
 with test_tabs
 
-const ink = (35, 42, 69)
-const shaded_paper = (201, 196, 187)
-const four_corners = [(-20.0, -20.0), (20.0, -20.0), (20.0, 20.0), (-20.0, 20.0)]
-
-// The telescopes are all far to the south, which leaves the middle of the chart blank.
-fn ready_to_draw() -> BrowserTab {
-  tab = open_tab("/")
-  tab.type("Telescope A", "-18")
-  watch_nights(tab, 5)
-  tab
-}
-
-fn is_shaded(tab: BrowserTab, east_km: F64, north_km: F64) -> Bool {
-  chart_color(tab, east_km, north_km) == shaded_paper
-}
-
-test "clicks draw a loop where they're made, and can be undone one at a time" {
+test "clicks draw a loop where they're made, and Close loop closes it" {
   tab = ready_to_draw()
-  expect tab.is_disabled("Undo") and tab.is_disabled("Clear")
+  expect tab.is_disabled("Clear")
   click_chart(tab, four_corners)
   expect chart_color(tab, 20.0, 5.0) == ink and is_shaded(tab, -3.0, 6.0)
-  tab.click("Undo")
-  expect not is_shaded(tab, -3.0, 6.0) and is_shaded(tab, 6.0, -1.0)
-  tab.click("Redo")
   tab.click("Close loop")
   expect chart_color(tab, -20.0, 5.0) == ink and tab.is_disabled("Close loop")
 }
 
-test "a drag closes itself, drops its overshoot and is one step to undo" {
+test "a drag closes itself, and drops its overshoot" {
   tab = ready_to_draw()
   drag_on_chart(tab, four_corners + [(-20.0, -19.0), (3.0, 6.0)])
   expect chart_color(tab, -20.0, 5.0) == ink and is_shaded(tab, 1.0, 6.0)
-  tab.press("ctrl+z")
-  expect not is_shaded(tab, 1.0, 6.0) and tab.is_disabled("Undo")
-}
-
-test "clearing can be undone" {
-  tab = ready_to_draw()
-  drag_on_chart(tab, four_corners)
-  tab.click("Clear")
-  expect not is_shaded(tab, 1.0, 6.0)
-  tab.click("Undo")
-  expect is_shaded(tab, 1.0, 6.0)
-}
-
-test "a tick is a step between the points, and Redo brings them all back" {
-  tab = ready_to_draw()
-  var saves = List<Text?>()
-  for corner in four_corners {
-    if corner == four_corners[3] {
-      tab.click("Notch")
-      saves.push(saved(tab))
-    }
-
-    click_chart(tab, [corner])
-    saves.push(saved(tab))
-  }
-
-  tab.click("Undo")
-  expect tab.is_checked("Notch") and is_shaded(tab, 6.0, -1.0) and not is_shaded(tab, -3.0, 6.0)
-  tab.click("Undo")
-  expect not tab.is_checked("Notch") and is_shaded(tab, 6.0, -1.0)
-  tab.click("Undo")
-  expect not is_shaded(tab, 6.0, -1.0) and saved(tab) == saves[1]
-  for save in saves[2..] {
-    tab.click("Redo")
-    expect saved(tab) == save
-  }
-
-  expect tab.is_checked("Notch") and is_shaded(tab, -3.0, 6.0) and tab.is_disabled("Redo")
-}
-
-test "an untick can be undone by the key, while its box has the focus" {
-  tab = ready_to_draw()
-  for feature in ["Notch", "Companion", "Notch"] { tab.click(feature) }
-  tab.press_in("Notch", "ctrl+z")
-  expect tab.is_checked("Notch") and tab.is_checked("Companion")
-}
-
-test "no key takes back the reveal, or changes the answer after it" {
-  tab = open_saved(sketched(1, []))
-  for control in ["Notch", "Waist", "Undo"] { tab.click(control) }
-  reveal_moon(tab)
-  save = saved(tab)
-  for key in ["ctrl+z", "ctrl+shift+z"] {
-    tab.press(key)
-    expect saved(tab) == save and tab.is_visible("Notch: You found it.")
-  }
 }
 
 test "an interrupted stroke, or a click beside the chart, leaves no mark" {

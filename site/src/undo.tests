@@ -1,10 +1,11 @@
-// Undo and Redo while stationing. The drawing's steps are in drawing.tests.
+// Undo and Redo on the page, first while stationing, then while drawing, and then among tabs.
 import test_tabs { BrowserTab, css, open_tab, wait }
-import ../player {
-  atlas_plate, click_chart, drag, log_rows, open_saved, pause, pixel_x, pixel_y, put_save, road_x,
-  save_of, saved, saved_notebook, stage, stations, watch_nights,
+import ./player {
+  atlas_plate, chart_color, click_chart, drag, drag_on_chart, four_corners, ink, is_shaded,
+  log_rows, open_saved, pause, pixel_x, pixel_y, put_save, ready_to_draw, reveal_moon, road_x,
+  save_of, saved, saved_notebook, stage, stations, triangle, watch_nights,
 }
-import ../rules/stand_ins { surveyed }
+import ./rules/stand_ins { sketched, surveyed }
 
 with test_tabs
 
@@ -143,6 +144,108 @@ test "the steps end when another moon is opened, and don't return with Back" {
   expect stations(tab) == "20 0 -4"
 }
 
+test "only the latest 1,000 steps can be undone" {
+  set_time_limit(6m)
+  tab = open_tab("/?moon=8")
+  tab.press_in("Telescope A", "up")
+  for _ in 0..500 {
+    for key in ["up", "down"] { tab.press(key) }
+  }
+
+  for _ in 0..999 { tab.press("ctrl+z") }
+  expect stations(tab) == "6 0 -4" and tab.is_enabled("Undo")
+  tab.press("ctrl+z")
+  expect stations(tab) == "5 0 -4" and tab.is_disabled("Undo")
+}
+
+test "each click on the chart is a step, and the loop can be closed after Redo" {
+  tab = ready_to_draw()
+  expect tab.is_disabled("Undo")
+  click_chart(tab, four_corners)
+  tab.click("Undo")
+  expect not is_shaded(tab, -3.0, 6.0) and is_shaded(tab, 6.0, -1.0)
+  tab.click("Redo")
+  tab.click("Close loop")
+  expect chart_color(tab, -20.0, 5.0) == ink and tab.is_disabled("Close loop")
+}
+
+test "a stroke that closes itself is one step" {
+  tab = ready_to_draw()
+  drag_on_chart(tab, four_corners + [(-20.0, -19.0), (3.0, 6.0)])
+  expect is_shaded(tab, 1.0, 6.0)
+  tab.press("ctrl+z")
+  expect not is_shaded(tab, 1.0, 6.0) and tab.is_disabled("Undo")
+}
+
+test "clearing can be undone" {
+  tab = ready_to_draw()
+  drag_on_chart(tab, four_corners)
+  tab.click("Clear")
+  expect not is_shaded(tab, 1.0, 6.0)
+  tab.click("Undo")
+  expect is_shaded(tab, 1.0, 6.0)
+}
+
+test "a tick is a step between the points, and Redo brings them all back" {
+  tab = ready_to_draw()
+  var saves = List<Text?>()
+  for corner in four_corners {
+    if corner == four_corners[3] {
+      tab.click("Notch")
+      saves.push(saved(tab))
+    }
+
+    click_chart(tab, [corner])
+    saves.push(saved(tab))
+  }
+
+  tab.click("Undo")
+  expect tab.is_checked("Notch") and is_shaded(tab, 6.0, -1.0) and not is_shaded(tab, -3.0, 6.0)
+  tab.click("Undo")
+  expect not tab.is_checked("Notch") and is_shaded(tab, 6.0, -1.0)
+  tab.click("Undo")
+  expect not is_shaded(tab, 6.0, -1.0) and saved(tab) == saves[1]
+  for save in saves[2..] {
+    tab.click("Redo")
+    expect saved(tab) == save
+  }
+
+  expect tab.is_checked("Notch") and is_shaded(tab, -3.0, 6.0) and tab.is_disabled("Redo")
+}
+
+test "an untick can be undone by the key, while its box has the focus" {
+  tab = ready_to_draw()
+  for feature in ["Notch", "Companion", "Notch"] { tab.click(feature) }
+  tab.press_in("Notch", "ctrl+z")
+  expect tab.is_checked("Notch") and tab.is_checked("Companion")
+}
+
+test "no key takes back the reveal, or changes the answer after it" {
+  tab = open_saved(sketched(1, []))
+  for control in ["Notch", "Waist", "Undo"] { tab.click(control) }
+  reveal_moon(tab)
+  save = saved(tab)
+  for key in ["ctrl+z", "ctrl+shift+z"] {
+    tab.press(key)
+    expect saved(tab) == save and tab.is_visible("Notch: You found it.")
+  }
+}
+
+test "clicking Undo while a finger is drawing drops its stroke, and takes back the step before" {
+  tab = open_saved(surveyed(1, [], 5))
+  click_chart(tab, [(-30.0, 0.0), (0.0, 30.0)])
+  two_points = saved(tab)
+  click_chart(tab, [(30.0, 0.0)])
+  tab.finger_down(stage(), pixel_x(10.0), pixel_y(-20.0))
+  tab.finger_move(stage(), pixel_x(-10.0), pixel_y(-20.0))
+  tab.click("Undo")
+  tab.finger_move(stage(), pixel_x(-20.0), pixel_y(-20.0))
+  tab.finger_up()
+  expect saved(tab) == two_points
+  expect saved_notebook(tab).page(1).sketch.path.size == 2
+  expect tab.is_enabled("Redo") and tab.is_disabled("Reveal the moon")
+}
+
 test "the steps end when another tab moves a telescope on this moon" {
   tab = between_steps()
   open_tab("/?moon=8").type("Telescope C", "-30")
@@ -171,38 +274,22 @@ test "Undo and Redo only catch up in a tab that slept through another's night" {
   expect_nothing_to_do(tab)
 }
 
-test "the drawing's keys don't move a telescope" {
-  tab = open_tab("/?moon=8")
-  tab.point_at(stage(), road_x, pixel_y(20.0))
-  for key in ["up", "p", "c"] { tab.press(key) }
-  expect stations(tab) == "4 0 -4"
+test "Undo can't erase what another tab drew" {
+  first = open_tab("/")
+  watch_nights(first, 5)
+  click_chart(first, triangle)
+  click_chart(open_tab("/"), [(0.0, 9.0)])
+  wait(100ms)
+  expect first.is_disabled("Undo")
 }
 
-test "only the latest 1,000 steps can be undone" {
-  set_time_limit(6m)
-  tab = open_tab("/?moon=8")
-  tab.press_in("Telescope A", "up")
-  for _ in 0..500 {
-    for key in ["up", "down"] { tab.press(key) }
-  }
-
-  for _ in 0..999 { tab.press("ctrl+z") }
-  expect stations(tab) == "6 0 -4" and tab.is_enabled("Undo")
-  tab.press("ctrl+z")
-  expect stations(tab) == "5 0 -4" and tab.is_disabled("Undo")
-}
-
-test "clicking Undo while a finger is drawing drops its stroke, and takes back the step before" {
-  tab = open_saved(surveyed(1, [], 5))
-  click_chart(tab, [(-30.0, 0.0), (0.0, 30.0)])
-  two_points = saved(tab)
-  click_chart(tab, [(30.0, 0.0)])
-  tab.finger_down(stage(), pixel_x(10.0), pixel_y(-20.0))
-  tab.finger_move(stage(), pixel_x(-10.0), pixel_y(-20.0))
+test "a drawing that was cleared can be brought back after work on another moon in another tab" {
+  tab = open_tab("/")
+  watch_nights(tab, 5)
+  click_chart(tab, triangle)
+  tab.click("Clear")
+  open_tab("/?moon=2").type("Telescope A", "30")
+  wait(100ms)
   tab.click("Undo")
-  tab.finger_move(stage(), pixel_x(-20.0), pixel_y(-20.0))
-  tab.finger_up()
-  expect saved(tab) == two_points
-  expect saved_notebook(tab).page(1).sketch.path.size == 2
-  expect tab.is_enabled("Redo") and tab.is_disabled("Reveal the moon")
+  expect tab.is_enabled("Close loop")
 }
