@@ -80,25 +80,25 @@ stet test site/src/rules/moon.tests
 
 A blink is drawn before it begins
 paint/chords.stet
-stet test site/src/paint/scene.tests
+stet test site/src/paint/chords.tests
 - if blink.vanished > until_ms { break }
 + if blink.vanished > 9999 { break }
 
 A blink is drawn to its end while still dark
 paint/chords.stet
-stet test site/src/app.tests
+stet test site/src/paint/chords.tests
 - min(blink.returned, until_ms)
 + blink.returned
 
 Tonight's lines are drawn whole from the start
 paint/scene.stet
-stet test site/src/app.tests
+stet test site/src/paint/chords.tests
 - { pass.clock_ms() } else { recording_ms }
 + { max(pass.clock_ms(), recording_ms) } else { recording_ms }
 
 Tonight's lines don't travel with the shadow
 paint/scene.stet
-stet test site/src/app.tests
+stet test site/src/paint/chords.tests
 - middle = if is_latest { @shadow_middle(layout) } else { layout.chart_middle() }
 + middle = layout.chart_middle()
 
@@ -122,43 +122,43 @@ stet test site/src/views/result.tests
 
 The thin line runs ahead of the clock
 paint/chords.stet
-stet test site/src/paint/scene.tests
+stet test site/src/paint/chords.tests
 - max(place_at(until_ms), -reach)
 + -reach
 
 A miss leaves no line
 paint/chords.stet
-stet test site/src/paint/scene.tests
+stet test site/src/paint/chords.tests
 - if newest >= reach { return }
 + if newest >= reach or report.is_miss() { return }
 
 Only the first blink is drawn
 paint/chords.stet
-stet test site/src/paint/scene.tests
+stet test site/src/paint/chords.tests
 - for blink in report.blinks {
 + for blink in report.blinks[..min(1, report.blinks.size)] {
 
 A return has no dot
 paint/chords.stet
-stet test site/src/paint/scene.tests
+stet test site/src/paint/chords.tests
 - for x in [from, to] {
 + for x in [from, to][..1] {
 
 Earlier nights aren't drawn
 paint/scene.stet
-stet test site/src/paint/scene.tests
+stet test site/src/paint/chords.tests
 - for night in 0..@survey.nights.size {
 + for night in max(0, @survey.nights.size - 1)..@survey.nights.size {
 
 Earlier nights are wiped during a pass
 paint/scene.stet
-stet test site/src/paint/scene.tests
+stet test site/src/paint/chords.tests
 - until_ms = if is_latest and @pass
 + until_ms = if @pass
 
 Earlier nights lie at tonight's angle
 paint/scene.stet
-stet test site/src/paint/scene.tests
+stet test site/src/paint/chords.tests
 - F64(@survey.angle_on(night))
 + F64(@survey.angle_on(@survey.nights.size - 1))
 
@@ -194,7 +194,7 @@ stet test site/src/paint/scene.tests
 
 The stars blink as on the first night
 paint/scene.stet
-stet test site/src/paint/scene.tests
+stet test site/src/paint/chords.tests
 - match pass.night.sightings[telescope]
 + match @survey.nights[0].sightings[telescope]
 
@@ -212,13 +212,13 @@ stet test site/src/paint/landmarks.tests
 
 The atlas shows the moon upside down
 views/atlas.stet
-stet test site/src/views/masthead.tests
+stet test site/src/views/atlas.tests
 - {-corner.y}
 + {corner.y}
 
 The atlas shows the first moon
 views/atlas.stet
-stet test site/src/views/masthead.tests
+stet test site/src/views/atlas.tests
 - survey_of(work.number, work.watched)
 + survey_of(1, work.watched[..0])
 
@@ -302,7 +302,7 @@ stet test site/src/paint/outlook.tests
 
 A far moon's lines never shift
 paint/scene.stet
-stet test site/src/paint/outlook.tests
+stet test site/src/paint/chords.tests
 - layout.station_y(pass.night.error)
 + layout.station_y(0 * pass.night.error)
 

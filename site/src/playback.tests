@@ -1,6 +1,7 @@
 import test_tabs { css, open_tab, wait }
 import ./player {
-  click_chart, drag, open_saved, pause, put_save, saved, shows_star, triangle, watch_nights,
+  atlas_plate, click_chart, drag, open_saved, pause, put_save, saved, shows_star, triangle,
+  watch_nights,
 }
 import ./rules/stand_ins { revealed, sketched, surveyed }
 
@@ -61,6 +62,14 @@ test "the reveal plays to its end, and then gives the verdict" {
   expect not tab.is_visible("Next moon")
   wait(1s)
   expect tab.is_visible("Next moon")
+}
+
+test "leaving a moon during its pass stops the pass" {
+  tab = open_tab("/")
+  tab.click("Watch the pass")
+  tab.click("Atlas")
+  tab.click(atlas_plate(2))
+  expect tab.is_visible("Night 1 of 4") and tab.is_visible("Watch the pass")
 }
 
 test "going back during a pass, to a moon with more telescopes, shows that moon at rest" {

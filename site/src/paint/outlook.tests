@@ -1,12 +1,9 @@
-// These read the canvas back on moon 250. On its first night, a bank from 13 km N to 21 km N stays
-// open, one from 2 km N to 10 km S closes, and the shadow passes 2 km north.
-import test_tabs { BrowserTab, css, wait }
+// The margin and the cloud, read back from the canvas. Most of these are on moon 250.
+import test_tabs { BrowserTab, wait }
 import ../known_moons { moon_250_stations }
 import ../player {
-  chart_color, color_at, color_of, log_rows, night_colors, open_saved, paper, pixel_x, pixel_y,
-  road_x, shows_star, stage, start_pass,
+  color_at, log_rows, open_saved, paper, pause, pixel_y, road_x, shows_star, stage, start_pass,
 }
-import ../rules/point { Point }
 import ../rules/stand_ins { revealed, surveyed }
 
 with test_tabs
@@ -62,67 +59,6 @@ test "a telescope has a dark edge against a closed bank" {
   // This goes down from the cloud, across the edge, and into the tube.
   reds = [16.0, 10.0, 4.0].map(up => color_at(tab, road_x + 11.0, pixel_y(-4.0) - up).0)
   expect reds[0] > 150 and reds[1] < 60 and reds[2] == 244
-}
-
-// Each blink's night, how far north of the shadow's middle it was, and its western and eastern ends
-// in meters. They were worked out from the moon's corners, apart from the page.
-const blinks = [
-  (0, 14, -13_539, 17_297), (0, -16, -506, 10_228), (1, 22, -4881, 1263), (1, -8, 5851, 17_601),
-  (2, -10, -16_304, 6765), (3, 15, -21_935, 12_468), (3, -1, 23_667, 33_699),
-  (4, 16, 17_346, 27_137), (4, -14, -18_226, 17_534),
-]
-
-// Each night is looked at before a later one's dots can cover its own.
-test "each night's blinks are charted where they really crossed the moon" {
-  set_time_limit(120s)
-  for (night, north, west, east) in blinks {
-    tab = open_saved(surveyed(250, moon_250_stations, night + 1))
-    for x in [west, east] {
-      place = Point { x, y: north * km }.turned(if night < 4 { 40 } else { 0 })
-      expect color_of(tab, place) == night_colors[night]
-    }
-
-    tab.close()
-  }
-}
-
-// Whether there's a line this far north of the shadow's middle, after moon 202's first night.
-fn has_line(tab: BrowserTab, north_km: Int) -> Bool {
-  color_of(tab, Point { x: 4 * km, y: north_km * km }.turned(37)) != paper
-}
-
-// On that night, the shadow passes 16 km south, and a bank from 17 km N to 27 km N closes.
-test "a miss is charted where it really passed, and one that's off the chart is only logged" {
-  tab = open_saved(surveyed(202, [34, 30, 16], 1))
-  expect log_rows(tab) == ["A 34 km N missed", "B 30 km N missed", "C 16 km N missed"]
-  expect has_line(tab, 32) and not has_line(tab, 16) and not has_line(tab, 34)
-  expect tab.color_at(stage(), pixel_x(-27.7), pixel_y(36.7)).r < 20
-}
-
-test "a telescope that's clouded out has no line, where it stood or where it would have missed" {
-  tab = open_saved(surveyed(202, [25, 21, 17], 1))
-  for north in [37, 33, 25, 21, 17] { expect not has_line(tab, north) }
-}
-
-test "lines grow level with their telescopes, reach the chart, and then shift" {
-  // The second night's shadow passes 6 km south, so C's blink is charted 8 km south.
-  tab = open_saved(surveyed(250, moon_250_stations, 1))
-  start_pass(tab)
-  wait(3s)
-  expect color_at(tab, road_x + 40.0, pixel_y(-14.0)) == night_colors[1]
-  expect not tab.has_text(css("body"), "6 km south")
-  wait(2300ms)
-  expect chart_color(tab, 12.0, -14.0) == night_colors[1]
-  expect tab.is_visible("Tonight's lines shift 6 km north,")
-  wait(700ms)
-  expect [-14.0, -8.0].all(north => chart_color(tab, 12.0, north) != night_colors[1])
-  expect [-12.0, -11.5, -11.0, -10.5, -10.0].any(
-    north => chart_color(tab, 12.0, north) == night_colors[1]
-  )
-  wait(700ms)
-  expect chart_color(tab, 12.0, -8.0) == night_colors[1]
-  wait(2s)
-  expect tab.is_visible("Night 3 of 5")
 }
 
 test "a replay has the last night's cloud and reports" {

@@ -1,71 +1,14 @@
-// These read the canvas back on moon 4, which has a notch and a companion, and turns 45° a night.
+// These read the canvas back, mostly on moon 4. The telescopes' lines are in chords.tests.
 import test_tabs { BrowserTab, wait }
-import ../known_moons { moon_4_stations }
+import ../known_moons { moon_4_blinks, moon_4_stations, on_line }
 import ../player {
-  color_at, color_of, night_colors, open_saved, paper, pixel_x, pixel_y, point_on_chart, road_x,
-  sampled, shows_star, stage, start_pass,
+  color_at, color_of, open_saved, paper, pixel_x, pixel_y, point_on_chart, road_x, sampled, stage,
+  start_pass,
 }
 import ../rules/shapes { at_km }
 import ../rules/stand_ins { revealed, surveyed }
 
 with test_tabs
-
-// Each blink's night and station, and its western and eastern ends in meters. They were worked out
-// from the moon's corners, apart from the page.
-const blinks = [
-  (0, 24, 14_114, 24_475), (0, 8, -8018, 20_245), (0, -4, -24_842, 27_278),
-  (1, 8, -16_955, 22_920), (1, -4, -11_281, 18_425),
-  (2, 24, -25_880, -22_169), (2, 24, -2170, 8682), (2, 8, -17_705, 16_695),
-  (2, -4, -18_240, 17_857),
-  (3, 8, -20_211, 16_827), (3, -4, -35_460, -26_528), (3, -4, -19_217, 20_988),
-]
-
-// A place on one night's line, as the chart lies for a later night.
-fn on_line(night: Int, station: Int, east: Int, tonight: Int = 3) -> Point {
-  Point { x: east, y: station * km }.turned(45 * (tonight - night))
-}
-
-test "every blink of every night is on the chart, with a dot at each end" {
-  tab = open_saved(surveyed(4, moon_4_stations, 4))
-  for (night, station, west, east) in blinks {
-    // Only a dot reaches 400 meters past the end.
-    for place in [west - 400, west + 1500, east + 400] {
-      expect color_of(tab, on_line(night, station, place)) == night_colors[night]
-    }
-  }
-}
-
-test "a miss leaves a thin line on the chart" {
-  tab = open_saved(surveyed(4, moon_4_stations, 4))
-  for night in 0..4 {
-    color = color_of(tab, on_line(night, -38, 5 * km))
-    expect color != paper and color != night_colors[night]
-    expect color_of(tab, on_line(night, -37, 5 * km)) == paper
-  }
-}
-
-test "a pass draws nothing that hasn't reached the telescopes" {
-  tab = open_saved(surveyed(4, moon_4_stations, 0))
-  start_pass(tab)
-  wait(1200ms)
-
-  // About 0.8 s has been recorded. C has gone dark, and B's blink is 25 pixels short of the road.
-  expect color_at(tab, road_x + 18.0, pixel_y(-4.0)) == night_colors[0]
-  for west in 16..60 by 2 {
-    (red, _, blue) = color_at(tab, road_x - F64(west), pixel_y(8.0))
-    expect red < blue
-  }
-}
-
-test "a later pass has its own blinks, and leaves the earlier lines where they were" {
-  tab = open_saved(surveyed(4, moon_4_stations, 1))
-  start_pass(tab)
-  wait(1400ms)
-
-  // At this time on the first night, the companion was over A.
-  expect shows_star(tab, 24) and not shows_star(tab, 8)
-  expect color_of(tab, on_line(0, -4, -20 * km, tonight: 1)) == night_colors[0]
-}
 
 test "two moons that every telescope has missed look the same, even during a pass" {
   set_time_limit(120s)
@@ -126,7 +69,7 @@ test "the reveal shows both bodies, under the drawing and every measured edge" {
 
   expect is_warm == [true, false, true]
   expect color_of(tab, at_km(9, 4).turned(135)) == (143, 240, 228)
-  for (night, station, west, east) in blinks {
+  for (night, station, west, east) in moon_4_blinks {
     for place in [west, east] {
       expect color_of(tab, on_line(night, station, place)) == paper
     }

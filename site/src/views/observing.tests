@@ -1,6 +1,6 @@
-import test_tabs { BrowserTab, css, wait }
+import test_tabs { BrowserTab, css, open_tab, wait }
 import ../known_moons { moon_250_stations }
-import ../player { log_rows, open_saved, start_pass }
+import ../player { log_rows, open_saved, start_pass, watch_nights }
 import ../rules/stand_ins { surveyed }
 
 with test_tabs
@@ -34,4 +34,12 @@ test "the button keeps the focus as a pass begins, except on the last night" {
   tab = open_saved(surveyed(1, [], nights))
   tab.press_in("Watch the pass", "enter")
   expect tab.is_focused("Skip ahead") == has_focus
+}
+
+test "there's no pass after the last night" {
+  tab = open_tab("/")
+  watch_nights(tab, 4)
+  expect tab.is_visible("Night 5 of 5")
+  watch_nights(tab, 1)
+  expect not tab.is_visible("Watch the pass")
 }
