@@ -391,8 +391,8 @@ stet test site/src/presses.tests --only device
 + game.phase != :revealed
 
 Going round twice is judged as a hole
-rules/verdict.stet
-stet test site/src/rules/verdict.tests
+rules/inside.stet
+stet test site/src/rules/inside.tests
 - edges.turns_round(x) != 0
 + edges.turns_round(x) % 2 != 0
 

@@ -10,7 +10,7 @@ pub fn paint_sketch(pen: Pen, layout: Layout, sketch: Sketch) {
     trace_path(pen, layout, ring)
     pen.close_path()
 
-    // This is the rule that the score goes by too, so what's shaded is what's judged.
+    // This is the canvas's name for the rule in rules/inside.stet, so what's shaded is judged.
     pen.fill_style = "rgb(35 42 69 / 0.2)"
     pen.fill(:nonzero)
     stroke(pen, ink, 1.0, dash: 3.0)

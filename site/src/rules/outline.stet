@@ -40,7 +40,7 @@ fn edge_crossing(from: Point, to: Point, y: Int) -> Int {
 
 // One crossing for each edge that straddles the line, of those that end at the first `count`
 // corners.
-spec fn crossings_up_to(ring: [Point], y: Int, count: Int) -> [Int] {
+pub spec fn crossings_up_to(ring: [Point], y: Int, count: Int) -> [Int] {
   if not 0 < count <= ring.size { return [] }
   (from, to) = (ring[if count == 1 { ring.size - 1 } else { count - 2 }], ring[count - 1])
   earlier = crossings_up_to(ring, y, count - 1)
@@ -51,7 +51,7 @@ spec fn crossings_up_to(ring: [Point], y: Int, count: Int) -> [Int] {
   }
 }
 
-// The x of each place where the line at `y` crosses the ring.
+// The x of each place where the line at `y` crosses the ring, in the order that the ring goes.
 pub fn ring_crossings(ring: [Point], y: Int) -> List<Int> {
   // A line that goes into a closed loop has to come out again.
   claim result.size % 2 == 0
@@ -90,49 +90,6 @@ pub fn Outline.crossings(self, y: Int) -> List<Int> {
 // A place on a line is inside a shape if an odd number of the line's crossings are west of it.
 pub fn is_inside(crossings: [Int], x: Int) -> Bool {
   crossings.count(crossing => crossing < x) % 2 == 1
-}
-
-// A ring's crossings, by which way its edge was going. A moon's outline never overlaps itself, so
-// it has no need of these, but a drawing may.
-pub data DirectedCrossings { northward: List<Int> = [], southward: List<Int> = [] }
-
-pub fn directed_crossings(ring: [Point], y: Int) -> DirectedCrossings {
-  // A loop comes back south as often as it goes north, and no crossing is lost or moved.
-  claim result.northward.size == result.southward.size
-  claim is_permutation(result.northward + result.southward, crossings_up_to(ring, y, ring.size))
-
-  var found = DirectedCrossings {}
-  start = ring.last() else return found
-  var previous = start
-  for at, corner in ring {
-    invariant previous == if at == 0 { start } else { ring[at - 1] }
-    invariant found.northward.size - found.southward.size
-      == Int(is_north(previous, y)) - Int(is_north(start, y))
-    invariant is_permutation(found.northward + found.southward, crossings_up_to(ring, y, at))
-
-    match (is_north(previous, y), is_north(corner, y)) {
-      (false, true) => found.northward.push(edge_crossing(previous, corner, y))
-      (true, false) => found.southward.push(edge_crossing(previous, corner, y))
-      else => {}
-    }
-
-    previous = corner
-  }
-
-  found
-}
-
-// How many more times the ring goes counterclockwise round a place on the line than clockwise.
-pub fn DirectedCrossings.turns_round(self, x: Int) -> Int {
-  @southward.count(crossing => crossing < x) - @northward.count(crossing => crossing < x)
-}
-
-// Wherever a loop doesn't overlap itself, counting its turns gives its plain inside.
-pub proof fn turns_give_plain_inside(ring: [Point], place: Point) {
-  spec turns = directed_crossings(ring, place.y).turns_round(place.x)
-  claim if -1 <= turns <= 1 {
-    (turns != 0) == is_inside(ring_crossings(ring, place.y), place.x)
-  }
 }
 
 pub fn Outline.covers(self, point: Point) -> Bool { is_inside(@crossings(point.y), point.x) }

@@ -1,6 +1,7 @@
 // How near the player came to the truth.
+import ./inside { DrawnRow }
 import ./moon { Feature, Moon }
-import ./outline { Outline, Ring, directed_crossings, is_inside }
+import ./outline { Outline, Ring, is_inside }
 import ./point { chart_radius }
 
 pub const good_match = 88
@@ -49,17 +50,16 @@ pub fn Verdict.stars(self) -> Int {
 }
 
 // The area that's in both shapes, out of the area that's in either. So drawing too much costs
-// marks just as drawing too little does. Loops that overlap count as one shape, and a place is
-// inside a loop unless its turns round that place cancel out.
+// marks just as drawing too little does.
 fn match_percent(truth: Outline, drawn: [Ring]) -> Percent {
   var in_both: Size = 0, in_one: Size = 0
   first = cell / 2 - chart_radius
   for y in first..chart_radius by cell {
     true_edges = truth.crossings(y)
-    drawn_edges = drawn.map(ring => directed_crossings(ring, y))
+    drawn_row = DrawnRow(drawn, y)
     for x in first..chart_radius by cell {
       is_rock = is_inside(true_edges, x)
-      is_drawn = drawn_edges.any(edges => edges.turns_round(x) != 0)
+      is_drawn = drawn_row.covers(x)
       if is_rock and is_drawn { in_both += 1 }
       if is_rock != is_drawn { in_one += 1 }
     }
