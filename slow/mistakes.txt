@@ -351,8 +351,8 @@ stet test site/src/paint/outlook.tests
 A telescope has no edge against the cloud
 paint/telescopes.stet
 stet test site/src/paint/outlook.tests
-- paint_parts(pen, edge_color, edge_color, edge)
-+ paint_parts(pen, edge_color, edge_color, 0.0 * edge)
+- paint_parts(pen, ground, ground, edge)
++ paint_parts(pen, ground, ground, 0.0 * edge)
 
 A stray press on the picture moves a telescope
 views/stage.stet

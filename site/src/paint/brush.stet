@@ -1,16 +1,11 @@
-// The colors and the small strokes that the pictures are made of.
+// The small strokes that the pictures are made of.
 import browser
 import math { tau }
 import ../rules/point { Point }
+import ./colors { ground, translucent }
 import ./layout { Layout }
 
 pub type Pen = CanvasRenderingContext2D
-
-pub const paper = "#f3ecd9"
-pub const ink = "#232a45"
-pub const brass = "#d9b46a"
-pub const starlight = "#fff3c9"
-pub const mist = "#a9bbd8"
 
 // Wipes the canvas, and gives it as many pixels as the screen has, so that lines are sharp.
 pub fn fresh_pen(canvas: HTMLCanvasElement, layout: Layout) -> Pen? {
@@ -36,11 +31,11 @@ pub fn dot(pen: Pen, x: F64, y: F64, radius: F64, color: Str) {
   pen.fill()
 }
 
-// A disc that fades out toward its edge. `rgb` is three numbers, such as "255 240 200".
-pub fn glow(pen: Pen, x: F64, y: F64, radius: F64, rgb: Str, alpha: F64, solid_to: F64 = 0.0) {
+// A disc that fades out toward its edge. Its color is written as "#rrggbb".
+pub fn glow(pen: Pen, x: F64, y: F64, radius: F64, color: Str, alpha: F64, solid_to: F64 = 0.0) {
   fade = pen.create_radial_gradient(x, y, 0, x, y, radius)
-  fade.add_color_stop(solid_to, "rgb({rgb} / {alpha})")
-  fade.add_color_stop(1, "rgb({rgb} / 0)")
+  fade.add_color_stop(solid_to, translucent(color, alpha))
+  fade.add_color_stop(1, translucent(color, 0.0))
   circle(pen, x, y, radius)
   pen.fill_style = fade
   pen.fill()
@@ -93,7 +88,7 @@ pub fn patched_label(pen: Pen, text: Str, east: F64, y: F64, color: Str, size: F
   width = min(pen.measure_text(text).width, east - 2.0)
   pen.begin_path()
   pen.round_rect(east - width - 3.0, y - 0.6 * size, width + 6.0, 1.15 * size, 3.0)
-  pen.fill_style = "#1b2f49"
+  pen.fill_style = ground
   pen.fill()
   pen.text_align = :right
   pen.fill_style = color

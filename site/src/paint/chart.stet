@@ -1,11 +1,13 @@
 // The chart is a paper disc in a dial. It turns with the moon, so that old lines stay true.
 import browser
 import ../rules/point { chart_radius, km }
-import ./brush { Pen, brass, circle, dot, glow, ink, label, line, paper, stroke }
+import ./brush { Pen, circle, dot, glow, label, line, stroke }
+import ./colors { brass, ink, paper, translucent }
 import ./layout { Layout, rim_radius }
 
 const ruling = "rgb(90 80 50 / 0.13)"
 const dial_face = "#10172c"
+const dial_tick = translucent(brass, 0.6)
 
 // Paints with the origin at this pixel, turned counterclockwise by `degrees`.
 pub fn turned_about(pen: Pen, pixel: (F64, F64), degrees: F64, paint: fn()) {
@@ -17,7 +19,7 @@ pub fn turned_about(pen: Pen, pixel: (F64, F64), degrees: F64, paint: fn()) {
 }
 
 pub fn paint_chart(pen: Pen, layout: Layout) {
-  glow(pen, 0.0, 0.0, layout.pixels(rim_radius + 3 * km), "4 8 20", 0.7, solid_to: 0.9)
+  glow(pen, 0.0, 0.0, layout.pixels(rim_radius + 3 * km), "#040814", 0.7, solid_to: 0.9)
   paint_dial(pen, layout)
   radius = layout.pixels(chart_radius)
   dot(pen, 0.0, 0.0, radius, paper)
@@ -41,7 +43,7 @@ fn paint_dial(pen: Pen, layout: Layout) {
       label(pen, "{degrees}°", 0.0, -inner - layout.pixels(1700), brass, size: 10.0)
     } else {
       length = layout.pixels(if is_numbered { 2400 } else { 1000 })
-      line(pen, (0.0, -inner), (0.0, -inner - length), "rgb(217 180 106 / 0.6)", 1.0)
+      line(pen, (0.0, -inner), (0.0, -inner - length), dial_tick, 1.0)
     }
 
     pen.restore()
@@ -65,7 +67,7 @@ pub fn label_dial(pen: Pen, layout: Layout, text: Str, y: F64, color: Str, size:
 
 // Fills the chart until it has something on it.
 pub fn paint_invitation(pen: Pen, layout: Layout, name: Str) {
-  glow(pen, 0.0, 0.0, layout.pixels(27 * km), "35 42 69", 0.5, solid_to: 0.15)
+  glow(pen, 0.0, 0.0, layout.pixels(27 * km), ink, 0.5, solid_to: 0.15)
   inscribe(pen, "?", layout.pixels(1500), layout.pixels(20 * km), paper)
   size = max(14.0, layout.pixels(4 * km))
   inscribe(pen, "What shape is {name}?", -layout.pixels(25 * km), size, ink)

@@ -6,14 +6,6 @@ import ./brush { Pen, dot, faded, line }
 import ./layout { Layout }
 import ./telescopes { chart_reach }
 
-pub table night_color(night: Int) -> Literal {
-  0    => "#dc5a3c"
-  1    => "#14968f"
-  2    => "#cc8c0a"
-  3    => "#8c64dc"
-  else => "#3282dc"
-}
-
 // The line is thin where the star shone, and thick where it was gone. A miss that's off the
 // chart has no line.
 pub fn paint_line(pen: Pen, layout: Layout, report: Report, color: Str, until_ms: Int) {

@@ -2,7 +2,8 @@
 import browser
 import ../rules/moon { Landmark, Moon }
 import ../words { kilometers_text }
-import ./brush { Pen, brass, circle, label, line, stroke }
+import ./brush { Pen, circle, label, line, stroke }
+import ./colors { brass }
 import ./layout { Layout }
 
 // `size` is the lettering's, and `inset` is how far the tag stands in from the edges of its corner.

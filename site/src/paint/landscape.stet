@@ -4,7 +4,8 @@ import math { tau }
 import random { Rng }
 import ../rules/lineup { road_end_km }
 import ../rules/point { km }
-import ./brush { Pen, brass, dot, glow, label, line, mist, stroke }
+import ./brush { Pen, dot, glow, label, line, stroke }
+import ./colors { brass, mist, translucent }
 import ./layout { Layout }
 
 // Each place is given as shares of the stage's width and height.
@@ -61,7 +62,7 @@ fn paint_river(pen: Pen, layout: Layout) {
 }
 
 fn paint_village(pen: Pen, edit rng: Rng, x: F64, y: F64, unit: F64) {
-  glow(pen, x, y, 5.0 * unit, "255 190 110", 0.14)
+  glow(pen, x, y, 5.0 * unit, "#ffbe6e", 0.14)
   for _ in 0..22 {
     (east, south) = (rng.normal() * 1.2 * unit, rng.normal() * unit)
     dot(pen, x + east, y + south, 0.13 * unit, "rgb(255 205 130 / {0.3 + 0.5 * rng.float()})")
@@ -78,7 +79,7 @@ fn paint_track(pen: Pen, layout: Layout) {
       pen.line_to(x + east, y + south)
     }
 
-    stroke(pen, "rgb(217 180 106 / 0.35)", 1.2)
+    stroke(pen, translucent(brass, 0.35), 1.2)
   }
 }
 

@@ -2,17 +2,18 @@
 import browser
 import ../rules/point { km }
 import ../rules/weather { Bank, Margin }
-import ./brush { Pen, brass, circle, faded, glow, label, line, patched_label, stroke }
+import ./brush { Pen, circle, faded, glow, label, line, patched_label, stroke }
 import ./chart { label_dial }
+import ./colors { brass, translucent }
 import ./layout { Layout, rim_radius }
 
 const dark_brass = "#8a6a24"
-const cloud_rgb = "205 216 236"
+const cloud = "#cdd8ec"
 
 // The middle of the shadow will pass somewhere in this band, which runs on under the chart.
 pub fn paint_margin(pen: Pen, layout: Layout, margin: Margin) {
   (top, bottom) = (layout.station_y(margin), layout.station_y(-margin))
-  pen.fill_style = "rgb(217 180 106 / 0.16)"
+  pen.fill_style = translucent(brass, 0.16)
   pen.fill_rect(0.0, top, layout.chart_x(), bottom - top)
   for y in [top, bottom] { line(pen, (0.0, y), (layout.chart_x(), y), brass, 1.0) }
 }
@@ -55,15 +56,15 @@ pub fn paint_bank(pen: Pen, layout: Layout, bank: Bank, thickness: F64) {
   pen.save()
   pen.begin_path()
   pen.round_rect(west, top, width, height, 4.0 * unit)
-  stroke(pen, "rgb({cloud_rgb} / 0.7)", 1.0, dash: 2.0)
+  stroke(pen, translucent(cloud, 0.7), 1.0, dash: 2.0)
   pen.clip()
-  pen.fill_style = "rgb({cloud_rgb} / {0.6 * thickness * thickness})"
+  pen.fill_style = translucent(cloud, 0.6 * thickness * thickness)
   pen.fill()
   faded(pen, thickness, () => {
     for puff in 0..14 {
       (along, down) = (F64(puff) / 13.0, F64((puff * 3 + bank.south).floor_mod(7)) / 6.0)
       radius = (3.5 + F64(puff % 3)) * unit
-      glow(pen, west + along * width, top + down * height, radius, cloud_rgb, 0.55, solid_to: 0.3)
+      glow(pen, west + along * width, top + down * height, radius, cloud, 0.55, solid_to: 0.3)
     }
   })
 
@@ -78,10 +79,10 @@ pub fn paint_chance(pen: Pen, layout: Layout, bank: Bank) {
   size = min(11.5, layout.pixels(3500))
   y = (layout.station_y(bank.north) + layout.station_y(bank.south)) / 2.0
   east = layout.road_x() + layout.pixels(6 * km) + 2.4 * size
-  (text, color) = ("{bank.chance}%", "rgb({cloud_rgb})")
+  text = "{bank.chance}%"
   if east < layout.chart_x() - layout.pixels(rim_radius) {
-    patched_label(pen, text, east, y, color, size)
+    patched_label(pen, text, east, y, cloud, size)
   } else {
-    label_dial(pen, layout, text, y, color, size)
+    label_dial(pen, layout, text, y, cloud, size)
   }
 }

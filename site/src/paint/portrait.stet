@@ -5,14 +5,19 @@ import random { Rng }
 import ../rules/outline { Outline }
 import ../rules/point { chart_radius, km }
 import ./brush { Pen, circle, dot, glow }
+import ./colors { space, translucent }
 import ./layout { Layout }
+
+const sunlit = "#fff8e6"
+const unlit = "#0e0e22"
+const lit_wall = translucent(sunlit, 0.4)
 
 // The sky takes the place of the chart's paper.
 pub fn paint_sky(pen: Pen, layout: Layout) {
   var rng = random.new(5)
   radius = layout.pixels(chart_radius)
-  dot(pen, 0.0, 0.0, radius + 0.5, "#050814")
-  glow(pen, 0.0, 0.0, radius, "60 80 160", 0.4)
+  dot(pen, 0.0, 0.0, radius + 0.5, space)
+  glow(pen, 0.0, 0.0, radius, "#3c50a0", 0.4)
   for _ in 0..260 {
     (x, y) = anywhere(edit rng, radius - 3.0)
     dot(pen, x, y, 0.4 + rng.float().powi(4), "rgb(235 240 255 / {0.3 + 0.7 * rng.float()})")
@@ -40,7 +45,7 @@ pub fn paint_rock(pen: Pen, layout: Layout, outline: Outline, seed: Int) {
       x,
       y,
       unit * (3.0 + 7.0 * rng.float()),
-      if patch % 2 == 0 { "255 245 225" } else { "50 40 50" },
+      if patch % 2 == 0 { "#fff5e1" } else { "#322832" },
       0.2,
     )
   }
@@ -51,18 +56,18 @@ pub fn paint_rock(pen: Pen, layout: Layout, outline: Outline, seed: Int) {
   }
 
   shade_limb(pen, layout, outline, "rgb(255 248 228 / 0.8)", 1.2 * unit)
-  shade_limb(pen, layout, outline, "rgb(14 14 34 / 0.55)", -8.0 * unit)
-  shade_limb(pen, layout, outline, "rgb(14 14 34 / 0.7)", -2.2 * unit)
+  shade_limb(pen, layout, outline, translucent(unlit, 0.55), -8.0 * unit)
+  shade_limb(pen, layout, outline, translucent(unlit, 0.7), -2.2 * unit)
   pen.restore()
 }
 
 // The sun is to the upper left, so that wall of a crater is in shade and the far wall is lit.
 fn paint_crater(pen: Pen, x: F64, y: F64, radius: F64) {
-  glow(pen, x - 0.2 * radius, y - 0.2 * radius, 1.3 * radius, "255 248 230", 0.16, solid_to: 0.7)
+  glow(pen, x - 0.2 * radius, y - 0.2 * radius, 1.3 * radius, sunlit, 0.16, solid_to: 0.7)
   bowl = pen.create_linear_gradient(x - radius, y - radius, x + radius, y + radius)
   bowl.add_color_stop(0.15, "rgb(35 28 40 / 0.6)")
   bowl.add_color_stop(0.6, "rgb(70 60 65 / 0.2)")
-  bowl.add_color_stop(0.85, "rgb(255 248 230 / 0.4)")
+  bowl.add_color_stop(0.85, lit_wall)
   circle(pen, x, y, radius)
   pen.fill_style = bowl
   pen.fill()

@@ -11,7 +11,8 @@ import ../rules/weather { Bank, Forecast }
 import ../timeline { Pass }
 import ./brush { Pen, faded, glow }
 import ./chart { paint_chart, paint_fittings, paint_invitation, sparing_labels, turned_about }
-import ./chords { night_color, paint_dots, paint_line }
+import ./chords { paint_dots, paint_line }
+import ./colors { night_color }
 import ./layout { Layout }
 import ./landmarks { paint_landmarks }
 import ./outlook {
@@ -83,7 +84,7 @@ fn Scene.paint_shadow(self, pen: Pen, layout: Layout) {
   pass = @pass else return
   alpha = 0.85 * min(pass.elapsed_ms / 400.0, 1.0 - pass.glided())
   (x, y) = @shadow_middle(layout)
-  glow(pen, x, y, layout.pixels(36 * km), "2 4 12", alpha, solid_to: 0.4)
+  glow(pen, x, y, layout.pixels(36 * km), "#02040c", alpha, solid_to: 0.4)
 }
 
 // It fades as a pass ends, to make way for the next night's.

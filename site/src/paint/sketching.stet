@@ -2,7 +2,8 @@
 import browser
 import ../rules/point { Point }
 import ../rules/sketch { Sketch }
-import ./brush { Pen, circle, dot, ink, line, paper, stroke, trace_path }
+import ./brush { Pen, circle, dot, line, stroke, trace_path }
+import ./colors { ink, paper, space, translucent }
 import ./layout { Layout }
 
 pub fn paint_sketch(pen: Pen, layout: Layout, sketch: Sketch) {
@@ -11,7 +12,7 @@ pub fn paint_sketch(pen: Pen, layout: Layout, sketch: Sketch) {
     pen.close_path()
 
     // This is the canvas's name for the rule in rules/inside.stet, so what's shaded is judged.
-    pen.fill_style = "rgb(35 42 69 / 0.2)"
+    pen.fill_style = translucent(ink, 0.2)
     pen.fill(:nonzero)
     stroke(pen, ink, 1.0, dash: 3.0)
   }
@@ -35,7 +36,7 @@ pub fn paint_tracing(pen: Pen, layout: Layout, sketch: Sketch, edge_points: [Poi
   for ring in sketch.rings() {
     trace_path(pen, layout, ring)
     pen.close_path()
-    stroke(pen, "rgb(5 8 20 / 0.45)", 4.0)
+    stroke(pen, translucent(space, 0.45), 4.0)
     stroke(pen, "#8ff0e4", 2.0)
   }
 

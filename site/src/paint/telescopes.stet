@@ -2,10 +2,9 @@
 import browser
 import ../rules/point { chart_radius, km }
 import ../words { station_text, telescope_letter }
-import ./brush { Pen, brass, dot, glow, line, mist, patched_label, starlight }
+import ./brush { Pen, dot, glow, line, patched_label }
+import ./colors { brass, ground, ink, mist, starlight, translucent }
 import ./layout { Layout }
-
-const edge_color = "#1b2f49"
 
 // A star that's behind cloud mustn't look like one that's behind the moon.
 pub type Starlight = shining | blocked | clouded
@@ -16,8 +15,8 @@ pub fn paint_sight_line(pen: Pen, layout: Layout, station: Int, is_held: Bool) {
   reach = layout.pixels(chart_reach(station))
   (west, east) = (layout.chart_x() - reach, layout.chart_x() + reach)
   alpha = if is_held { 0.95 } else { 0.45 }
-  line(pen, (layout.road_x(), y), (west, y), "rgb(255 243 201 / {alpha})", 1.0, dash: 4.0)
-  line(pen, (west, y), (east, y), "rgb(35 42 69 / {alpha})", 1.0, dash: 4.0)
+  line(pen, (layout.road_x(), y), (west, y), translucent(starlight, alpha), 1.0, dash: 4.0)
+  line(pen, (west, y), (east, y), translucent(ink, alpha), 1.0, dash: 4.0)
 }
 
 // How far the chart reaches east and west along a station's line.
@@ -34,9 +33,7 @@ pub fn paint_telescope(
   light: Starlight,
 ) {
   (x, y, unit) = (layout.road_x(), layout.station_y(station), layout.pixels(km))
-  if is_held {
-    glow(pen, x, y, 4.0 * unit, "232 192 113", 0.5, solid_to: 0.4)
-  }
+  if is_held { glow(pen, x, y, 4.0 * unit, "#e8c071", 0.5, solid_to: 0.4) }
 
   // The lettering is never taller than the closest spacing, so neighbors' labels don't overlap.
   name = name_text(layout, telescope, station)
@@ -66,7 +63,7 @@ expect name_text(Layout { width: 300.0, height: 240.0 }, 2, -12) == "C 12 km S"
 
 // The dark edge is lost on the ground, but makes a telescope stand out against cloud.
 fn paint_instrument(pen: Pen, tube_color: Str, edge: F64) {
-  paint_parts(pen, edge_color, edge_color, edge)
+  paint_parts(pen, ground, ground, edge)
   paint_parts(pen, brass, tube_color, 0.0)
 }
 
@@ -90,7 +87,7 @@ fn paint_parts(pen: Pen, mount_color: Str, tube_color: Str, spread: F64) {
 fn along_tube(x: F64) -> (F64, F64) { (x, -0.25 - 0.3 * x) }
 
 fn paint_star(pen: Pen, x: F64, y: F64) {
-  glow(pen, x, y, 1.9, "255 236 170", 0.55)
+  glow(pen, x, y, 1.9, "#ffecaa", 0.55)
   pen.begin_path()
   pen.move_to(x, y - 1.1)
   for (east, south) in [(1.1, 0.0), (0.0, 1.1), (-1.1, 0.0), (0.0, -1.1)] {

@@ -3,7 +3,7 @@ import extra/data_table
 import widgets/tabs
 import ../game
 import ../log_entry { LogEntry }
-import ../paint/chords { night_color }
+import ../paint/colors { night_color }
 import ../playback
 import ../rules/occultation { recording_ms }
 import ./forecast { Outcome }
