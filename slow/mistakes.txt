@@ -283,20 +283,20 @@ stet test site/src/views/forecast.tests
 + if playback.pass is some(pass) and @phase == :revealed {
 
 A far moon's margin is painted half as wide
-paint/outlook.stet
-stet test site/src/paint/outlook.tests
+paint/forecast.stet
+stet test site/src/paint/forecast.tests
 - layout.station_y(-margin)
 + layout.station_y(-margin / 2)
 
 A far moon's open banks are painted as closed
 paint/scene.stet
-stet test site/src/paint/outlook.tests
+stet test site/src/paint/forecast.tests
 - night.closed.has(bank)
 + night.forecast.banks.has(bank)
 
 A far moon's cloud looks like a blink
 paint/scene.stet
-stet test site/src/paint/outlook.tests
+stet test site/src/paint/forecast.tests
 - :clouded_out => :clouded
 + :clouded_out => :blocked
 
@@ -343,14 +343,14 @@ stet test site/src/hand.tests
 + if game.can_place { commands }
 
 A phone's percentages lie on the chart
-paint/outlook.stet
-stet test site/src/paint/outlook.tests
+paint/forecast.stet
+stet test site/src/paint/forecast.tests
 - if east < layout.chart_x() - layout.pixels(rim_radius) {
 + if east < layout.chart_x() + layout.pixels(rim_radius) {
 
 A telescope has no edge against the cloud
 paint/telescopes.stet
-stet test site/src/paint/outlook.tests
+stet test site/src/paint/forecast.tests
 - paint_parts(pen, ground, ground, edge)
 + paint_parts(pen, ground, ground, 0.0 * edge)
 

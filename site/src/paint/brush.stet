@@ -49,6 +49,22 @@ pub fn faded(pen: Pen, alpha: F64, paint: fn()) {
   pen.restore()
 }
 
+// Paints with the origin at this pixel.
+pub fn with_origin(pen: Pen, pixel: (F64, F64), paint: fn()) {
+  pen.save()
+  pen.translate(pixel.0, pixel.1)
+  paint()
+  pen.restore()
+}
+
+// The same, turned counterclockwise by `degrees`.
+pub fn turned_about(pen: Pen, pixel: (F64, F64), degrees: F64, paint: fn()) {
+  with_origin(pen, pixel, () => {
+    pen.rotate(-degrees.to_radians())
+    paint()
+  })
+}
+
 // Strokes the current path.
 pub fn stroke(pen: Pen, color: Str, width: F64, dash: F64 = 0.0) {
   pen.save()

@@ -1,7 +1,7 @@
 // The chart is a paper disc in a dial. It turns with the moon, so that old lines stay true.
 import browser
 import ../rules/point { chart_radius, km }
-import ./brush { Pen, circle, dot, glow, label, line, stroke }
+import ./brush { Pen, circle, dot, glow, label, line, stroke, turned_about }
 import ./colors { brass, ink, paper, translucent }
 import ./layout { Layout, rim_radius }
 
@@ -9,13 +9,9 @@ const ruling = "rgb(90 80 50 / 0.13)"
 const dial_face = "#10172c"
 const dial_tick = translucent(brass, 0.6)
 
-// Paints with the origin at this pixel, turned counterclockwise by `degrees`.
-pub fn turned_about(pen: Pen, pixel: (F64, F64), degrees: F64, paint: fn()) {
-  pen.save()
-  pen.translate(pixel.0, pixel.1)
-  pen.rotate(-degrees.to_radians())
-  paint()
-  pen.restore()
+// How far the chart reaches east and west along a station's line.
+pub fn chart_reach(station: Int) -> Int {
+  F64(chart_radius.pow(2) - (station * km).pow(2)).sqrt().to_int_clamped()
 }
 
 pub fn paint_chart(pen: Pen, layout: Layout) {

@@ -3,8 +3,8 @@ import browser
 import ../rules/occultation { Report, place_at }
 import ../rules/point { chart_radius, km }
 import ./brush { Pen, dot, faded, line }
+import ./chart { chart_reach }
 import ./layout { Layout }
-import ./telescopes { chart_reach }
 
 // The line is thin where the star shone, and thick where it was gone. A miss that's off the
 // chart has no line.

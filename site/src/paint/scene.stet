@@ -9,15 +9,15 @@ import ../rules/sketch { Sketch }
 import ../rules/survey { Survey }
 import ../rules/weather { Bank, Forecast }
 import ../timeline { Pass }
-import ./brush { Pen, faded, glow }
-import ./chart { paint_chart, paint_fittings, paint_invitation, sparing_labels, turned_about }
+import ./brush { Pen, faded, glow, turned_about, with_origin }
+import ./chart { paint_chart, paint_fittings, paint_invitation, sparing_labels }
 import ./chords { paint_dots, paint_line }
 import ./colors { night_color }
-import ./layout { Layout }
-import ./landmarks { paint_landmarks }
-import ./outlook {
-  forecast_thickness, paint_bank, paint_chance, paint_homing, paint_margin, paint_margin_label,
+import ./forecast {
+  forecast_thickness, paint_bank, paint_chance, paint_shift_marks, paint_margin, paint_margin_label,
 }
+import ./landmarks { paint_landmarks }
+import ./layout { Layout }
 import ./portrait { paint_rock, paint_silhouette, paint_sky }
 import ./sketching { paint_pencil, paint_sketch, paint_tracing }
 import ./telescopes { Starlight, paint_sight_line, paint_telescope }
@@ -37,9 +37,9 @@ pub data Scene {
 
 pub fn Scene.paint(self, pen: Pen, layout: Layout) {
   if not @is_revealed { @paint_shadow(pen, layout) }
-  @paint_outlook(pen, layout)
+  @paint_forecast(pen, layout)
   turned_about(pen, layout.chart_middle(), @angle(), () => paint_chart(pen, layout))
-  turned_about(pen, layout.chart_middle(), 0.0, () => {
+  with_origin(pen, layout.chart_middle(), () => {
     paint_fittings(pen, layout)
     faded(pen, @sunlight(), () => paint_sky(pen, layout))
   })
@@ -88,7 +88,7 @@ fn Scene.paint_shadow(self, pen: Pen, layout: Layout) {
 }
 
 // It fades as a pass ends, to make way for the next night's.
-fn Scene.paint_outlook(self, pen: Pen, layout: Layout) {
+fn Scene.paint_forecast(self, pen: Pen, layout: Layout) {
   forecast = @forecast else return
   faded(pen, 1.0 - (@pass?.settled() else 0.0), () => {
     paint_margin(pen, layout, forecast.margin)
@@ -107,7 +107,7 @@ fn Scene.thickness_of(self, bank: Bank) -> F64 {
 
 fn Scene.paint_moon(self, pen: Pen, layout: Layout) {
   outline = @survey.moon.outline.turned(@survey.present_angle())
-  turned_about(pen, @shadow_middle(layout), 0.0, () => {
+  with_origin(pen, @shadow_middle(layout), () => {
     paint_silhouette(pen, layout, outline)
     faded(pen, @sunlight(), () => paint_rock(pen, layout, outline, @number))
   })
@@ -119,13 +119,13 @@ fn Scene.paint_shift(self, pen: Pen, layout: Layout) {
   faded(
     pen,
     pass.glided() - pass.settled(),
-    () => paint_homing(pen, layout, @shadow_middle(layout)),
+    () => paint_shift_marks(pen, layout, @shadow_middle(layout)),
   )
 }
 
 fn Scene.paint_captions(self, pen: Pen, layout: Layout) {
   degrees = @survey.present_angle()
-  turned_about(pen, layout.chart_middle(), 0.0, () => {
+  with_origin(pen, layout.chart_middle(), () => {
     if @survey.nights.is_empty() { paint_invitation(pen, layout, name_of(@number)) }
     faded(pen, @sunlight(), () => paint_landmarks(pen, layout, @survey.moon, degrees))
   })

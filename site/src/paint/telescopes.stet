@@ -1,8 +1,9 @@
 // The telescopes on their road. Each has the star that it's watching in front of it.
 import browser
-import ../rules/point { chart_radius, km }
+import ../rules/point { km }
 import ../words { station_text, telescope_letter }
 import ./brush { Pen, dot, glow, line, patched_label }
+import ./chart { chart_reach }
 import ./colors { brass, ground, ink, mist, starlight, translucent }
 import ./layout { Layout }
 
@@ -17,11 +18,6 @@ pub fn paint_sight_line(pen: Pen, layout: Layout, station: Int, is_held: Bool) {
   alpha = if is_held { 0.95 } else { 0.45 }
   line(pen, (layout.road_x(), y), (west, y), translucent(starlight, alpha), 1.0, dash: 4.0)
   line(pen, (west, y), (east, y), translucent(ink, alpha), 1.0, dash: 4.0)
-}
-
-// How far the chart reaches east and west along a station's line.
-pub fn chart_reach(station: Int) -> Int {
-  F64(chart_radius.pow(2) - (station * km).pow(2)).sqrt().to_int_clamped()
 }
 
 pub fn paint_telescope(

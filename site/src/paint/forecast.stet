@@ -1,8 +1,8 @@
-// A far moon's doubtful track and its cloud, on the ground.
+// A far moon's forecast, which is its margin and its cloud, and the shift that follows a pass.
 import browser
 import ../rules/point { km }
 import ../rules/weather { Bank, Margin }
-import ./brush { Pen, circle, faded, glow, label, line, patched_label, stroke }
+import ./brush { Pen, circle, faded, glow, label, line, patched_label, stroke, turned_about }
 import ./chart { label_dial }
 import ./colors { brass, translucent }
 import ./layout { Layout, rim_radius }
@@ -26,15 +26,16 @@ pub fn paint_margin_label(pen: Pen, layout: Layout, margin: Margin) {
     return
   }
 
-  pen.save()
-  pen.translate(11.0, layout.station_y(0) + 70.0)
-  pen.rotate((-90.0).to_radians())
-  patched_label(pen, text, 94.0, 0.0, brass, 11.5)
-  pen.restore()
+  // It reads upward along the western edge. It's measured from the bottom of the stage, and ends
+  // about half its own length past the track, so that it's centered there.
+  (up_to_track, half_length) = (layout.height - layout.station_y(0), 24.0)
+  turned_about(pen, (11.0, layout.height), 90.0, () => {
+    patched_label(pen, text, up_to_track + half_length, 0.0, brass, 11.5)
+  })
 }
 
 // Marks the middle of a shadow that was off its track, and ties it to the middle of the chart.
-pub fn paint_homing(pen: Pen, layout: Layout, middle: (F64, F64)) {
+pub fn paint_shift_marks(pen: Pen, layout: Layout, middle: (F64, F64)) {
   (x, y) = layout.chart_middle()
   line(pen, middle, (x, y), dark_brass, 1.5, dash: 3.0)
 
