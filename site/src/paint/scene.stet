@@ -14,7 +14,7 @@ import ./chart { paint_chart, paint_fittings, paint_invitation, sparing_labels }
 import ./chords { paint_dots, paint_line }
 import ./colors { night_color }
 import ./forecast {
-  forecast_thickness, paint_bank, paint_chance, paint_shift_marks, paint_margin, paint_margin_label,
+  forecast_thickness, paint_bank, paint_chance, paint_margin, paint_margin_label, paint_shift_marks,
 }
 import ./landmarks { paint_landmarks }
 import ./layout { Layout }
