@@ -186,7 +186,7 @@ listens to the chimes.
     stet run --watch          # serves the page, and rebuilds it as you edit
     stet test --scripts       # runs the tests, of which the page's need Chromium
     stet prove                # proves the claims
-    slow/plant_mistakes.py    # checks that a test or a proof catches each of 67 planted mistakes
+    slow/plant_mistakes.py    # checks that each of 67 planted mistakes is caught, in 20 minutes
     stet release              # writes the site to site/dist
 
 In site/src, rules/ has the rules and their claims, paint/ draws on the canvas, and views/ has the
